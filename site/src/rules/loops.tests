@@ -1,0 +1,59 @@
+import ./helpers { brief, patterned }
+import ./moves { spelled }
+
+fn folded(letters: Str) -> Text { brief(write(spelled(letters), [])) }
+
+expect folded("") == ""
+expect folded("hhh") == "3(h)"
+expect folded("sl sl") == "2(s l)"
+expect folded("sssr sssr sssr sssr") == "4(3(s) r)"
+expect folded("w hch hch c") == "w 2(h c h) c"
+expect folded("h".repeat(48)) == "48(h)"
+
+// A loop of two hops would be two lines, which is no shorter.
+expect folded("hh") == "h h"
+
+// Taking all five hops first would leave the loop without its start.
+expect folded("hhhh hcs hcs") == "4(h) 2(h c s)"
+
+test "a phrase is called where that's shorter, in loops too" {
+  phrases = [spelled("slh")]
+  expect brief(write(spelled("c slh slh slh w slh"), phrases)) == "c 3(A) w A"
+}
+
+// Tries every split and every loop, for each part of the moves.
+fn fewest_lines(moves: [Move]) -> Int {
+  var fewest = Map<(Int, Int), Int>()
+  for size in 1..=moves.size {
+    for from in 0..=moves.size - size {
+      part = moves[from..from + size]
+      var best = size
+      for cut in 1..size {
+        best = min(best, fewest[(from, cut)] + fewest[(from + cut, size - cut)])
+        if part == part[..cut].repeat(size / cut) { best = min(best, 1 + fewest[(from, cut)]) }
+      }
+
+      fewest[(from, size)] = best
+    }
+  }
+
+  fewest.get((0, moves.size)) else 0
+}
+
+test "no way of writing loops is shorter" (phrases: List<List<Move>>, picks: List<(u8, u8)>) {
+  moves = patterned(phrases, picks, most: 32)
+  expect count_lines(write(moves, [])) == fewest_lines(moves)
+}
+
+test "nor is one for any ten hops and claps" {
+  for bits in 0..1024 {
+    moves = List.filled_by(10, i => if ((bits >> i) & 1) == 1 { Move.hop } else { Move.clap })
+    expect count_lines(write(moves, [])) == fewest_lines(moves)
+  }
+}
+
+test "the quick count is the written one" (phrases: List<List<Move>>, picks: List<(u8, u8)>) {
+  moves = patterned(phrases, picks)
+  known = phrases.first_items(2)
+  expect lines_needed(moves, known) == count_lines(write(moves, known))
+}
