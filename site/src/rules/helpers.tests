@@ -1,6 +1,7 @@
 // Plain versions of the rules, for tests to compare with.
+import ./dance { Dance }
 import ./moves { Move, spell }
-import ./program { Block }
+import ./blocks { Block }
 
 // Writes blocks briefly, as in "3(s 2(h A))", where A is the first routine.
 pub fn brief(blocks: [Block]) -> Text {
@@ -25,4 +26,12 @@ pub fn patterned(phrases: [List<Move>], picks: [(u8, u8)], most: Int = 48) -> Li
 
   moves.truncate(most)
   moves
+}
+
+pub data Recipe { phrases: List<List<Move>>, picks: [List<(u8, u8)>; 3] }
+
+// A dance whose tracks are built from the same phrases, so that they have routines to share.
+pub fn Recipe.dance(self, most: Int = 48) -> Dance {
+  tracks = @picks.map(picks => patterned(@phrases, picks, most: most))
+  Dance(pip: tracks[0], bo: tracks[1], luna: tracks[2])
 }

@@ -1,6 +1,6 @@
 // Writes one list of moves in as few lines as it can, with loops and with calls to given phrases.
+import ./blocks { Block, calls_exist, count_lines, lines, loops_pay, repeated, unfold }
 import ./moves { Move }
-import ./program { Block, count_lines, loops_pay, repeated, unfold }
 
 // What to write first for the moves that start at some beat.
 type Piece = move | call(routine: Size) | repeat(period: Size, times: Size)
@@ -10,12 +10,14 @@ data Choice { piece: Piece, lines: Int }
 
 pub fn write(moves: [Move], phrases: [List<Move>]) -> List<Block> {
   claim unfold(result, phrases) == moves
-  claim result.all(block => loops_pay(block))
+  claim result.all(block => loops_pay(block) and calls_exist(block, phrases.size))
+  claim lines(result) <= moves.size
 
   choices = plan(moves, phrases)
   var blocks = List<Block>(), at = 0
   while at < moves.size {
     invariant 0 <= at <= moves.size and unfold(blocks, phrases) == moves[..at]
+    invariant lines(blocks) <= at
 
     (block, beats) = write_piece(choices[at].piece, moves[at..], phrases)
     blocks.push(block)
@@ -32,7 +34,8 @@ pub fn lines_needed(moves: [Move], phrases: [List<Move>]) -> Int { plan(moves, p
 fn write_piece(piece: Piece, moves: [Move], phrases: [List<Move>]) -> (Block, Size) {
   proved require moves.size > 0 and fits(piece, moves, phrases)
   claim 0 < result.1 <= moves.size and unfold([result.0], phrases) == moves[..result.1]
-  claim loops_pay(result.0)
+  claim loops_pay(result.0) and calls_exist(result.0, phrases.size)
+  claim lines([result.0]) <= result.1
 
   match piece {
     :call(routine) => return (:call(routine), phrases[routine].size)
@@ -100,9 +103,9 @@ fn choose(moves: [Move], phrases: [List<Move>], later: [Choice]) -> Choice {
       invariant fits(best.piece, moves, phrases)
 
       // A loop wins a tie with a move or a shorter loop, so that it starts early and runs long.
-      lines = 1 + body_lines + later[period * times].lines
-      if loop_pays(times, body_lines) and lines <= best.lines {
-        best = Choice { piece: :repeat(period, times), lines }
+      total = 1 + body_lines + later[period * times].lines
+      if loop_pays(times, body_lines) and total <= best.lines {
+        best = Choice { piece: :repeat(period, times), lines: total }
       }
     }
   }

@@ -1,50 +1,92 @@
-// What a program is made of, what it unfolds to and how long it is.
-import ./moves { Move }
+// A whole program: its routines, and a script for each dancer.
+import ./blocks { Block, calls, calls_exist, count_calls, count_lines, lines, loops_pay, unfold }
+import ./dance { Dance }
+import ./loops { write }
+import ./moves { Dancer, Move }
 
-// A call names a routine by its place in the program's list.
-pub type Block = move(Move) | repeat(times: Size, body: List<Block>) | call(routine: Size)
+pub type Program {
+  pub readonly routines: List<List<Block>>,
+  pub readonly scripts: List<List<Block>>,
 
-// The moves that some blocks stand for, where `phrases[i]` has the moves of routine i.
-pub spec fn unfold(blocks: [Block], phrases: [List<Move>]) -> [Move] {
-  blocks.flat_map(block => unfold_block(block, phrases))
+  // What each routine unfolds to.
+  pub readonly phrases: List<List<Move>>,
 }
+  claim @scripts.size == Dancer.all.size and @phrases.size == @routines.size
 
-pub spec fn unfold_block(block: Block, phrases: [List<Move>]) -> [Move] {
-  match block {
-    :move(move) => [move]
-    :repeat(times, body) => repeated(unfold(body, phrases), times)
-    :call(routine) => if routine < phrases.size { phrases[routine] } else { [] }
-  }
-}
-
-pub spec fn repeated(moves: [Move], times: Int) -> [Move] {
-  claim result.size == max(times, 0) * moves.size
-
-  if times <= 0 { [] } else { repeated(moves, times - 1) + moves }
-}
-
-// A program's length is its number of lines. A move, a call and the top of a loop are one each.
-pub spec fn lines(blocks: [Block]) -> Int { blocks.sum(block => block_lines(block)) }
-
-pub spec fn block_lines(block: Block) -> Int {
-  claim result >= 1
-
-  if block is :repeat(_, body) { 1 + lines(body) } else { 1 }
-}
-
-// Each loop, however deep, takes fewer lines than writing its body out that many times.
-pub spec fn loops_pay(block: Block) -> Bool {
-  :repeat(times, body) = block else return true
-  block_lines(block) < times * lines(body) and body.all(inner => loops_pay(inner))
-}
-
-pub fn count_lines(blocks: [Block]) -> Int {
-  claim result == lines(blocks)
-
-  var count = 0
-  for block in blocks {
-    count += if block is :repeat(_, body) { 1 + count_lines(body) } else { 1 }
+  // A routine only calls those before it, so none is defined in a circle.
+  claim every routine, body in @routines {
+    unfold(body, @phrases[..routine]) == @phrases[routine] and is_well_written(body, routine)
   }
 
-  count
+  claim every script in @scripts { is_well_written(script, @routines.size) }
+  claim every routine in 0..@routines.size { routine_pays(@routines, @scripts, routine) }
+
+spec fn is_well_written(blocks: [Block], routines: Int) -> Bool {
+  blocks.all(block => loops_pay(block) and calls_exist(block, routines))
+}
+
+// A routine's name, its body and its calls take fewer lines than its body would at each call.
+spec fn routine_pays(routines: [List<Block>], scripts: [List<Block>], routine: Int) -> Bool {
+  opaque
+
+  require 0 <= routine < routines.size
+
+  uses = routines.sum(body => calls(body, routine)) + scripts.sum(body => calls(body, routine))
+  1 + lines(routines[routine]) + uses < uses * lines(routines[routine])
+}
+
+pub spec fn Program.unfolds_to(self, dance: Dance) -> Bool {
+  every dancer: Dancer { unfold(@script(dancer), @phrases) == dance.track(dancer) }
+}
+
+// A routine's name takes a line. A dancer's name doesn't, since a plain list of moves has it too.
+pub spec fn Program.length(self) -> Int {
+  @routines.sum(body => 1 + lines(body)) + @scripts.sum(script => lines(script))
+}
+
+// Writes a dance with a routine for each phrase. It's none if one of them isn't worth its lines.
+pub fn Program.of(dance: Dance, phrases: [List<Move>]) -> Program? {
+  claim if result is some(program) { program.unfolds_to(dance) and program.phrases == phrases }
+  claim if result is some(program) and phrases.is_empty() { program.length() <= dance.move_count() }
+  claim if phrases.is_empty() { result is not none }
+
+  routines = List.filled_by(phrases.size, routine => write(phrases[routine], phrases[..routine]))
+  scripts = dance.tracks.map(track => write(track, phrases))
+  for routine in 0..routines.size {
+    invariant every earlier in 0..routine { routine_pays(routines, scripts, earlier) }
+
+    if not is_worth_naming(routines, scripts, routine) { return none }
+  }
+
+  Program { routines, scripts, phrases: phrases.list() }
+}
+
+fn is_worth_naming(routines: [List<Block>], scripts: [List<Block>], routine: Size) -> Bool {
+  require routine < routines.size
+  claim result == routine_pays(routines, scripts, routine)
+
+  uses = total_calls(routines, routine) + total_calls(scripts, routine)
+  body_lines = count_lines(routines[routine])
+  1 + body_lines + uses < uses * body_lines
+}
+
+fn total_calls(bodies: [List<Block>], routine: Int) -> Int {
+  claim result == bodies.sum(body => calls(body, routine))
+
+  var total = 0
+  for body in bodies { total += count_calls(body, routine) }
+
+  total
+}
+
+pub fn Program.script(self, dancer: Dancer) -> [Block] { @scripts[Int(dancer)] }
+
+pub fn Program.line_count(self) -> Int {
+  claim result == @length()
+
+  var total = 0
+  for body in @routines { total += 1 + count_lines(body) }
+  for script in @scripts { total += count_lines(script) }
+
+  total
 }
