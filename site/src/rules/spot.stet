@@ -1,0 +1,152 @@
+// Where a dancer is in the program at some beat. The highlight and the loop counts are drawn from
+// it.
+import ./blocks { Block, calls_exist, repeated, unfold, unfold_block }
+import ./moves { Dancer, Move }
+import ./program { Program }
+
+// `line` is a place in a list of blocks, and `inner` goes on inside that block. `done` is how many
+// times the loop has already been all the way round.
+pub type Spot =
+  | on_move(line: Size)
+  | in_loop(line: Size, done: Size, inner: Spot)
+  | in_call(line: Size, routine: Size, inner: Spot)
+
+pub fn Spot.line(self) -> Size {
+  match self {
+    :on_move(line) | :in_loop(line, _, _) | :in_call(line, _, _) => line
+  }
+}
+
+// The part of this spot that's in a routine's own lines, if it goes through that routine.
+pub fn Spot.within(self, routine: Int) -> Spot? {
+  match self {
+    :on_move(_) => none
+    :in_loop(_, _, inner) => inner.within(routine)
+    :in_call(_, called, inner) => if called == routine { inner } else { inner.within(routine) }
+  }
+}
+
+// The spot is on a line that says `move`, and someone who follows these blocks has done exactly
+// `beat` moves when they get to it, with the loop counts that it gives.
+pub spec fn is_reached(
+  program: Program,
+  blocks: [Block],
+  spot: Spot,
+  beat: Int,
+  move: Move,
+) -> Bool {
+  decreases depth(spot)
+
+  if spot.line() >= blocks.size { return false }
+  rest = beat - unfold(blocks[..spot.line()], program.phrases).size
+  match (spot, blocks[spot.line()]) {
+    (:on_move(_), :move(written)) => rest == 0 and written == move
+    (:in_loop(_, done, inner), :repeat(times, body)) => done < times
+      and is_reached(program, body, inner, rest - done * unfold(body, program.phrases).size, move)
+    (:in_call(_, routine, inner), :call(called)) => routine == called
+      and routine < program.routines.size
+      and is_reached(program, program.routines[routine], inner, rest, move)
+    else => false
+  }
+}
+
+spec fn depth(spot: Spot) -> Int {
+  claim result >= 0
+
+  match spot {
+    :on_move(_) => 0
+    :in_loop(_, _, inner) | :in_call(_, _, inner) => 1 + depth(inner)
+  }
+}
+
+// It's none once the dancer has finished.
+pub fn locate(program: Program, dancer: Dancer, beat: Size) -> Spot? {
+  spec moves = unfold(program.script(dancer), program.phrases)
+  claim (result is none) == (beat >= moves.size)
+  claim if result is some(spot) {
+    is_reached(program, program.script(dancer), spot, beat, moves[beat])
+  }
+
+  if beat >= beats_of(program.script(dancer), program.phrases) { return none }
+  find(program, program.script(dancer), beat)
+}
+
+fn find(program: Program, blocks: [Block], beat: Size) -> Spot {
+  proved require beat < unfold(blocks, program.phrases).size
+  claim is_reached(program, blocks, result, beat, unfold(blocks, program.phrases)[beat])
+
+  (line, rest) = line_at(blocks, program.phrases, beat)
+  match blocks[line] {
+    :move(_) => :on_move(line)
+    :repeat(times, body) => {
+      each_time = beats_of(body, program.phrases)
+      proof repeats_in_step(unfold(body, program.phrases), times, rest)
+      :in_loop(line, rest / each_time, find(program, body, rest % each_time))
+    }
+    :call(routine) => {
+      proof routine_means_phrase(program, routine)
+      :in_call(line, routine, find(program, program.routines[routine], rest))
+    }
+  }
+}
+
+// The line that a beat falls in, and how many of that line's own beats come before it.
+fn line_at(blocks: [Block], phrases: [List<Move>], beat: Size) -> (Size, Size) {
+  proved require beat < unfold(blocks, phrases).size
+  claim result.0 < blocks.size and result.1 == beat - unfold(blocks[..result.0], phrases).size
+  claim unfold_block(blocks[result.0], phrases).get(result.1) == unfold(blocks, phrases)[beat]
+
+  var rest = beat
+  for line, block in blocks {
+    invariant rest == beat - unfold(blocks[..line], phrases).size
+
+    beats = block_beats(block, phrases)
+    if rest < beats { return (line, rest) }
+    rest -= beats
+  }
+
+  never
+}
+
+pub fn beats_of(blocks: [Block], phrases: [List<Move>]) -> Size {
+  claim result == unfold(blocks, phrases).size
+
+  var beats = 0
+  for block in blocks { beats += block_beats(block, phrases) }
+
+  beats
+}
+
+pub fn block_beats(block: Block, phrases: [List<Move>]) -> Size {
+  claim result == unfold_block(block, phrases).size
+
+  match block {
+    :move(_) => 1
+    :repeat(times, body) => times * beats_of(body, phrases)
+    :call(routine) => phrases[routine].size
+  }
+}
+
+proof fn repeats_in_step(moves: [Move], times: Int, at: Int) {
+  require 0 <= at < repeated(moves, times).size
+  claim moves.size > 0 and at / moves.size < times
+  claim repeated(moves, times)[at] == moves[at % moves.size]
+}
+
+proof fn routine_means_phrase(program: Program, routine: Size) {
+  require routine < program.routines.size
+  claim unfold(program.routines[routine], program.phrases) == program.phrases[routine]
+
+  ignores_later_phrases(program.routines[routine], program.phrases, routine)
+}
+
+proof fn ignores_later_phrases(blocks: [Block], phrases: [List<Move>], known: Size) {
+  require known <= phrases.size and blocks.all(block => calls_exist(block, known))
+  claim unfold(blocks, phrases[..known]) == unfold(blocks, phrases)
+
+  prove every block in blocks {
+    unfold_block(block, phrases[..known]) == unfold_block(block, phrases)
+  } by {
+    if block is :repeat(_, body) { ignores_later_phrases(body, phrases, known) }
+  }
+}
