@@ -1,0 +1,52 @@
+// Points out near repeats, where changing one move would make the program much shorter.
+import ./change { Change }
+import ./dance { Dance }
+import ./fold { fold }
+import ./near_repeats
+
+pub const least_saving = 3
+const most_hints = 3
+
+pub data Hint { change: Change, lines_saved: Int }
+
+// The hints for different places, with the one that saves the most first.
+pub fn hints_for(dance: Dance) -> List<Hint> {
+  claim every hint in result { is_true(hint, dance) and hint.lines_saved >= 3 }
+
+  var hints = List<Hint>()
+  program = fold(dance)
+  lines_now = program.line_count()
+  for change in near_repeats.likely_changes(dance, program.phrases) {
+    changed = change.applied_to(dance) else continue
+    lines_saved = lines_now - fold(changed).line_count()
+    if lines_saved >= least_saving { hints.push(Hint { change, lines_saved }) }
+  }
+
+  best_of(hints)
+}
+
+// Making the change would shorten the program by just as many lines as the hint says.
+spec fn is_true(hint: Hint, dance: Dance) -> Bool {
+  hint.change.applied_to(dance) is some(changed)
+    and fold(changed).length() == fold(dance).length() - hint.lines_saved
+}
+
+// One slip can often be mended in several ways. In a tie a swap is best, since the moves after it
+// keep their beats. After that it's the latest, since the first copy is likely the one that's
+// meant.
+fn best_of(hints: [Hint]) -> List<Hint> {
+  claim every hint in result { hints.has(hint) }
+
+  var kept = List<Hint>()
+  for hint in hints.sorted_by(rank) {
+    if kept.size < most_hints and not kept.any(other => other.change.is_beside(hint.change)) {
+      kept.push(hint)
+    }
+  }
+
+  kept
+}
+
+fn rank(hint: Hint) -> (Int, Bool, Int) {
+  (-hint.lines_saved, hint.change.fix is not :swap(_), -hint.change.beat)
+}
