@@ -40,6 +40,8 @@ pub fn Dance.moves_in(self, stretch: Stretch) -> [Move] {
   @track(stretch.dancer)[stretch.from..stretch.to]
 }
 
+pub fn Dance.end_of(self, dancer: Dancer) -> Stretch { Stretch.gap(dancer, @track(dancer).size) }
+
 // The dance lasts as long as its longest track.
 pub fn Dance.beats(self) -> Size { @tracks.map(track => track.size).max() else 0 }
 

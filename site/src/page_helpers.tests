@@ -1,0 +1,21 @@
+// Ways to work the page and to read it back, which the page tests share.
+import test_tabs { BrowserTab, css, open_tab }
+import ./rules/moves { Dancer, Move, spell, spelled }
+
+pub fn blank_page() -> BrowserTab { open_tab("/") }
+
+// Taps the moves in the palette, which add them to the end of a dancer's track.
+pub fn tap_in(tab: BrowserTab, dancer: Dancer, letters: Str) {
+  tab.click("Add moves to {dancer.label}")
+  for move in spelled(letters) { tab.click("Add {move.label}") }
+}
+
+// The letters of the tiles on a track.
+pub fn track(tab: BrowserTab, dancer: Dancer) -> Text {
+  tiles = "#lane-{dancer.name} .tile"
+  spell(List.filled_by(tab.count(css(tiles)), at => {
+    label = tab.attribute(css("{tiles}:nth-child({at + 1})"), "aria-label") else ""
+    Move.all.first_where(move => label == "{dancer.label}, beat {at + 1}: {move.label}")
+      else panic("a tile has no move")
+  }))
+}

@@ -1,0 +1,50 @@
+// What the palette, the tools and the keys do to the timeline.
+import widgets/toasts
+import ../rules/dance { Stretch, max_beats }
+import ../rules/draft { Draft }
+import ../rules/moves { Dancer, Move }
+import ./studio
+
+pub live has_selection = studio.selection.size() > 0
+pub live can_remove = studio.selection.to > 0
+
+pub fn add(moves: [Move]) { attempt(studio.draft.added(moves)) }
+
+pub fn do_again() { attempt(studio.draft.doubled()) }
+
+// Each selected move becomes this one, so the moves after them keep their beats.
+pub fn swap_for(move: Move) {
+  attempt(studio.draft.replaced(studio.selection, List.filled(studio.selection.size(), move)))
+}
+
+pub fn remove() {
+  if studio.draft.removed() is some(edited) { studio.accept(edited) }
+}
+
+pub fn pick(stretch: Stretch) { studio.select(stretch) }
+
+pub fn pick_end(dancer: Dancer) { studio.select(studio.dance.end_of(dancer)) }
+
+// Stretches the selection to take in a beat, if that's on the same track.
+pub fn extend_to(dancer: Dancer, beat: Size) {
+  now = studio.selection
+  if dancer != now.dancer { return pick(Stretch.beat(dancer, beat)) }
+  studio.select(Stretch { dancer, from: min(now.from, beat), to: max(now.to, beat + 1) })
+}
+
+fn attempt(edited: Draft?) {
+  draft = edited else return say_full()
+  studio.accept(draft)
+}
+
+// It's said once, however many times a child presses in the meantime.
+action say_full() {
+  skip if running
+
+  toasts.show(
+    "That won't fit. A track has room for {max_beats} moves.",
+    kind: :warning,
+    duration: 4s,
+  )
+  await sleep(4s)
+}

@@ -1,0 +1,22 @@
+// The dance that's open, and its history.
+import extra/undo
+import ../rules/dance { Dance, Stretch }
+import ../rules/draft { Draft }
+
+pub var draft = Draft(Dance())
+pub var history = undo.History<Draft>.new(max_steps: 200)
+
+pub live dance = @draft.dance
+pub live selection = @draft.selection
+
+pub fn select(stretch: Stretch) { @draft.select(stretch) }
+
+// An edit that leaves the dance as it was isn't a step to undo.
+pub fn accept(edited: Draft) {
+  if edited.dance != @draft.dance { @history.record(@draft) }
+  @draft = edited
+}
+
+pub fn undo_edit() { @history.undo(edit @draft) }
+
+pub fn redo_edit() { @history.redo(edit @draft) }

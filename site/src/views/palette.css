@@ -1,0 +1,38 @@
+.palette { display: flex; flex-wrap: wrap; gap: 6px }
+
+.piece {
+  display: grid;
+  place-items: center;
+  align-content: center;
+  gap: 1px;
+  min-width: 66px;
+  height: 54px;
+  padding: 0 6px;
+  border-radius: 12px;
+  background: var(--fill);
+  box-shadow: inset 0 -4px 0 rgb(0 0 0 / 0.16);
+  color: var(--ink);
+  font-size: 0.75rem;
+  font-weight: 700;
+  white-space: nowrap;
+  cursor: grab;
+  user-select: none;
+  transition: translate 0.1s;
+}
+
+.piece:hover { translate: 0 -2px }
+.piece:active { translate: 0 1px }
+.piece :global(svg) { width: 24px; height: 24px }
+
+.tools { display: flex; margin-inline-start: auto }
+
+.tool {
+  flex-direction: column;
+  gap: 2px;
+  height: 54px;
+  padding: 0 10px;
+  font-size: 0.75rem;
+  font-weight: 700;
+}
+
+.tool :global(svg) { width: 20px; height: 20px }

@@ -1,0 +1,77 @@
+.track { display: flex }
+
+.name-cell {
+  position: sticky;
+  left: 0;
+  z-index: 5;
+  flex: none;
+  width: var(--name-width);
+  padding: 5px 12px 0 0;
+  background: var(--card);
+}
+
+.name {
+  display: flex;
+  align-items: center;
+  gap: 4px;
+  width: 100%;
+  height: 42px;
+  padding: 0 6px;
+  border-radius: 12px;
+  font-weight: 800;
+}
+
+.name[aria-pressed="true"] { background: color-mix(in srgb, var(--coat) 28%, transparent); box-shadow: inset 0 0 0 2px var(--coat) }
+
+/* The empty slots are drawn by the background, so that the lane is one thing to tap. */
+.lane {
+  position: relative;
+  display: flex;
+  width: calc(var(--beats) * var(--cell));
+  min-height: 52px;
+  padding-top: 6px;
+  background: radial-gradient(circle, var(--border) 3px, transparent 4px) 0 6px / var(--cell) 40px repeat-x;
+}
+
+.tile {
+  position: relative;
+  display: grid;
+  place-items: center;
+  flex: none;
+  width: calc(var(--cell) - 4px);
+  height: 40px;
+  margin: 0 2px;
+  padding: 0 0 3px;
+  border-radius: 9px;
+  background: var(--fill);
+  box-shadow: inset 0 -3px 0 rgb(0 0 0 / 0.16);
+  color: var(--ink);
+  cursor: grab;
+}
+
+.tile :global(svg) { width: 21px; height: 21px }
+.tile[aria-pressed="true"] { outline: 2.5px solid var(--foreground); outline-offset: -1px }
+
+.caret {
+  position: absolute;
+  top: 4px;
+  left: calc(var(--at) * var(--cell) - 2px);
+  width: 4px;
+  height: 44px;
+  border-radius: 2px;
+  background: var(--primary);
+  pointer-events: none;
+  animation: blink 1.2s ease-in-out infinite;
+}
+
+@keyframes blink { 50% { opacity: 0.25 } }
+
+.invitation {
+  align-self: start;
+  margin: 0 0 0 8px;
+  padding: 0 14px 0 6px;
+  background: var(--card);
+  color: var(--muted-foreground);
+  line-height: 40px;
+  pointer-events: none;
+}

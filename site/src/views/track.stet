@@ -1,0 +1,65 @@
+// One dancer's row of the timeline.
+import ../rules/dance { Stretch }
+import ../rules/moves { Dancer, Move }
+import ../state/editing
+import ../state/studio
+import ./move_icon { MoveIcon }
+
+pub view Track(dancer: Dancer) {
+  live moves = studio.dance.track(dancer).list()
+  live is_chosen = studio.selection.dancer == dancer
+
+  <div
+    id="track-{dancer.name}"
+    class="track dancer-{dancer.name}"
+    role="group"
+    aria-label="{dancer.label}'s track"
+  >
+    <div class="name-cell">
+      <button
+        class="plain name"
+        aria-label="Add moves to {dancer.label}"
+        aria-pressed={@is_chosen}
+        on.click={editing.pick_end(dancer)}
+      >
+        {dancer.label}
+      </button>
+    </div>
+    <div
+      id="lane-{dancer.name}"
+      class="lane"
+      on.click={if event.target_is_self { editing.pick_end(dancer) }}
+    >
+      for beat, move in @moves key beat { <Tile dancer={dancer} beat={beat} move={move}/> }
+      if @moves.is_empty() {
+        <p class="invitation">
+          if @is_chosen {
+            "Tap a move above, or drag one here."
+          } else {
+            "{dancer.label} has no moves yet."
+          }
+        </p>
+      }
+      if @is_chosen {
+        <div id="caret" class="caret" style.--at={studio.selection.to}></div>
+      }
+    </div>
+  </div>
+}
+
+view Tile(dancer: Dancer, beat: Size, move: Move) {
+  <button
+    class="plain tile move-{move.name}"
+    aria-label="{dancer.label}, beat {beat + 1}: {move.label}"
+    aria-pressed={studio.selection.has(dancer, beat)}
+    on.click={
+      if event.shift {
+        editing.extend_to(dancer, beat)
+      } else {
+        editing.pick(Stretch.beat(dancer, beat))
+      }
+    }
+  >
+    <MoveIcon move={move}/>
+  </button>
+}
