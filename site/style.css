@@ -10,6 +10,7 @@
 
   /* Pieces are bright in both light and dark, so what's written on them is always this color. */
   --ink: #251a45;
+  --loop: light-dark(#4b36a8, #624bd0);
 
   /* A beat's width on the timeline, and the width of the names beside it. */
   --cell: 40px;
@@ -30,6 +31,12 @@ body { background: var(--paper) }
 .dancer-pip { --coat: #ff9a3d }
 .dancer-bo { --coat: #5fcf6b }
 .dancer-luna { --coat: #8fb4ff }
+
+/* Routines take turns at these colors. */
+.tint-0 { --tint: #c22a78 }
+.tint-1 { --tint: #0b7f78 }
+.tint-2 { --tint: #b8500c }
+.tint-3 { --tint: #1c6bc4 }
 
 .swatch {
   display: inline-grid;

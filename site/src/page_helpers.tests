@@ -19,3 +19,8 @@ pub fn track(tab: BrowserTab, dancer: Dancer) -> Text {
       else panic("a tile has no move")
   }))
 }
+
+// The lines of a script or a routine, such as "script-pip" or "routine-0", from top to bottom.
+pub fn lines_of(tab: BrowserTab, id: Str) -> Text { tab.texts(css("#{id} .words")).join(", ") }
+
+pub fn score(tab: BrowserTab) -> Text { tab.texts(css("#score")).join("") }

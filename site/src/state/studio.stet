@@ -1,13 +1,17 @@
-// The dance that's open, and its history.
+// The dance that's open, its history, and the program that it folds into.
 import extra/undo
 import ../rules/dance { Dance, Stretch }
 import ../rules/draft { Draft }
+import ../rules/fold { fold }
+import ../rules/names { name_routines }
 
 pub var draft = Draft(Dance())
 pub var history = undo.History<Draft>.new(max_steps: 200)
 
 pub live dance = @draft.dance
 pub live selection = @draft.selection
+pub live program = fold(@dance)
+pub live routine_names = name_routines(@program.phrases)
 
 pub fn select(stretch: Stretch) { @draft.select(stretch) }
 

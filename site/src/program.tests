@@ -1,0 +1,37 @@
+import test_tabs { css }
+import ./page_helpers { blank_page, lines_of, score, tap_in }
+
+with test_tabs
+
+test "a loop appears at the third hop, and goes when that's removed" {
+  tab = blank_page()
+  expect score(tab) == "0 moves in 0 lines"
+  tap_in(tab, :pip, "hh")
+  expect lines_of(tab, "script-pip") == "hop, hop" and score(tab) == "2 moves in 2 lines"
+  tab.click("Add hop")
+  expect lines_of(tab, "script-pip") == "repeat 3, hop" and score(tab) == "3 moves in 2 lines"
+  tab.click("Remove")
+  expect lines_of(tab, "script-pip") == "hop, hop"
+}
+
+test "loops are drawn inside one another" {
+  tab = blank_page()
+  tap_in(tab, :bo, "sssr sssr c")
+  expect lines_of(tab, "script-bo") == "repeat 2, repeat 3, step, turn right, clap"
+  expect tab.texts(css(".loop > ol .words")) == ["repeat 3", "step", "turn right"]
+  expect tab.texts(css(".loop .loop > ol .words")) == ["step"]
+  expect score(tab) == "9 moves in 5 lines"
+}
+
+test "moves that two dancers share get a name once that's shorter" {
+  tab = blank_page()
+  tap_in(tab, :pip, "hshc")
+  tap_in(tab, :luna, "whsh")
+  expect tab.is_visible("No routines yet") and score(tab) == "8 moves in 8 lines"
+  tab.click("Add clap")
+  expect tab.texts(css(".routine h3")) == ["Boing"] and not tab.is_visible("No routines yet")
+  expect lines_of(tab, "routine-0") == "hop, step, hop, clap"
+  expect lines_of(tab, "script-pip") == "do Boing"
+    and lines_of(tab, "script-luna") == "wait, do Boing"
+  expect score(tab) == "9 moves in 8 lines"
+}

@@ -1,0 +1,36 @@
+ol { display: grid; gap: 3px; margin: 0; padding: 0; list-style: none }
+li { margin: 0; animation: appear 0.25s ease-out }
+
+@keyframes appear { from { opacity: 0; scale: 0.85 } }
+
+.line {
+  position: relative;
+  display: flex;
+  align-items: center;
+  gap: 5px;
+  width: 100%;
+  height: 25px;
+  padding: 0 4px 0 6px;
+  border-radius: 7px;
+  background: var(--fill);
+  color: var(--ink);
+  font-size: 0.82rem;
+  font-weight: 700;
+  white-space: nowrap;
+}
+
+.line > :global(svg) { flex: none; width: 15px; height: 15px }
+.call { background: var(--tint); color: white }
+
+.top { border-bottom-left-radius: 0; background: var(--loop); color: white }
+.loop > ol { padding: 3px 0 3px 3px; border-left: 8px solid var(--loop) }
+
+.foot {
+  display: flex;
+  align-items: center;
+  gap: 3px;
+  height: 20px;
+  padding: 0 3px 0 8px;
+  border-radius: 0 7px 7px 7px;
+  background: var(--loop);
+}

@@ -1,0 +1,72 @@
+.program { display: flex; flex-direction: column; min-height: 0; padding: 10px 12px 12px }
+.program > header { display: flex; flex-wrap: wrap; align-items: center; justify-content: space-between; gap: 0 12px; margin: 0 4px 8px }
+h2 { margin: 0; font-size: 1.05rem; font-weight: 800 }
+
+.score { display: flex; align-items: center; gap: 10px; margin: 0 }
+.score strong { color: var(--primary-text); font-size: 1.05rem; font-weight: 800 }
+.gauge { width: 110px; height: 12px; overflow: hidden; border-radius: 6px; background: var(--border) }
+.gauge span { display: block; height: 100%; border-radius: 6px; background: var(--primary); transition: width 0.4s }
+
+.pages {
+  display: grid;
+  grid-template: minmax(0, 1fr) / repeat(3, minmax(0, 1fr)) minmax(0, 2.2fr);
+  flex: 1;
+  gap: 8px;
+  min-height: 0;
+}
+
+.script {
+  display: flex;
+  flex-direction: column;
+  border-radius: 12px;
+  background: color-mix(in srgb, var(--coat) 14%, transparent);
+}
+
+h3 { display: flex; align-items: center; gap: 6px; margin: 0; font-size: 0.95rem; font-weight: 800 }
+.script h3 { height: 36px; flex: none; padding: 0 8px }
+.scroller { min-height: 0; padding: 3px 6px 8px; overflow: auto; scrollbar-width: thin }
+
+.routines {
+  display: flex;
+  flex-wrap: wrap;
+  align-items: start;
+  align-content: start;
+  gap: 8px;
+  overflow: auto;
+  scrollbar-width: thin;
+}
+
+.routine {
+  flex: 1 1 140px;
+  min-width: min-content;
+  padding: 0 6px 8px;
+  border-radius: 12px;
+  background: color-mix(in srgb, var(--tint) 12%, transparent);
+}
+
+.routine h3 {
+  height: 32px;
+  margin: 0 -6px 7px;
+  padding: 0 4px 0 10px;
+  border-radius: 12px 12px 0 0;
+  background: var(--tint);
+  color: white;
+}
+
+.note { margin: 0 2px; color: var(--muted-foreground); font-size: 0.85rem }
+
+.routines .note {
+  display: grid;
+  place-items: center;
+  align-content: center;
+  gap: 4px;
+  width: 100%;
+  height: 100%;
+  margin: 0;
+  padding: 16px 24px;
+  border: 2px dashed var(--border);
+  border-radius: 12px;
+  text-align: center;
+}
+
+.routines .note :global(svg) { width: 28px; height: 28px }

@@ -1,0 +1,67 @@
+// The program, with a column for each dancer and a card for each routine.
+import icons { Icon }
+import ../rules/moves { Dancer }
+import ../state/studio
+import ./lines { Lines }
+
+pub view ProgramPanel() {
+  <section class="panel program" aria-label="Program">
+    <header><h2>"The program"</h2><Score/></header>
+    <div class="pages">
+      for dancer in Dancer.all { <Script dancer={dancer}/> }
+      <div id="routines" class="routines">
+        for routine in 0..studio.program.routines.size { <Routine routine={routine}/> }
+        if studio.program.routines.is_empty() {
+          <p class="note">
+            <Icon name={icons.sparkles}/>
+            <strong>"No routines yet"</strong>
+            "Use the same few moves in different places, and they'll get a name."
+          </p>
+        }
+      </div>
+    </div>
+  </section>
+}
+
+view Score() {
+  live moves = studio.dance.move_count()
+  live lines = studio.program.line_count()
+
+  <p class="score">
+    <span id="score">
+      "{@moves.with_noun("move", "moves")} in " <strong>{@lines.with_noun("line", "lines")}</strong>
+    </span>
+    <span class="gauge" aria-hidden="true">
+      <span style.width="{100 * @lines / max(@moves, 1)}%"></span>
+    </span>
+  </p>
+}
+
+view Script(dancer: Dancer) {
+  live blocks = studio.program.script(dancer).list()
+
+  <section class="script dancer-{dancer.name}" aria-label="{dancer.label}'s program">
+    <h3>{dancer.label}</h3>
+    <div id="script-{dancer.name}" class="scroller">
+      if @blocks.is_empty() {
+        <p class="note">"No moves yet"</p>
+      } else {
+        <Lines blocks={@blocks}/>
+      }
+    </div>
+  </section>
+}
+
+view Routine(routine: Size) {
+  name = studio.routine_names.get(routine) else return
+  body = studio.program.routines.get(routine) else return
+
+  <section
+    id="routine-{routine}"
+    class="routine tint-{routine % 4}"
+    aria-label="The routine {name}"
+  >
+    <h3><Icon name={icons.sparkles}/>{name}</h3>
+    <Lines blocks={body}/>
+  </section>
+}
