@@ -24,3 +24,8 @@ pub fn track(tab: BrowserTab, dancer: Dancer) -> Text {
 pub fn lines_of(tab: BrowserTab, id: Str) -> Text { tab.texts(css("#{id} .words")).join(", ") }
 
 pub fn score(tab: BrowserTab) -> Text { tab.texts(css("#score")).join("") }
+
+// Drags the playhead to a time in beats, where the first beat goes from 0 to 1.
+pub fn scrub_to(tab: BrowserTab, time: F64) { tab.type("Playhead", (time * 20.0).to_fixed(0)) }
+
+pub fn beat(tab: BrowserTab) -> Text { tab.texts(css("#beat")).join("") }

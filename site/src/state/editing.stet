@@ -3,6 +3,7 @@ import widgets/toasts
 import ../rules/dance { Stretch, max_beats }
 import ../rules/draft { Draft }
 import ../rules/moves { Dancer, Move }
+import ./playback
 import ./studio
 
 pub live has_selection = studio.selection.size() > 0
@@ -18,12 +19,23 @@ pub fn swap_for(move: Move) {
 }
 
 pub fn remove() {
-  if studio.draft.removed() is some(edited) { studio.accept(edited) }
+  if studio.draft.removed() is some(edited) { apply(edited) }
 }
 
-pub fn pick(stretch: Stretch) { studio.select(stretch) }
+pub fn undo() {
+  if studio.undo_edit() { playback.show(studio.selection) }
+}
 
-pub fn pick_end(dancer: Dancer) { studio.select(studio.dance.end_of(dancer)) }
+pub fn redo() {
+  if studio.redo_edit() { playback.show(studio.selection) }
+}
+
+pub fn pick(stretch: Stretch) {
+  studio.select(stretch)
+  playback.show(stretch)
+}
+
+pub fn pick_end(dancer: Dancer) { pick(studio.dance.end_of(dancer)) }
 
 // Stretches the selection to take in a beat, if that's on the same track.
 pub fn extend_to(dancer: Dancer, beat: Size) {
@@ -34,7 +46,12 @@ pub fn extend_to(dancer: Dancer, beat: Size) {
 
 fn attempt(edited: Draft?) {
   draft = edited else return say_full()
-  studio.accept(draft)
+  apply(draft)
+}
+
+fn apply(edited: Draft) {
+  studio.accept(edited)
+  playback.show(edited.selection)
 }
 
 // It's said once, however many times a child presses in the meantime.

@@ -21,6 +21,6 @@ pub fn accept(edited: Draft) {
   @draft = edited
 }
 
-pub fn undo_edit() { @history.undo(edit @draft) }
+pub fn undo_edit() -> Bool { @history.undo(edit @draft) }
 
-pub fn redo_edit() { @history.redo(edit @draft) }
+pub fn redo_edit() -> Bool { @history.redo(edit @draft) }

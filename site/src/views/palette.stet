@@ -38,18 +38,10 @@ pub view Tools() {
     <button class="ghost tool" disabled={not editing.can_remove} on.click={editing.remove()}>
       <Icon name={icons.eraser}/>"Remove"
     </button>
-    <button
-      class="ghost tool"
-      disabled={not studio.history.can_undo()}
-      on.click={studio.undo_edit()}
-    >
+    <button class="ghost tool" disabled={not studio.history.can_undo()} on.click={editing.undo()}>
       <Icon name={icons.undo_2}/>"Undo"
     </button>
-    <button
-      class="ghost tool"
-      disabled={not studio.history.can_redo()}
-      on.click={studio.redo_edit()}
-    >
+    <button class="ghost tool" disabled={not studio.history.can_redo()} on.click={editing.redo()}>
       <Icon name={icons.redo_2}/>"Redo"
     </button>
   </div>

@@ -2,6 +2,7 @@
 import icons { Icon }
 import ../rules/moves { Dancer }
 import ../state/studio
+import ./critter { Portrait }
 import ./lines { Lines }
 
 pub view ProgramPanel() {
@@ -41,7 +42,7 @@ view Script(dancer: Dancer) {
   live blocks = studio.program.script(dancer).list()
 
   <section class="script dancer-{dancer.name}" aria-label="{dancer.label}'s program">
-    <h3>{dancer.label}</h3>
+    <h3><Portrait dancer={dancer}/>{dancer.label}</h3>
     <div id="script-{dancer.name}" class="scroller">
       if @blocks.is_empty() {
         <p class="note">"No moves yet"</p>

@@ -1,13 +1,19 @@
 // A ruler of beats, and under it a track for each dancer.
 import ../rules/dance { max_beats }
 import ../rules/moves { Dancer }
+import ../state/playback
+import ../state/studio
 import ./track { Track }
+
+// The slider stops at this many places in each beat.
+const ticks = 20
 
 pub view Timeline() {
   <div id="timeline" class="timeline">
     <div class="sheet" style.--beats={max_beats}>
       <Ruler/>
       for dancer in Dancer.all { <Track dancer={dancer}/> }
+      <div id="playhead" class="playhead" style.--time={playback.time}></div>
     </div>
   </div>
 }
@@ -17,6 +23,24 @@ view Ruler() {
     <div class="corner"></div>
     <div class="ruler">
       for beat in 1..=max_beats { <span aria-hidden="true">"{beat}"</span> }
+      <Scrubber/>
     </div>
   </div>
+}
+
+// An unseen slider lies over the ruler, so that the playhead follows a mouse, a finger or the keys.
+view Scrubber() {
+  live beats = studio.dance.beats()
+
+  <input
+    type="range"
+    aria-label="Playhead"
+    aria-valuetext={if playback.beat < @beats { "Beat {playback.beat + 1}" } else { "The end" }}
+    min="0"
+    max={max_beats * ticks}
+    value={(playback.time * F64(ticks)).round().to_int_clamped(0, max_beats * ticks)}
+    on.input={playback.scrub(F64(value) / F64(ticks))}
+    on.keydown.left.prevent={playback.scrub(playback.time.ceil() - 1.0)}
+    on.keydown.right.prevent={playback.scrub(playback.time.floor() + 1.0)}
+  />
 }

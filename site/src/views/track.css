@@ -5,8 +5,9 @@
   left: 0;
   z-index: 5;
   flex: none;
-  width: var(--name-width);
-  padding: 5px 12px 0 0;
+  width: calc(var(--name-width) - 12px);
+  margin-right: 12px;
+  padding: 5px 2px 0 0;
   background: var(--card);
 }
 

@@ -3,6 +3,7 @@ import ../rules/dance { Stretch }
 import ../rules/moves { Dancer, Move }
 import ../state/editing
 import ../state/studio
+import ./critter { Portrait }
 import ./move_icon { MoveIcon }
 
 pub view Track(dancer: Dancer) {
@@ -22,6 +23,7 @@ pub view Track(dancer: Dancer) {
         aria-pressed={@is_chosen}
         on.click={editing.pick_end(dancer)}
       >
+        <Portrait dancer={dancer}/>
         {dancer.label}
       </button>
     </div>

@@ -1,0 +1,60 @@
+// Where the moves take a dancer on the stage's squares.
+import ./moves { Dancer, Move }
+
+pub const columns = 13
+pub const rows = 7
+
+// Row 0 is at the back. These limits are what keep a dancer on the stage.
+pub type Column = Int where 0 <= it < columns
+pub type Row = Int where 0 <= it < rows
+
+// `turns` counts quarter turns to the dancer's own left, from facing the audience.
+pub data Place { column: Column, row: Row, turns: Int = 0 }
+
+pub table start_of(dancer: Dancer) -> Place {
+  :pip  => Place { column: 2, row: 3 }
+  :bo   => Place { column: 6, row: 3 }
+  :luna => Place { column: 10, row: 3 }
+}
+
+// The columns and rows that a move tries to go.
+pub fn Place.stride(self, move: Move) -> (Int, Int) {
+  (across, down) = [(0, 1), (1, 0), (0, -1), (-1, 0)][@turns.floor_mod(4)]
+  match move {
+    :step => (across, down)
+    :back => (-across, -down)
+    else => (0, 0)
+  }
+}
+
+// A dancer who steps into the edge of the stage stays where they are.
+pub fn Place.after(self, move: Move) -> Place {
+  (across, down) = @stride(move)
+  Place {
+    column: Column.of(@column + across) else @column,
+    row: Row.of(@row + down) else @row,
+    turns: match move {
+      :left => @turns + 1
+      :right => @turns - 1
+      else => @turns
+    },
+  }
+}
+
+// The dancer's place at the start of each beat, and at the end.
+pub fn route(dancer: Dancer, moves: [Move]) -> List<Place> {
+  var places: List<Place> = [start_of(dancer)]
+  for beat, move in moves { places.push(places[beat].after(move)) }
+
+  places
+}
+
+test "someone who faces the audience and turns left goes to the audience's right" {
+  expect route(:bo, [:step, :left, :step, :hop]).last() == Place { column: 7, row: 4, turns: 1 }
+  expect route(:bo, [:right, :back]).last() == Place { column: 7, row: 3, turns: -1 }
+}
+
+test "the edge of the stage stops a dancer" {
+  expect route(:pip, List.filled(5, :step)).map(place => place.row) == [3, 4, 5, 6, 6, 6]
+  expect route(:pip, [:right, :step, :step, :step]).last()?.column == 0
+}
