@@ -1,5 +1,6 @@
 // The playhead, and what moves it.
 import ../rules/dance { Stretch }
+import ../rules/marks { marks_at }
 import ../rules/pose
 import ./studio
 
@@ -21,6 +22,7 @@ live end = F64(studio.dance.beats())
 // The playhead, in beats. It stays within the dance when an edit makes that shorter.
 pub live time = min(@wanted_time, @end)
 pub live beat: Size = @time.to_int_clamped(0, studio.dance.beats())
+pub live marks = marks_at(studio.program, @beat)
 pub live is_playing = @motion == :playing
 pub live is_moving = @motion != :paused
 

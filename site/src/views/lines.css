@@ -34,3 +34,20 @@ li { margin: 0; animation: appear 0.25s ease-out }
   border-radius: 0 7px 7px 7px;
   background: var(--loop);
 }
+
+.instruction { position: relative }
+.lit .line { box-shadow: 0 0 0 2px var(--card), 0 0 0 4.5px var(--playhead); z-index: 1 }
+
+.riders { position: absolute; z-index: 2; top: -3px; right: 0; display: flex; pointer-events: none; --portrait: 25px }
+.rider { display: flex; margin-left: -6px }
+
+.count {
+  padding: 0 5px;
+  border-radius: 8px;
+  background: color-mix(in srgb, var(--coat) 75%, white);
+  color: var(--ink);
+  font-size: 0.68rem;
+  font-weight: 800;
+  line-height: 15px;
+  white-space: nowrap;
+}

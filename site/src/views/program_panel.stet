@@ -1,11 +1,23 @@
 // The program, with a column for each dancer and a card for each routine.
 import icons { Icon }
+import ../rules/marks { in_routine }
 import ../rules/moves { Dancer }
+import ../state/playback
 import ../state/studio
 import ./critter { Portrait }
+import ./follow
 import ./lines { Lines }
 
 pub view ProgramPanel() {
+  // The routines can't show everyone's line at once, so they follow the dancer who's being edited.
+  task follow_the_dancers {
+    restart on playback.marks, studio.selection.dancer
+
+    await next_draw()
+    for dancer in Dancer.all { follow.keep_in_sight("script-{dancer.name}", ".lit", 28.0) }
+    follow.keep_in_sight("routines", ".rider.dancer-{studio.selection.dancer.name}", 28.0)
+  }
+
   <section class="panel program" aria-label="Program">
     <header><h2>"The program"</h2><Score/></header>
     <div class="pages">
@@ -40,6 +52,7 @@ view Score() {
 
 view Script(dancer: Dancer) {
   live blocks = studio.program.script(dancer).list()
+  live marks = playback.marks.filter(mark => mark.dancer == dancer)
 
   <section class="script dancer-{dancer.name}" aria-label="{dancer.label}'s program">
     <h3><Portrait dancer={dancer}/>{dancer.label}</h3>
@@ -47,7 +60,7 @@ view Script(dancer: Dancer) {
       if @blocks.is_empty() {
         <p class="note">"No moves yet"</p>
       } else {
-        <Lines blocks={@blocks}/>
+        <Lines blocks={@blocks} marks={@marks}/>
       }
     </div>
   </section>
@@ -63,6 +76,6 @@ view Routine(routine: Size) {
     aria-label="The routine {name}"
   >
     <h3><Icon name={icons.sparkles}/>{name}</h3>
-    <Lines blocks={body}/>
+    <Lines blocks={body} marks={in_routine(playback.marks, routine)}/>
   </section>
 }

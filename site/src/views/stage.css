@@ -11,9 +11,10 @@
 .stage::before, .stage::after {
   content: "";
   position: absolute;
+  z-index: 1;
   top: 0;
   width: 11%;
-  height: 52%;
+  height: 44%;
   background: repeating-linear-gradient(90deg, #b3204f 0, #ec4a78 9px, #b3204f 18px);
   box-shadow: 0 2px 14px rgb(0 0 0 / 0.45);
 }
@@ -28,7 +29,7 @@
 .checkers { fill: #f6dcaa }
 .wire { fill: none; stroke: #150b3d; stroke-width: 2 }
 .bulb { opacity: 0.45; transition: opacity 0.2s }
-.bulb.lit { opacity: 1 }
+.bulb.glowing { opacity: 1 }
 
 .route, .trail { fill: none; stroke: color-mix(in srgb, var(--coat) 85%, black); stroke-linecap: round; stroke-linejoin: round }
 .route { stroke-width: 2; opacity: 0.35 }

@@ -68,7 +68,7 @@ view Scenery() {
     along = (F64(bulb.floor_mod(8)) + 0.5) / 8.0
     <circle
       class="bulb"
-      class.lit={(bulb + playback.beat) % 2 == 0}
+      class.glowing={(bulb + playback.beat) % 2 == 0}
       cx={40 * bulb + 20}
       cy={37.0 + 160.0 * along * (1.0 - along)}
       r="6"
@@ -97,7 +97,7 @@ view Performer(dancer: Dancer, pose: Pose) {
   <g
     id="performer-{dancer.name}"
     class="dancer-{dancer.name}"
-    transform="translate({at.pair()}) scale({(1.3 * at.scale).to_fixed(3)})"
+    transform="translate({at.pair()}) scale({(1.2 * at.scale).to_fixed(3)})"
   >
     <g transform="scale(1 0.55)">
       <circle class="shadow" r={25.0 - 8.0 * pose.lift}/>

@@ -3,12 +3,35 @@ import ../rules/dance { max_beats }
 import ../rules/moves { Dancer }
 import ../state/playback
 import ../state/studio
+import ./follow
 import ./track { Track }
 
 // The slider stops at this many places in each beat.
 const ticks = 20
 
+// The margin at the left clears the dancers' names, which stay put as the tracks scroll.
+fn bring_into_sight(beat: Int) {
+  follow.keep_in_sight_across(
+    "timeline",
+    ".ruler span:nth-child({min(beat + 1, max_beats)})",
+    170.0,
+    70.0,
+  )
+}
+
 pub view Timeline() {
+  task follow_the_playhead {
+    restart on playback.beat
+
+    if playback.is_moving { bring_into_sight(playback.beat) }
+  }
+
+  task follow_the_selection {
+    restart on studio.selection
+
+    bring_into_sight(studio.selection.to)
+  }
+
   <div id="timeline" class="timeline">
     <div class="sheet" style.--beats={max_beats}>
       <Ruler/>

@@ -14,6 +14,7 @@
 .name {
   display: flex;
   align-items: center;
+  justify-content: start;
   gap: 4px;
   width: 100%;
   height: 42px;
