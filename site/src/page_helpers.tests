@@ -29,3 +29,10 @@ pub fn score(tab: BrowserTab) -> Text { tab.texts(css("#score")).join("") }
 pub fn scrub_to(tab: BrowserTab, time: F64) { tab.type("Playhead", (time * 20.0).to_fixed(0)) }
 
 pub fn beat(tab: BrowserTab) -> Text { tab.texts(css("#beat")).join("") }
+
+// The beats of the selected tiles, which count from 1 as the ruler does.
+pub fn selected(tab: BrowserTab, dancer: Dancer) -> List<Int> {
+  tiles = "#lane-{dancer.name} .tile"
+  beats = List.filled_by(tab.count(css(tiles)), at => at + 1)
+  beats.filter(beat => tab.count(css("{tiles}:nth-child({beat})[aria-pressed=true]")) == 1)
+}

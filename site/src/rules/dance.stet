@@ -20,6 +20,10 @@ pub fn Stretch.beat(dancer: Dancer, at: Size) -> Stretch {
   Stretch { dancer, from: at, to: at + 1 }
 }
 
+pub fn Stretch.of_size(dancer: Dancer, from: Size, size: Size) -> Stretch {
+  Stretch { dancer, from, to: from + size }
+}
+
 pub fn Stretch.size(self) -> Size { @to - @from }
 
 pub fn Stretch.has(self, dancer: Dancer, beat: Int) -> Bool {

@@ -11,7 +11,9 @@ pub var history = undo.History<Draft>.new(max_steps: 200)
 pub live dance = @draft.dance
 pub live selection = @draft.selection
 pub live program = fold(@dance)
-pub live routine_names = name_routines(@program.phrases)
+live routine_names = name_routines(@program.phrases)
+
+pub fn name_of(routine: Size) -> Text { @routine_names[routine] }
 
 pub fn select(stretch: Stretch) { @draft.select(stretch) }
 

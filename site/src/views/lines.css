@@ -7,9 +7,11 @@ li { margin: 0; animation: appear 0.25s ease-out }
   position: relative;
   display: flex;
   align-items: center;
+  justify-content: start;
   gap: 5px;
   width: 100%;
   height: 25px;
+  min-height: 0;
   padding: 0 4px 0 6px;
   border-radius: 7px;
   background: var(--fill);

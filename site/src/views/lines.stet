@@ -1,35 +1,42 @@
 // Draws a list of blocks as instructions, with each loop wrapped round its body. The lines that the
-// dancers are on light up.
+// dancers are on light up, and tapping a line selects its moves on the timeline.
 import icons { Icon }
 import ../rules/blocks { Block }
+import ../rules/dance { Stretch }
 import ../rules/marks { Mark, in_body, loop_counts, on_line }
+import ../rules/spans { stretch_of_line }
+import ../state/editing
 import ../state/studio
 import ./critter { Portrait }
 import ./move_icon { MoveIcon }
 
-pub view Lines(blocks: [Block], marks: [Mark]) {
+// `start` is where these blocks are first done on the timeline.
+pub view Lines(blocks: [Block], marks: [Mark], start: Stretch) {
   <ol>
     for line, block in blocks key line {
+      here = on_line(marks, line)
+      stretch = stretch_of_line(studio.program, blocks, line, start)
       if block is :repeat(times, body) {
-        <Loop times={times} body={body} marks={on_line(marks, line)}/>
+        <Loop times={times} body={body} marks={here} stretch={stretch}/>
       } else {
-        <Instruction block={block} marks={on_line(marks, line)}/>
+        <Instruction block={block} marks={here} on.pick={editing.pick(stretch)}/>
       }
     }
   </ol>
 }
 
-view Instruction(block: Block, marks: [Mark]) {
-  <li class="instruction" class.lit={not marks.is_empty()}>
+view Instruction(block: Block, marks: [Mark], on.pick) {
+  is_lit = not marks.is_empty()
+
+  <li class="instruction" class.lit={is_lit}>
     if block is :move(move) {
-      <div class="line move-{move.name}" aria-current={not marks.is_empty()}>
+      <button class="plain line move-{move.name}" aria-current={is_lit} on.click={on.pick()}>
         <MoveIcon move={move}/><span class="words">{move.label}</span>
-      </div>
+      </button>
     } else if block is :call(routine) {
-      <div class="line call tint-{routine % 4}" aria-current={not marks.is_empty()}>
-        <Icon name={icons.sparkles}/>
-        <span class="words">"do {studio.routine_names.get(routine) else ""}"</span>
-      </div>
+      <button class="plain line call tint-{routine % 4}" aria-current={is_lit} on.click={on.pick()}>
+        <Icon name={icons.sparkles}/><span class="words">"do {studio.name_of(routine)}"</span>
+      </button>
     }
     <span class="riders">
       for mark in marks key mark.dancer {
@@ -45,12 +52,12 @@ view Instruction(block: Block, marks: [Mark]) {
   </li>
 }
 
-view Loop(times: Size, body: [Block], marks: [Mark]) {
+view Loop(times: Size, body: [Block], marks: [Mark], stretch: Stretch) {
   <li class="loop">
-    <div class="line top">
+    <button class="plain line top" on.click={editing.pick(stretch)}>
       <Icon name={icons.repeat}/><span class="words">"repeat {times}"</span>
-    </div>
-    <Lines blocks={body} marks={in_body(marks)}/>
+    </button>
+    <Lines blocks={body} marks={in_body(marks)} start={stretch}/>
     <div class="foot">
       for (dancer, count) in loop_counts(marks) key dancer {
         <span

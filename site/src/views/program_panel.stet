@@ -1,5 +1,7 @@
 // The program, with a column for each dancer and a card for each routine.
 import icons { Icon }
+import ../rules/dance { Stretch }
+import ../rules/spans { first_use }
 import ../rules/marks { in_routine }
 import ../rules/moves { Dancer }
 import ../state/playback
@@ -60,15 +62,16 @@ view Script(dancer: Dancer) {
       if @blocks.is_empty() {
         <p class="note">"No moves yet"</p>
       } else {
-        <Lines blocks={@blocks} marks={@marks}/>
+        <Lines blocks={@blocks} marks={@marks} start={Stretch.gap(dancer, 0)}/>
       }
     </div>
   </section>
 }
 
 view Routine(routine: Size) {
-  name = studio.routine_names.get(routine) else return
   body = studio.program.routines.get(routine) else return
+  start = first_use(studio.program, routine, studio.selection.dancer) else return
+  name = studio.name_of(routine)
 
   <section
     id="routine-{routine}"
@@ -76,6 +79,6 @@ view Routine(routine: Size) {
     aria-label="The routine {name}"
   >
     <h3><Icon name={icons.sparkles}/>{name}</h3>
-    <Lines blocks={body} marks={in_routine(playback.marks, routine)}/>
+    <Lines blocks={body} marks={in_routine(playback.marks, routine)} start={start}/>
   </section>
 }

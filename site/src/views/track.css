@@ -30,9 +30,9 @@
   position: relative;
   display: flex;
   width: calc(var(--beats) * var(--cell));
-  min-height: 52px;
+  height: 72px;
   padding-top: 6px;
-  background: radial-gradient(circle, var(--border) 3px, transparent 4px) 0 6px / var(--cell) 40px repeat-x;
+  background: radial-gradient(circle, var(--border) 3px, transparent 4px) 0 6px / var(--cell) 36px repeat-x;
 }
 
 .tile {
@@ -41,7 +41,7 @@
   place-items: center;
   flex: none;
   width: calc(var(--cell) - 4px);
-  height: 40px;
+  height: 36px;
   margin: 0 2px;
   padding: 0 0 3px;
   border-radius: 9px;
@@ -59,7 +59,7 @@
   top: 4px;
   left: calc(var(--at) * var(--cell) - 2px);
   width: 4px;
-  height: 44px;
+  height: 40px;
   border-radius: 2px;
   background: var(--primary);
   pointer-events: none;
@@ -74,6 +74,6 @@
   padding: 0 14px 0 6px;
   background: var(--card);
   color: var(--muted-foreground);
-  line-height: 40px;
+  line-height: 36px;
   pointer-events: none;
 }

@@ -3,6 +3,7 @@ import ../rules/dance { Stretch }
 import ../rules/moves { Dancer, Move }
 import ../state/editing
 import ../state/studio
+import ./bands { Bands }
 import ./critter { Portrait }
 import ./move_icon { MoveIcon }
 
@@ -33,6 +34,7 @@ pub view Track(dancer: Dancer) {
       on.click={if event.target_is_self { editing.pick_end(dancer) }}
     >
       for beat, move in @moves key beat { <Tile dancer={dancer} beat={beat} move={move}/> }
+      <Bands dancer={dancer}/>
       if @moves.is_empty() {
         <p class="invitation">
           if @is_chosen {
