@@ -2,9 +2,12 @@ import widgets/toasts
 import widgets/tooltips
 import ./views/palette { Palette, Tools }
 import ./views/program_panel { ProgramPanel }
+import ./views/scrolling { BrowserScrolling, Scrolling }
 import ./views/stage { Stage }
 import ./views/timeline { Timeline }
 import ./views/transport { Transport }
+
+with Scrolling = BrowserScrolling {}
 
 view Page() {
   <div class="studio">

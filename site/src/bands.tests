@@ -1,7 +1,8 @@
 import test_tabs { css, wait }
-import ./page_helpers { blank_page, lines_of, scrub_to, selected, tap_in }
+import ./page_helpers { NoScrolling, blank_page, lines_of, scrub_to, selected, tap_in }
+import ./views/scrolling { Scrolling }
 
-with test_tabs
+with test_tabs, Scrolling = NoScrolling {}
 
 test "bands count a loop's rounds and name a routine, and light up under the playhead" {
   tab = blank_page()

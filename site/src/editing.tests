@@ -1,7 +1,8 @@
 import test_tabs { css }
-import ./page_helpers { blank_page, tap_in, track }
+import ./page_helpers { NoScrolling, blank_page, tap_in, track }
+import ./views/scrolling { Scrolling }
 
-with test_tabs
+with test_tabs, Scrolling = NoScrolling {}
 
 test "tapped moves go on the chosen dancer's track" {
   tab = blank_page()

@@ -1,7 +1,8 @@
 import test_tabs { BrowserTab, css, wait }
-import ./page_helpers { beat, blank_page, lines_of, scrub_to, tap_in }
+import ./page_helpers { NoScrolling, beat, blank_page, lines_of, scrub_to, tap_in }
+import ./views/scrolling { Scrolling }
 
-with test_tabs
+with test_tabs, Scrolling = NoScrolling {}
 
 // The lines that a dancer is on, in their script and then in the routines.
 fn lit_for(tab: BrowserTab, name: Str) -> List<Text> {

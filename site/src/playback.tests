@@ -1,7 +1,8 @@
 import test_tabs { BrowserTab, css, wait }
-import ./page_helpers { beat, blank_page, scrub_to, tap_in }
+import ./page_helpers { NoScrolling, beat, blank_page, scrub_to, tap_in }
+import ./views/scrolling { Scrolling }
 
-with test_tabs
+with test_tabs, Scrolling = NoScrolling {}
 
 fn position(tab: BrowserTab, name: Str) -> Text {
   (tab.attribute(css("#performer-{name}"), "transform") else "").cut(' ').0

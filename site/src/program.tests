@@ -1,7 +1,8 @@
 import test_tabs { css }
-import ./page_helpers { blank_page, lines_of, score, tap_in }
+import ./page_helpers { NoScrolling, blank_page, lines_of, score, tap_in }
+import ./views/scrolling { Scrolling }
 
-with test_tabs
+with test_tabs, Scrolling = NoScrolling {}
 
 test "a loop appears at the third hop, and goes when that's removed" {
   tab = blank_page()

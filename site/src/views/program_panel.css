@@ -9,7 +9,7 @@ h2 { margin: 0; font-size: 1.05rem; font-weight: 800 }
 
 .pages {
   display: grid;
-  grid-template: minmax(0, 1fr) / repeat(3, minmax(0, 1fr)) minmax(0, 2.2fr);
+  grid-template: minmax(0, 1fr) / repeat(3, minmax(128px, 1fr)) minmax(0, 1.8fr);
   flex: 1;
   gap: 8px;
   min-height: 0;

@@ -7,7 +7,7 @@ import ../rules/moves { Dancer }
 import ../state/playback
 import ../state/studio
 import ./critter { Portrait }
-import ./follow
+import ./scrolling { Scrolling }
 import ./lines { Lines }
 
 pub view ProgramPanel() {
@@ -16,8 +16,8 @@ pub view ProgramPanel() {
     restart on playback.marks, studio.selection.dancer
 
     await next_draw()
-    for dancer in Dancer.all { follow.keep_in_sight("script-{dancer.name}", ".lit", 28.0) }
-    follow.keep_in_sight("routines", ".rider.dancer-{studio.selection.dancer.name}", 28.0)
+    for dancer in Dancer.all { Scrolling.follow_down("script-{dancer.name}", ".lit") }
+    Scrolling.follow_down("routines", ".rider.dancer-{studio.selection.dancer.name}")
   }
 
   <section class="panel program" aria-label="Program">

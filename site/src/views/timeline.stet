@@ -3,33 +3,30 @@ import ../rules/dance { max_beats }
 import ../rules/moves { Dancer }
 import ../state/playback
 import ../state/studio
-import ./follow
+import ./scrolling { Scrolling }
 import ./track { Track }
+
+// The tracks mustn't scroll under a pointer that's holding the playhead, or it would run away.
+var is_scrubbing = false
 
 // The slider stops at this many places in each beat.
 const ticks = 20
 
-// The margin at the left clears the dancers' names, which stay put as the tracks scroll.
 fn bring_into_sight(beat: Int) {
-  follow.keep_in_sight_across(
-    "timeline",
-    ".ruler span:nth-child({min(beat + 1, max_beats)})",
-    170.0,
-    70.0,
-  )
+  Scrolling.follow_across("timeline", ".ruler span:nth-child({min(beat + 1, max_beats)})")
 }
 
 pub view Timeline() {
   task follow_the_playhead {
     restart on playback.beat
 
-    if playback.is_moving { bring_into_sight(playback.beat) }
+    if not @is_scrubbing { bring_into_sight(playback.beat) }
   }
 
   task follow_the_selection {
     restart on studio.selection
 
-    bring_into_sight(studio.selection.to)
+    if studio.selection.size() <= 1 { bring_into_sight(studio.selection.from) }
   }
 
   <div id="timeline" class="timeline">
@@ -62,6 +59,9 @@ view Scrubber() {
     min="0"
     max={max_beats * ticks}
     value={(playback.time * F64(ticks)).round().to_int_clamped(0, max_beats * ticks)}
+    on.pointerdown={@is_scrubbing = true}
+    on.pointerup={@is_scrubbing = false}
+    on.pointercancel={@is_scrubbing = false}
     on.input={playback.scrub(F64(value) / F64(ticks))}
     on.keydown.left.prevent={playback.scrub(playback.time.ceil() - 1.0)}
     on.keydown.right.prevent={playback.scrub(playback.time.floor() + 1.0)}
