@@ -1,5 +1,7 @@
 import widgets/toasts
 import widgets/tooltips
+import ./state/carrying
+import ./views/ghost { Ghost }
 import ./views/palette { Palette, Tools }
 import ./views/program_panel { ProgramPanel }
 import ./views/scrolling { BrowserScrolling, Scrolling }
@@ -10,7 +12,11 @@ import ./views/transport { Transport }
 with Scrolling = BrowserScrolling {}
 
 view Page() {
-  <div class="studio">
+  <div
+    class="studio"
+    on.keydown.escape={carrying.cancel()}
+    on.touchmove={if carrying.drag.is_lifted { event.prevent_default() }}
+  >
     <header class="top"><h1>"From Timeline to Loops"</h1></header>
     <main class="rooms">
       <section class="theater" aria-label="Stage"><Stage/><Transport/></section>
@@ -20,6 +26,7 @@ view Page() {
         <Timeline/>
       </section>
     </main>
+    if carrying.cargo is not none { <Ghost/> }
     <toasts.ToastList/>
     <tooltips.Tooltips/>
   </div>

@@ -13,10 +13,11 @@ pub NoScrolling is Scrolling {
 
 pub fn blank_page() -> BrowserTab { open_tab("/") }
 
-// Taps the moves in the palette, which add them to the end of a dancer's track.
+// Adds moves from the palette to the end of a dancer's track. It presses them by the keyboard,
+// since a pointer might start a drag, which takes a real browser.
 pub fn tap_in(tab: BrowserTab, dancer: Dancer, letters: Str) {
   tab.click("Add moves to {dancer.label}")
-  for move in spelled(letters) { tab.click("Add {move.label}") }
+  for move in spelled(letters) { tab.press_in("Add {move.label}", "enter") }
 }
 
 // The letters of the tiles on a track.

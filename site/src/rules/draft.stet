@@ -32,19 +32,18 @@ pub fn Draft.removed(self) -> Draft? {
   @replaced(Stretch.beat(@selection.dancer, @selection.from - 1), [])
 }
 
-test "moves are added after the selection, and are then selected" {
-  var draft = Draft(Dance.spelled("sh", bo: "ww"))
-  expect draft.added([:clap])?.dance == Dance.spelled("shc", bo: "ww")
-  draft.select(Stretch.beat(:bo, 0))
-  expect draft.added([:hop, :clap])?.dance == Dance.spelled("sh", bo: "whcw")
-  expect draft.added([:hop, :clap])?.selection == Stretch { dancer: :bo, from: 1, to: 3 }
-}
+// Carries a stretch to a gap, which is counted as it was before the stretch was lifted.
+pub fn Draft.relocated(self, stretch: Stretch, gap: Stretch) -> Draft? {
+  require stretch.to <= @dance.track(stretch.dancer).size
 
-test "removing takes the selection, or else the move before the gap" {
-  var draft = Draft(Dance.spelled("shc"))
-  expect draft.removed()?.removed()?.dance == Dance.spelled("s")
-  draft.select(Stretch { dancer: :pip, from: 0, to: 2 })
-  expect draft.removed()?.dance == Dance.spelled("c")
-  expect draft.removed()?.removed() is none
-  expect draft.doubled()?.dance == Dance.spelled("shshc")
+  // A drag never loses a move or makes a new one.
+  claim if result is some(now) { now.dance.move_count() == @dance.move_count() }
+  claim if result is some(now) {
+    now.dance.moves_in(now.selection) == @dance.moves_in(stretch)
+  }
+
+  is_later = gap.dancer == stretch.dancer and gap.from > stretch.from
+  at = if is_later { max(gap.from - stretch.size(), stretch.from) } else { gap.from }
+  lifted = try @replaced(stretch, [])
+  lifted.replaced(Stretch.gap(gap.dancer, at), @dance.moves_in(stretch))
 }

@@ -11,6 +11,12 @@ pub live can_remove = studio.selection.to > 0
 
 pub fn add(moves: [Move]) { attempt(studio.draft.added(moves)) }
 
+pub fn insert(gap: Stretch, moves: [Move]) { attempt(studio.draft.replaced(gap, moves)) }
+
+pub fn relocate(stretch: Stretch, gap: Stretch) { attempt(studio.draft.relocated(stretch, gap)) }
+
+pub fn take_off(stretch: Stretch) { attempt(studio.draft.replaced(stretch, [])) }
+
 pub fn do_again() { attempt(studio.draft.doubled()) }
 
 // Each selected move becomes this one, so the moves after them keep their beats.

@@ -2,6 +2,7 @@
 import icons { Icon }
 import widgets/menus
 import ../rules/moves { Move }
+import ../state/carrying
 import ../state/editing
 import ../state/studio
 import ./move_icon { MoveIcon }
@@ -13,6 +14,7 @@ pub view Palette() {
         class="plain piece move-{move.name}"
         aria-label="Add {move.label}"
         on.click={editing.add([move])}
+        on.pointerdown={carrying.press_palette([move], event)}
       >
         <MoveIcon move={move}/>
         <span>{move.label}</span>

@@ -49,10 +49,27 @@
   box-shadow: inset 0 -3px 0 rgb(0 0 0 / 0.16);
   color: var(--ink);
   cursor: grab;
+  transition: translate 0.12s;
 }
 
 .tile :global(svg) { width: 21px; height: 21px }
 .tile[aria-pressed="true"] { outline: 2.5px solid var(--foreground); outline-offset: -1px }
+
+.tile.lifted { opacity: 0.25 }
+.tile.making-room { translate: var(--cell) }
+
+.landing {
+  position: absolute;
+  top: 6px;
+  left: calc(var(--at) * var(--cell) + 2px);
+  width: calc(var(--cell) - 4px);
+  height: 36px;
+  border: 2.5px dashed var(--primary);
+  border-radius: 9px;
+  background: color-mix(in srgb, var(--primary) 15%, var(--card));
+}
+
+.lane:has(.landing) :global(.bands) { opacity: 0.3 }
 
 .caret {
   position: absolute;

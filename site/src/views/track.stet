@@ -1,6 +1,7 @@
 // One dancer's row of the timeline.
 import ../rules/dance { Stretch }
 import ../rules/moves { Dancer, Move }
+import ../state/carrying
 import ../state/editing
 import ../state/studio
 import ./bands { Bands }
@@ -31,11 +32,12 @@ pub view Track(dancer: Dancer) {
     <div
       id="lane-{dancer.name}"
       class="lane"
+      role="presentation"
       on.click={if event.target_is_self { editing.pick_end(dancer) }}
     >
       for beat, move in @moves key beat { <Tile dancer={dancer} beat={beat} move={move}/> }
       <Bands dancer={dancer}/>
-      if @moves.is_empty() {
+      if @moves.is_empty() and carrying.cargo is none {
         <p class="invitation">
           if @is_chosen {
             "Tap a move above, or drag one here."
@@ -44,7 +46,10 @@ pub view Track(dancer: Dancer) {
           }
         </p>
       }
-      if @is_chosen {
+      if carrying.landing is some(gap) and gap.dancer == dancer {
+        <div class="landing" style.--at={gap.from}></div>
+      }
+      if @is_chosen and carrying.cargo is none {
         <div id="caret" class="caret" style.--at={studio.selection.to}></div>
       }
     </div>
@@ -56,6 +61,9 @@ view Tile(dancer: Dancer, beat: Size, move: Move) {
     class="plain tile move-{move.name}"
     aria-label="{dancer.label}, beat {beat + 1}: {move.label}"
     aria-pressed={studio.selection.has(dancer, beat)}
+    class.lifted={carrying.is_lifted(dancer, beat)}
+    class.making-room={carrying.landing is some(gap) and gap.dancer == dancer and gap.from <= beat}
+    on.pointerdown={carrying.press_tile(dancer, beat, event)}
     on.click={
       if event.shift {
         editing.extend_to(dancer, beat)

@@ -1,0 +1,71 @@
+// These run in a real browser, since a drop goes by where the pointer is.
+import test_tabs { BrowserTab, css }
+import ./page_helpers { blank_page, selected, tap_in, track }
+import ./rules/moves { Dancer }
+
+with test_tabs
+
+fn pick_up(tab: BrowserTab, target: Str) {
+  tab.point_at(target, 15.0, 15.0)
+  tab.pointer_down()
+  tab.point_at(target, 25.0, 25.0)
+}
+
+// A beat is 40 pixels wide.
+fn carry_to(tab: BrowserTab, dancer: Dancer, beats: F64) {
+  tab.point_at(css("#lane-{dancer.name}"), beats * 40.0, 20.0)
+}
+
+test "a move from the palette drops into the nearest gap, or at the end" {
+  tab = blank_page()
+  tap_in(tab, :bo, "ss")
+  for (move, beats) in [("hop", 1.4), ("clap", 0.2), ("wait", 15.0)] {
+    pick_up(tab, "Add {move}")
+    carry_to(tab, :bo, beats)
+    expect tab.count(css("#lane-bo .landing")) == 1
+    tab.pointer_up()
+  }
+
+  expect track(tab, :bo) == "cshsw" and track(tab, :pip) == ""
+}
+
+test "tiles are carried along a track, to another, and off the timeline" {
+  tab = blank_page()
+  tap_in(tab, :pip, "sc hhh")
+  pick_up(tab, "Pip, beat 1: step")
+  carry_to(tab, :pip, 2.0)
+  tab.pointer_up()
+  expect track(tab, :pip) == "cshhh" and selected(tab, :pip) == [2]
+
+  tab.click(css(".line", text: "repeat 3"))
+  pick_up(tab, "Pip, beat 4: hop")
+  carry_to(tab, :luna, 3.0)
+  tab.pointer_up()
+  expect track(tab, :pip) == "cs" and track(tab, :luna) == "hhh"
+
+  pick_up(tab, "Pip, beat 1: clap")
+  tab.point_at(css(".stage"), 100.0, 100.0)
+  expect tab.has_text(css(".carried"), "Let go to remove")
+  tab.pointer_up()
+  expect track(tab, :pip) == "s"
+}
+
+test "a drag that's given up changes nothing" {
+  tab = blank_page()
+  tap_in(tab, :pip, "sc")
+  pick_up(tab, "Add hop")
+  tab.point_at(css(".stage"), 100.0, 100.0)
+  tab.pointer_up()
+  pick_up(tab, "Pip, beat 1: step")
+  carry_to(tab, :bo, 0.0)
+  tab.press("escape")
+  tab.pointer_up()
+  expect track(tab, :pip) == "sc" and track(tab, :bo) == "" and tab.count(css(".carried")) == 0
+}
+
+test "a tap that slips a little still adds one move" {
+  tab = blank_page()
+  pick_up(tab, "Add hop")
+  tab.pointer_up()
+  expect track(tab, :pip) == "h"
+}

@@ -1,0 +1,98 @@
+// Dragging moves from the palette to a track, along the tracks, and off them.
+import page
+import extra/sortable/dragging
+import ../rules/dance { Stretch, max_beats }
+import ../rules/moves { Dancer, Move }
+import ./editing
+import ./studio
+
+pub type Cargo = fresh(List<Move>) | placed(Stretch)
+
+// What's being carried, and the gap that it would drop into.
+pub var cargo: Cargo? = none
+pub var landing: Stretch? = none
+var lifted_at = dragging.Point { x: 0.0, y: 0.0 }
+
+pub live drag =
+  dragging.drag<Cargo>(on.lift: lift(value), on.follow: aim(), on.drop: drop(), on.cancel: let_go())
+
+pub live moves: List<Move> = match @cargo {
+  some(:fresh(moves)) => copy moves
+  some(:placed(stretch)) =>
+    studio.dance.track(stretch.dancer).slice(stretch.from, stretch.to)?.list() else []
+  none => []
+}
+
+// Moves that are let go away from the timeline are taken off it.
+pub live would_remove = @cargo is some(:placed(_)) and @landing is none
+
+pub fn press_palette(moves: [Move], event: PointerEvent) {
+  @drag.begin(:fresh(moves.list()), event.handle)
+}
+
+// Pressing a selected tile takes the whole selection with it.
+pub fn press_tile(dancer: Dancer, beat: Size, event: PointerEvent) {
+  is_selected = studio.selection.has(dancer, beat)
+  @drag.begin(
+    :placed(if is_selected { studio.selection } else { Stretch.beat(dancer, beat) }),
+    event.handle,
+  )
+}
+
+pub fn is_lifted(dancer: Dancer, beat: Size) -> Bool {
+  @cargo is some(:placed(stretch)) and stretch.has(dancer, beat)
+}
+
+fn lift(cargo: Cargo) {
+  @cargo = cargo
+  @lifted_at = @drag.pointer
+  aim()
+}
+
+pub fn aim() { @landing = gap_at(@drag.pointer.x, @drag.pointer.y) }
+
+// Small hands miss, so anywhere near the timeline counts as the nearest track.
+const forgiveness = 10.0
+
+fn gap_at(x: F64, y: F64) -> Stretch? {
+  box = try page.rect("#timeline")
+  if y < box.y - forgiveness or y > box.y + box.height + forgiveness { return none }
+  lanes = Dancer.all.filter_map(dancer => (dancer, try page.rect("#lane-{dancer.name}")))
+  (dancer, lane) = lanes.first_where(((_, lane)) => y < lane.y + lane.height) else try lanes.last()
+  beat = ((x - lane.x) / lane.width * F64(max_beats)).round()
+  Stretch.gap(dancer, beat.to_int_clamped(0, studio.dance.track(dancer).size))
+}
+
+fn drop() {
+  match (@cargo, @landing) {
+    (some(:fresh(moves)), some(gap)) => editing.insert(gap, moves)
+    (some(:fresh(moves)), none) if is_slipped_tap() => editing.add(moves)
+    (some(:placed(stretch)), some(gap)) => editing.relocate(stretch, gap)
+    (some(:placed(stretch)), none) => editing.take_off(stretch)
+    else => {}
+  }
+
+  let_go()
+}
+
+// A child's tap often slides far enough to count as a drag.
+fn is_slipped_tap() -> Bool {
+  (@drag.pointer.x - @lifted_at.x).hypot(@drag.pointer.y - @lifted_at.y) < 24.0
+}
+
+fn let_go() {
+  @cargo = none
+  @landing = none
+}
+
+pub fn cancel() {
+  @drag.stop()
+  let_go()
+}
+
+// A key or another tab can change the dance during a drag, and then what was lifted may have gone.
+task let_go_at_an_edit {
+  restart on studio.dance
+
+  cancel()
+}
