@@ -11,6 +11,7 @@
   /* Pieces are bright in both light and dark, so what's written on them is always this color. */
   --ink: #251a45;
   --playhead: #f0305f;
+  --bulb: #ffc61a;
   --loop: light-dark(#4b36a8, #624bd0);
 
   /* A beat's width on the timeline, and the width of the names beside it. */

@@ -1,5 +1,6 @@
 // What the palette, the tools and the keys do to the timeline.
 import widgets/toasts
+import ../rules/change { Change }
 import ../rules/dance { Stretch, max_beats }
 import ../rules/draft { Draft }
 import ../rules/moves { Dancer, Move }
@@ -16,6 +17,10 @@ pub fn insert(gap: Stretch, moves: [Move]) { attempt(studio.draft.replaced(gap, 
 pub fn relocate(stretch: Stretch, gap: Stretch) { attempt(studio.draft.relocated(stretch, gap)) }
 
 pub fn take_off(stretch: Stretch) { attempt(studio.draft.replaced(stretch, [])) }
+
+pub fn make(change: Change) {
+  attempt(studio.draft.replaced(change.stretch(), change.moves()))
+}
 
 pub fn do_again() { attempt(studio.draft.doubled()) }
 

@@ -8,6 +8,7 @@ import ../state/playback
 import ../state/studio
 import ./critter { Portrait }
 import ./scrolling { Scrolling }
+import ./hint_card { HintCard }
 import ./lines { Lines }
 
 pub view ProgramPanel() {
@@ -35,6 +36,7 @@ pub view ProgramPanel() {
         }
       </div>
     </div>
+    <HintCard/>
   </section>
 }
 

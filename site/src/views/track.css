@@ -94,3 +94,31 @@
   line-height: 36px;
   pointer-events: none;
 }
+
+.bulb {
+  position: absolute;
+  z-index: 2;
+  top: 3px;
+  left: calc(var(--at) * var(--cell) - 2px);
+  width: calc(var(--size) * var(--cell) + 4px);
+  height: 42px;
+  border: 3px solid var(--bulb);
+  border-radius: 12px;
+  pointer-events: none;
+  animation: glow 1.4s ease-in-out infinite;
+}
+
+.bulb :global(svg) {
+  position: absolute;
+  top: -13px;
+  right: -12px;
+  width: 22px;
+  max-width: none;
+  height: 22px;
+  padding: 3px;
+  border-radius: 50%;
+  background: var(--bulb);
+  color: var(--ink);
+}
+
+@keyframes glow { 50% { box-shadow: 0 0 12px 4px var(--bulb) } }

@@ -1,6 +1,9 @@
 // One dancer's row of the timeline.
+import icons { Icon }
+import ../rules/change { Change }
 import ../rules/dance { Stretch }
 import ../rules/moves { Dancer, Move }
+import ../state/advice
 import ../state/carrying
 import ../state/editing
 import ../state/studio
@@ -37,6 +40,9 @@ pub view Track(dancer: Dancer) {
     >
       for beat, move in @moves key beat { <Tile dancer={dancer} beat={beat} move={move}/> }
       <Bands dancer={dancer}/>
+      if advice.hint is some(hint) and hint.change.dancer == dancer and carrying.cargo is none {
+        <Bulb change={hint.change}/>
+      }
       if @moves.is_empty() and carrying.cargo is none {
         <p class="invitation">
           if @is_chosen {
@@ -74,4 +80,11 @@ view Tile(dancer: Dancer, beat: Size, move: Move) {
   >
     <MoveIcon move={move}/>
   </button>
+}
+
+// Marks the tile that the hint is about, or the gap if it's about adding a move.
+view Bulb(change: Change) {
+  <div id="bulb" class="bulb" style.--at={change.beat} style.--size={change.stretch().size()}>
+    <Icon name={icons.lightbulb}/>
+  </div>
 }
