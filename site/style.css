@@ -26,7 +26,7 @@ body { background: var(--paper) }
 .move-left { --fill: #ffa45c }
 .move-right { --fill: #ffd84f }
 .move-hop { --fill: #8fdf72 }
-.move-spin { --fill: #c7a4ff }
+.move-twirl { --fill: #c7a4ff }
 .move-clap { --fill: #ff93b8 }
 .move-wait { --fill: #d5d3df }
 

@@ -1,6 +1,4 @@
 .studio { display: flex; flex-direction: column; height: 100dvh; padding: 0 14px 14px }
-.top { display: flex; align-items: center; gap: 6px; min-height: 54px }
-.top h1 { margin: 0 auto 0 4px; font-size: 1.3rem; font-weight: 800 }
 .rooms { display: grid; grid-template: minmax(0, 1fr) auto / minmax(0, 2fr) minmax(600px, 3fr); flex: 1; gap: 12px; min-height: 0 }
 .theater { display: flex; flex-direction: column; gap: 8px }
 .editor { grid-column: 1 / -1; padding: 10px 12px 4px }

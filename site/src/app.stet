@@ -7,6 +7,7 @@ import ./views/program_panel { ProgramPanel }
 import ./views/scrolling { BrowserScrolling, Scrolling }
 import ./views/stage { Stage }
 import ./views/timeline { Timeline }
+import ./views/top_bar { TopBar }
 import ./views/transport { Transport }
 
 with Scrolling = BrowserScrolling {}
@@ -17,7 +18,7 @@ view Page() {
     on.keydown.escape={carrying.cancel()}
     on.touchmove={if carrying.drag.is_lifted { event.prevent_default() }}
   >
-    <header class="top"><h1>"From Timeline to Loops"</h1></header>
+    <TopBar/>
     <main class="rooms">
       <section class="theater" aria-label="Stage"><Stage/><Transport/></section>
       <ProgramPanel/>

@@ -11,7 +11,11 @@ pub NoScrolling is Scrolling {
   fn follow_across(self, box_id: Str, selector: Str) {}
 }
 
-pub fn blank_page() -> BrowserTab { open_tab("/") }
+pub fn blank_page() -> BrowserTab {
+  tab = open_tab("/")
+  tab.click("My dance")
+  tab
+}
 
 // Adds moves from the palette to the end of a dancer's track. It presses them by the keyboard,
 // since a pointer might start a drag, which takes a real browser.

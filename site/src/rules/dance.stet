@@ -9,7 +9,7 @@ pub type Track = List<Move> where it.size <= max_beats
 pub type Dance { pub readonly tracks: List<Track> }
   claim @tracks.size == Dancer.all.size
 
-Dance is Json
+pub Dance is Json
 
 // The beats `from..to` of one dancer's track. An empty stretch is the gap before beat `from`.
 pub data Stretch { dancer: Dancer, from: Size, to: Size } where from <= to

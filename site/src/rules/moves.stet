@@ -8,12 +8,12 @@ pub table Move | label: Str   | letter: Str {
   left         | "turn left"  | "l"
   right        | "turn right" | "r"
   hop          | "hop"        | "h"
-  spin         | "twirl"      | "t"
+  twirl        | "twirl"      | "t"
   clap         | "clap"       | "c"
   wait         | "wait"       | "w"
 }
 
-Move is Json
+pub Move is Json
 
 pub table Dancer | label: Str {
   pip            | "Pip"

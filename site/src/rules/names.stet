@@ -7,7 +7,7 @@ table ideas_for(move: Move) -> List<Text> {
   :left  => ["Zigzag", "Corkscrew", "Swerve"]
   :right => ["Carousel", "Swivel", "Pinwheel"]
   :hop   => ["Boing", "Popcorn", "Leapfrog"]
-  :spin  => ["Whirlwind", "Tornado", "Dizzy"]
+  :twirl => ["Whirlwind", "Tornado", "Dizzy"]
   :clap  => ["Hooray", "High Five", "Fanfare"]
   :wait  => ["Statue", "Snooze", "Freeze"]
 }

@@ -55,7 +55,7 @@ fn during(place: Place, move: Move, progress: F64) -> Pose {
       lift: 0.12 * swell,
     }
     :hop => Pose { ..from, lift: swell, hands_up: swell }
-    :spin => Pose { ..from, twirl: tau * eased, lift: 0.2 * swell, hands_up: 0.6 * swell }
+    :twirl => Pose { ..from, twirl: tau * eased, lift: 0.2 * swell, hands_up: 0.6 * swell }
     :clap => Pose {
       ..from,
       hands_together: min(1.3 * swell, 1.0),

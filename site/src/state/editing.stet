@@ -4,6 +4,7 @@ import ../rules/change { Change }
 import ../rules/dance { Stretch, max_beats }
 import ../rules/draft { Draft }
 import ../rules/moves { Dancer, Move }
+import ../rules/shelf { Title, original }
 import ./playback
 import ./studio
 
@@ -39,6 +40,18 @@ pub fn undo() {
 
 pub fn redo() {
   if studio.redo_edit() { playback.show(studio.selection) }
+}
+
+pub fn open(title: Title) {
+  studio.open(title)
+  playback.scrub(0.0)
+}
+
+// This is an edit like any other, so Undo brings the child's dance back.
+pub fn start_over() {
+  studio.accept(Draft(original(studio.title)))
+  playback.scrub(0.0)
+  toasts.show("Started over. Undo brings your moves back.")
 }
 
 pub fn pick(stretch: Stretch) {

@@ -1,11 +1,16 @@
 // The dance that's open, its history, and the program that it folds into.
+import storage
 import extra/undo
-import ../rules/dance { Dance, Stretch }
+import ../rules/dance { Stretch }
 import ../rules/draft { Draft }
 import ../rules/fold { fold }
 import ../rules/names { name_routines }
+import ../rules/shelf { Shelf, Title }
 
-pub var draft = Draft(Dance())
+live shelf = storage.slot("dances", Shelf(), on.outside_change: catch_up())
+
+pub var title = @shelf.value.last_title()
+pub var draft = Draft(@shelf.value.dance(@title))
 pub var history = undo.History<Draft>.new(max_steps: 200)
 
 pub live dance = @draft.dance
@@ -21,8 +26,39 @@ pub fn select(stretch: Stretch) { @draft.select(stretch) }
 pub fn accept(edited: Draft) {
   if edited.dance != @draft.dance { @history.record(@draft) }
   @draft = edited
+  save()
 }
 
-pub fn undo_edit() -> Bool { @history.undo(edit @draft) }
+pub fn undo_edit() -> Bool {
+  if not @history.undo(edit @draft) { return false }
+  save()
+  true
+}
 
-pub fn redo_edit() -> Bool { @history.redo(edit @draft) }
+pub fn redo_edit() -> Bool {
+  if not @history.redo(edit @draft) { return false }
+  save()
+  true
+}
+
+pub fn open(chosen: Title) {
+  if chosen == @title { return }
+  @title = chosen
+  load()
+  @shelf.change(it => it.note_open(chosen))
+}
+
+fn save() {
+  (open_title, edited) = (@title, copy @draft.dance)
+  @shelf.change(it => it.keep(open_title, edited))
+}
+
+fn load() {
+  @draft = Draft(@shelf.value.dance(@title))
+  @history.clear()
+}
+
+// If another tab has edited this dance, the history has to go, or Undo would erase that work.
+fn catch_up() {
+  if @shelf.value.dance(@title) != @draft.dance { load() }
+}

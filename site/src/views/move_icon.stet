@@ -8,7 +8,7 @@ pub view MoveIcon(move: Move) {
     :left => <Icon name={icons.corner_up_left}/>
     :right => <Icon name={icons.corner_up_right}/>
     :hop => <Icon name={icons.rabbit}/>
-    :spin => <Icon name={icons.tornado}/>
+    :twirl => <Icon name={icons.tornado}/>
     :clap => <Icon name={icons.hand}/>
     :wait => <Icon name={icons.hourglass}/>
   }

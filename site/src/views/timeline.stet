@@ -26,7 +26,9 @@ pub view Timeline() {
   task follow_the_selection {
     restart on studio.selection
 
-    if studio.selection.size() <= 1 { bring_into_sight(studio.selection.from) }
+    // A dance that has just been opened is selected at its end, but is best seen from its start.
+    is_at_start = playback.time == 0.0 and not playback.is_moving
+    if studio.selection.size() <= 1 and not is_at_start { bring_into_sight(studio.selection.from) }
   }
 
   <div id="timeline" class="timeline">

@@ -1,0 +1,71 @@
+import test_tabs { css, open_blank_tab, open_tab, wait }
+import ./page_helpers { NoScrolling, blank_page, lines_of, score, tap_in, track }
+import ./views/scrolling { Scrolling }
+
+with test_tabs, Scrolling = NoScrolling {}
+
+test "the first screen has nested loops, a routine and a hint" {
+  tab = open_tab("/")
+  expect lines_of(tab, "script-bo") == "repeat 4, repeat 3, step, turn right, wait, do Boing"
+  expect lines_of(tab, "routine-0") == "repeat 3, hop, clap, twirl"
+  wait(1s)
+  expect tab.has_text(css("#hint"), "Swap Luna's “hop” on beat 16 for “step”")
+}
+
+test "three hints mend the three slips" {
+  tab = open_tab("/")
+  tab.click("Spot the slips")
+  for _ in 0..3 {
+    wait(1s)
+    tab.click("Change it")
+  }
+
+  expect track(tab, :pip) == "sshl".repeat(6) and track(tab, :bo) == "bcst".repeat(6)
+  expect track(tab, :luna) == "hhhrsc".repeat(4) and score(tab) == "72 moves in 16 lines"
+}
+
+test "each dance keeps its own edits, through a reload too" {
+  tab = blank_page()
+  tap_in(tab, :bo, "hct")
+  tab.click("Undo")
+  tab.click("Follow the leader")
+  expect tab.is_disabled("Undo")
+  tap_in(tab, :pip, "w")
+  tab.reload()
+  expect track(tab, :pip) == "hhhsctb".repeat(3) + "w"
+  tab.click("My dance")
+  expect track(tab, :bo) == "hc" and track(tab, :pip) == ""
+}
+
+test "starting over can be undone" {
+  tab = blank_page()
+  expect tab.is_disabled("Start over")
+  tap_in(tab, :pip, "hc")
+  tab.click("Start over")
+  expect track(tab, :pip) == ""
+  tab.click("My dance")
+  tab.click("Undo")
+  expect track(tab, :pip) == "hc"
+}
+
+test "two tabs share their edits, and Undo in one can't erase the other's" {
+  first = blank_page()
+  tap_in(first, :pip, "h")
+  second = open_tab("/")
+  tap_in(second, :bo, "c")
+  expect track(first, :pip) == "h" and track(first, :bo) == "c" and first.is_disabled("Undo")
+
+  second.click("Showtime")
+  tap_in(first, :pip, "t")
+  tap_in(second, :pip, "w")
+  first.click("Undo")
+  expect track(first, :pip) == "h" and track(second, :pip).ends_with("hhhctw")
+}
+
+test "a saved dance that's damaged is passed over" {
+  tab = open_blank_tab()
+  tab.visit("/")
+  tab.store(:local, "dances", `{"dances":{"mine":{"tracks":[["hop"]]}},"last_open":"mine"}`)
+  tab.reload()
+  expect track(tab, :bo).starts_with("sssr")
+}

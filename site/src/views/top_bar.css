@@ -1,0 +1,14 @@
+.top { display: flex; flex-wrap: wrap; align-items: center; justify-content: space-between; gap: 4px 12px; padding: 7px 0 7px 4px }
+h1 { margin: 0; font-size: 1.25rem; font-weight: 800; white-space: nowrap }
+h1 span { display: inline-flex; align-items: center; gap: 6px; color: var(--primary-text) }
+h1 :global(svg) { width: 20px; height: 20px; stroke-width: 3 }
+
+.dances { max-width: 100%; overflow-x: auto; scrollbar-width: none }
+.dances button { flex: none; font-weight: 700; white-space: nowrap }
+
+.extras { display: flex }
+.extras button { padding-inline: 10px; font-weight: 700 }
+
+@media (max-width: 1300px) {
+  .words-if-room { display: none }
+}

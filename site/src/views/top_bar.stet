@@ -1,0 +1,28 @@
+import icons { Icon }
+import ../rules/shelf { Title, original }
+import ../state/editing
+import ../state/studio
+
+pub view TopBar() {
+  <header class="top">
+    <h1>"From Timeline to "<span>"Loops"<Icon name={icons.repeat}/></span></h1>
+    <div class="segmented dances" role="group" aria-label="Dances">
+      for title in Title.all {
+        <button aria-pressed={title == studio.title} on.click={editing.open(title)}>
+          if title == :mine { <Icon name={icons.pencil}/> }
+          {title.label}
+        </button>
+      }
+    </div>
+    <div class="extras">
+      <button
+        class="ghost"
+        aria-label="Start over"
+        disabled={studio.dance == original(studio.title)}
+        on.click={editing.start_over()}
+      >
+        <Icon name={icons.rotate_ccw}/><span class="words-if-room">"Start over"</span>
+      </button>
+    </div>
+  </header>
+}
