@@ -1,6 +1,7 @@
 import widgets/toasts
 import widgets/tooltips
 import ./state/carrying
+import ./state/keys
 import ./views/ghost { Ghost }
 import ./views/palette { Palette, Tools }
 import ./views/program_panel { ProgramPanel }
@@ -15,7 +16,7 @@ with Scrolling = BrowserScrolling {}
 view Page() {
   <div
     class="studio"
-    on.keydown.escape={carrying.cancel()}
+    on.keydown={keys.press(event)}
     on.touchmove={if carrying.drag.is_lifted { event.prevent_default() }}
   >
     <TopBar/>

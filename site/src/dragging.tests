@@ -63,6 +63,16 @@ test "a drag that's given up changes nothing" {
   expect track(tab, :pip) == "sc" and track(tab, :bo) == "" and tab.count(css(".carried")) == 0
 }
 
+test "an edit by the keys during a drag ends the drag" {
+  tab = blank_page()
+  tap_in(tab, :pip, "sc")
+  pick_up(tab, "Pip, beat 2: clap")
+  carry_to(tab, :bo, 0.0)
+  tab.press("backspace")
+  tab.pointer_up()
+  expect track(tab, :pip) == "s" and track(tab, :bo) == "" and tab.count(css(".carried")) == 0
+}
+
 test "a tap that slips a little still adds one move" {
   tab = blank_page()
   pick_up(tab, "Add hop")

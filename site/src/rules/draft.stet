@@ -47,3 +47,29 @@ pub fn Draft.relocated(self, stretch: Stretch, gap: Stretch) -> Draft? {
   lifted = try @replaced(stretch, [])
   lifted.replaced(Stretch.gap(gap.dancer, at), @dance.moves_in(stretch))
 }
+
+// The move just before the selection for a step of -1, or just after it for 1. Before the first
+// move comes the gap at the start, so that something can be added there.
+pub fn Draft.neighbor(self, step: Int) -> Stretch {
+  @nearest(@selection.dancer, if step < 0 { @selection.from - 1 } else { @selection.to })
+}
+
+// The move on the same beat, a track up for a step of -1 or a track down for 1.
+pub fn Draft.level_with(self, step: Int) -> Stretch {
+  dancer = Dancer.all.get(Int(@selection.dancer) + step) else @selection.dancer
+  @nearest(dancer, @selection.to - 1)
+}
+
+fn Draft.nearest(self, dancer: Dancer, beat: Int) -> Stretch {
+  at = min(beat, @dance.track(dancer).size - 1)
+  if at < 0 { Stretch.gap(dancer, 0) } else { Stretch.beat(dancer, at) }
+}
+
+// The selection with its neighbor on one side.
+pub fn Draft.widened(self, step: Int) -> Stretch {
+  if step < 0 {
+    return Stretch { ..@selection, from: max(@selection.from - 1, 0) }
+  }
+
+  Stretch { ..@selection, to: min(@selection.to + 1, @dance.track(@selection.dancer).size) }
+}

@@ -23,7 +23,9 @@ pub fn make(change: Change) {
   attempt(studio.draft.replaced(change.stretch(), change.moves()))
 }
 
-pub fn do_again() { attempt(studio.draft.doubled()) }
+pub fn do_again() {
+  if @has_selection { attempt(studio.draft.doubled()) }
+}
 
 // Each selected move becomes this one, so the moves after them keep their beats.
 pub fn swap_for(move: Move) {

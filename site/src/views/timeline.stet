@@ -65,7 +65,19 @@ view Scrubber() {
     on.pointerup={@is_scrubbing = false}
     on.pointercancel={@is_scrubbing = false}
     on.input={playback.scrub(F64(value) / F64(ticks))}
-    on.keydown.left.prevent={playback.scrub(playback.time.ceil() - 1.0)}
-    on.keydown.right.prevent={playback.scrub(playback.time.floor() + 1.0)}
+    on.keydown={step_by_key(event)}
   />
+}
+
+// Here the arrows move the playhead by whole beats, and don't move the selection as they do
+// elsewhere.
+fn step_by_key(event: KeyEvent) {
+  match event.key {
+    "ArrowLeft" | "ArrowDown" => playback.scrub(playback.time.ceil() - 1.0)
+    "ArrowRight" | "ArrowUp" => playback.scrub(playback.time.floor() + 1.0)
+    else => return
+  }
+
+  event.prevent_default()
+  event.stop_propagation()
 }

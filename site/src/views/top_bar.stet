@@ -2,8 +2,11 @@ import icons { Icon }
 import ../rules/shelf { Title, original }
 import ../state/editing
 import ../state/studio
+import ./help { Help }
 
 pub view TopBar() {
+  var shows_help = false
+
   <header class="top">
     <h1>"From Timeline to "<span>"Loops"<Icon name={icons.repeat}/></span></h1>
     <div class="segmented dances" role="group" aria-label="Dances">
@@ -23,6 +26,10 @@ pub view TopBar() {
       >
         <Icon name={icons.rotate_ccw}/><span class="words-if-room">"Start over"</span>
       </button>
+      <button class="ghost" aria-label="Help" on.click={@shows_help = true}>
+        <Icon name={icons.circle_question_mark}/><span class="words-if-room">"Help"</span>
+      </button>
     </div>
+    if @shows_help { <Help on.close={@shows_help = false}/> }
   </header>
 }

@@ -23,6 +23,7 @@ pub view Track(dancer: Dancer) {
   >
     <div class="name-cell">
       <button
+        id="name-{dancer.name}"
         class="plain name"
         aria-label="Add moves to {dancer.label}"
         aria-pressed={@is_chosen}
@@ -64,7 +65,9 @@ pub view Track(dancer: Dancer) {
 
 view Tile(dancer: Dancer, beat: Size, move: Move) {
   <button
+    id="tile-{dancer.name}-{beat}"
     class="plain tile move-{move.name}"
+    tabindex={if studio.selection.has(dancer, beat) { 0 } else { -1 }}
     aria-label="{dancer.label}, beat {beat + 1}: {move.label}"
     aria-pressed={studio.selection.has(dancer, beat)}
     class.lifted={carrying.is_lifted(dancer, beat)}

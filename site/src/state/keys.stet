@@ -1,0 +1,71 @@
+// The keyboard's shortcuts. One list feeds both the keys and the help sheet.
+import widgets/shortcuts { Command }
+import ../rules/dance { Stretch }
+import ../rules/moves { Move }
+import ./carrying
+import ./editing
+import ./playback
+import ./studio
+
+pub type Order =
+  | add(Move)
+  | along(Int)
+  | across(Int)
+  | widen(Int)
+  | again
+  | remove
+  | undo
+  | redo
+  | play
+  | cancel_drag
+
+pub const commands: List<Command<Order>> = Move.all.list().map(move => {
+  Command { id: Order.add(move), label: "Add “{move.label}”", keys: move.letter }
+})
+  + [
+    Command { id: Order.play, label: "Play or pause", keys: "p" },
+    Command { id: Order.again, label: "Do the selection again", keys: "a" },
+    Command { id: Order.remove, label: "Remove the selection", keys: "backspace" },
+    Command { id: Order.along(-1), label: "Select the move before", keys: "left" },
+    Command { id: Order.along(1), label: "Select the move after", keys: "right" },
+    Command { id: Order.widen(-1), label: "Take in the move before", keys: "shift+left" },
+    Command { id: Order.widen(1), label: "Take in the move after", keys: "shift+right" },
+    Command { id: Order.across(-1), label: "Go up a track", keys: "up" },
+    Command { id: Order.across(1), label: "Go down a track", keys: "down" },
+    Command { id: Order.undo, label: "Undo", keys: "mod+z" },
+    Command { id: Order.redo, label: "Redo", keys: "mod+shift+z" },
+  ]
+
+// These work too, but would only clutter the help sheet.
+const unlisted: List<Command<Order>> = [
+  Command { id: Order.remove, label: "Remove the selection", keys: "delete" },
+  Command { id: Order.redo, label: "Redo", keys: "mod+y" },
+  Command { id: Order.cancel_drag, label: "Give up a drag", keys: "escape" },
+]
+
+var listener = shortcuts.Listener()
+
+pub fn press(event: KeyEvent) {
+  // An open menu lets through the keys that it has no use for.
+  if not Window.find("[role=menu]", "role").is_empty() { return }
+  order = @listener.press(event, commands + unlisted) else return
+  match order {
+    :add(move) => editing.add([move])
+    :along(step) => go_to(studio.draft.neighbor(step))
+    :across(step) => go_to(studio.draft.level_with(step))
+    :widen(step) => studio.select(studio.draft.widened(step))
+    :again => editing.do_again()
+    :remove => editing.remove()
+    :undo => editing.undo()
+    :redo => editing.redo()
+    :play => playback.play_or_pause()
+    :cancel_drag => carrying.cancel()
+  }
+}
+
+// The focus goes along, so that a screen reader says which move has been reached.
+fn go_to(stretch: Stretch) {
+  editing.pick(stretch)
+  name = stretch.dancer.name
+  Window.focus(if stretch.size() > 0 { "tile-{name}-{stretch.from}" } else { "name-{name}" })
+}
