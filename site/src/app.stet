@@ -2,6 +2,7 @@ import widgets/toasts
 import widgets/tooltips
 import ./state/carrying
 import ./state/keys
+import ./state/speaker { BrowserSpeaker, Speaker }
 import ./views/ghost { Ghost }
 import ./views/palette { Palette, Tools }
 import ./views/program_panel { ProgramPanel }
@@ -11,7 +12,7 @@ import ./views/timeline { Timeline }
 import ./views/top_bar { TopBar }
 import ./views/transport { Transport }
 
-with Scrolling = BrowserScrolling {}
+with Scrolling = BrowserScrolling {}, Speaker = BrowserSpeaker {}
 
 view Page() {
   <div

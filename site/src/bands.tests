@@ -1,8 +1,9 @@
 import test_tabs { css, wait }
-import ./page_helpers { NoScrolling, blank_page, lines_of, scrub_to, selected, tap_in }
+import ./page_helpers { NoScrolling, Silence, blank_page, lines_of, scrub_to, selected, tap_in }
+import ./state/speaker { Speaker }
 import ./views/scrolling { Scrolling }
 
-with test_tabs, Scrolling = NoScrolling {}
+with test_tabs, Scrolling = NoScrolling {}, Speaker = Silence {}
 
 test "bands count a loop's rounds and name a routine, and light up under the playhead" {
   tab = blank_page()

@@ -1,8 +1,9 @@
 import test_tabs { css }
-import ./page_helpers { NoScrolling, blank_page, tap_in, track }
+import ./page_helpers { NoScrolling, Silence, blank_page, tap_in, track }
+import ./state/speaker { Speaker }
 import ./views/scrolling { Scrolling }
 
-with test_tabs, Scrolling = NoScrolling {}
+with test_tabs, Scrolling = NoScrolling {}, Speaker = Silence {}
 
 test "tapped moves go on the chosen dancer's track" {
   tab = blank_page()

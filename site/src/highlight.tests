@@ -1,8 +1,9 @@
 import test_tabs { BrowserTab, css, wait }
-import ./page_helpers { NoScrolling, beat, blank_page, lines_of, scrub_to, tap_in }
+import ./page_helpers { NoScrolling, Silence, beat, blank_page, lines_of, scrub_to, tap_in }
+import ./state/speaker { Speaker }
 import ./views/scrolling { Scrolling }
 
-with test_tabs, Scrolling = NoScrolling {}
+with test_tabs, Scrolling = NoScrolling {}, Speaker = Silence {}
 
 // The lines that a dancer is on, in their script and then in the routines.
 fn lit_for(tab: BrowserTab, name: Str) -> List<Text> {

@@ -1,8 +1,9 @@
 import test_tabs { BrowserTab, css, wait }
-import ./page_helpers { NoScrolling, blank_page, lines_of, score, selected, tap_in, track }
+import ./page_helpers { NoScrolling, Silence, blank_page, lines_of, score, selected, tap_in, track }
+import ./state/speaker { Speaker }
 import ./views/scrolling { Scrolling }
 
-with test_tabs, Scrolling = NoScrolling {}
+with test_tabs, Scrolling = NoScrolling {}, Speaker = Silence {}
 
 fn hint(tab: BrowserTab) -> Text {
   wait(1s)

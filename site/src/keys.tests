@@ -1,8 +1,9 @@
 import test_tabs { BrowserTab, wait }
-import ./page_helpers { NoScrolling, beat, blank_page, selected, tap_in, track }
+import ./page_helpers { NoScrolling, Silence, beat, blank_page, selected, tap_in, track }
+import ./state/speaker { Speaker }
 import ./views/scrolling { Scrolling }
 
-with test_tabs, Scrolling = NoScrolling {}
+with test_tabs, Scrolling = NoScrolling {}, Speaker = Silence {}
 
 fn press_each(tab: BrowserTab, keys: Str) {
   for key in keys.words() { tab.press(key) }

@@ -1,14 +1,22 @@
 // Ways to work the page and to read it back, which the page tests share.
 import test_tabs { BrowserTab, css, open_tab }
 import ./rules/moves { Dancer, Move, spell, spelled }
+import ./rules/tune { Sound }
+import ./state/speaker { Speaker }
 import ./views/scrolling { Scrolling }
 
-// Scrolling needs a real browser's layout, and tests run much faster without one.
+// Scrolling and sound need a real browser, and tests run much faster without one.
 pub data NoScrolling {}
 
 pub NoScrolling is Scrolling {
   fn follow_down(self, box_id: Str, selector: Str) {}
   fn follow_across(self, box_id: Str, selector: Str) {}
+}
+
+pub data Silence {}
+
+pub Silence is Speaker {
+  fn play(self, sound: Sound) {}
 }
 
 pub fn blank_page() -> BrowserTab {

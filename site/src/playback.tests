@@ -1,8 +1,9 @@
 import test_tabs { BrowserTab, css, wait }
-import ./page_helpers { NoScrolling, beat, blank_page, scrub_to, tap_in }
+import ./page_helpers { NoScrolling, Silence, beat, blank_page, scrub_to, tap_in }
+import ./state/speaker { Speaker }
 import ./views/scrolling { Scrolling }
 
-with test_tabs, Scrolling = NoScrolling {}
+with test_tabs, Scrolling = NoScrolling {}, Speaker = Silence {}
 
 fn position(tab: BrowserTab, name: Str) -> Text {
   (tab.attribute(css("#performer-{name}"), "transform") else "").cut(' ').0

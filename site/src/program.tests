@@ -1,8 +1,9 @@
 import test_tabs { css }
-import ./page_helpers { NoScrolling, blank_page, lines_of, score, tap_in }
+import ./page_helpers { NoScrolling, Silence, blank_page, lines_of, score, tap_in }
+import ./state/speaker { Speaker }
 import ./views/scrolling { Scrolling }
 
-with test_tabs, Scrolling = NoScrolling {}
+with test_tabs, Scrolling = NoScrolling {}, Speaker = Silence {}
 
 test "a loop appears at the third hop, and goes when that's removed" {
   tab = blank_page()

@@ -1,8 +1,9 @@
 import test_tabs { css, open_blank_tab, open_tab, wait }
-import ./page_helpers { NoScrolling, blank_page, lines_of, score, tap_in, track }
+import ./page_helpers { NoScrolling, Silence, blank_page, lines_of, score, tap_in, track }
+import ./state/speaker { Speaker }
 import ./views/scrolling { Scrolling }
 
-with test_tabs, Scrolling = NoScrolling {}
+with test_tabs, Scrolling = NoScrolling {}, Speaker = Silence {}
 
 test "the first screen has nested loops, a routine and a hint" {
   tab = open_tab("/")

@@ -1,7 +1,10 @@
 // The playhead, and what moves it.
+import storage
 import ../rules/dance { Stretch }
 import ../rules/marks { marks_at }
 import ../rules/pose
+import ../rules/tune
+import ./speaker { Speaker }
 import ./studio
 
 pub table Tempo | label: Str | beats_a_second: F64 {
@@ -17,6 +20,9 @@ var motion = Motion.paused
 var wanted_time = 0.0
 pub var tempo = Tempo.medium
 
+live sound = storage.slot("sound", true)
+pub live has_sound = @sound.value
+
 live end = F64(studio.dance.beats())
 
 // The playhead, in beats. It stays within the dance when an edit makes that shorter.
@@ -27,6 +33,8 @@ pub live is_playing = @motion == :playing
 pub live is_moving = @motion != :paused
 
 pub fn set_tempo(chosen: Tempo) { @tempo = chosen }
+
+pub fn toggle_sound() { @sound.set(not @has_sound) }
 
 pub fn play_or_pause() {
   if @is_playing { return scrub(@time) }
@@ -57,7 +65,14 @@ task advance {
     seconds = min(now - last_frame, 100.0) / 1000.0
     last_frame = now
     stop = if @motion is :showing(until) { min(until, @end) } else { @end }
-    @wanted_time = min(@time + seconds * @tempo.beats_a_second, stop)
+    was = @time
+    @wanted_time = min(was + seconds * @tempo.beats_a_second, stop)
+    if was.ceil() < @wanted_time { sound_beat() }
     if @wanted_time == stop { @motion = :paused }
   }
+}
+
+fn sound_beat() {
+  if not @has_sound { return }
+  for sound in tune.sounds_at(studio.dance, @beat) { Speaker.play(sound) }
 }

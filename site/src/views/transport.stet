@@ -29,6 +29,15 @@ pub view Transport() {
         "The end!"
       }
     </span>
+    <button
+      class="ghost icon"
+      aria-label="Sound"
+      data-tip="Sound"
+      aria-pressed={playback.has_sound}
+      on.click={playback.toggle_sound()}
+    >
+      if playback.has_sound { <Icon name={icons.volume_2}/> } else { <Icon name={icons.volume_x}/> }
+    </button>
     <div class="segmented" role="group" aria-label="Speed">
       for tempo in Tempo.all {
         <button
