@@ -1,5 +1,5 @@
 import test_tabs { css }
-import ./page_helpers { NoScrolling, Silence, blank_page, lines_of, score, tap_in }
+import ./page_helpers { NoScrolling, Silence, blank_page, lines_of, score, tap_in, track }
 import ./state/speaker { Speaker }
 import ./views/scrolling { Scrolling }
 
@@ -36,4 +36,41 @@ test "moves that two dancers share get a name once that's shorter" {
   expect lines_of(tab, "script-pip") == "do Boing"
     and lines_of(tab, "script-luna") == "wait, do Boing"
   expect score(tab) == "9 moves in 8 lines"
+}
+
+test "a routine can be added to another dancer's track" {
+  tab = blank_page()
+  tap_in(tab, :pip, "hshc w hshc")
+  tab.click("Add moves to Luna")
+  tab.press_in("Add Boing", "enter")
+  expect track(tab, :luna) == "hshc" and lines_of(tab, "script-luna") == "do Boing"
+}
+
+test "a routine keeps the name it's given, even if it goes and comes back" {
+  tab = blank_page()
+  tap_in(tab, :pip, "hshc w hshc")
+  tab.click("Rename Boing")
+  tab.type("Name this routine", " Jelly legs ")
+  tab.click("Save")
+  tab.click("Remove")
+  expect tab.is_visible("No routines yet")
+  tab.reload()
+  tap_in(tab, :pip, "c")
+  expect lines_of(tab, "script-pip") == "do Jelly legs, wait, do Jelly legs"
+  tab.click("Rename Jelly legs")
+  tab.type("Name this routine", "")
+  tab.click("Save")
+  expect tab.texts(css(".routine h3")) == ["Boing"]
+}
+
+test "two routines can't be given one name, and Cancel changes nothing" {
+  tab = blank_page()
+  tap_in(tab, :pip, "hshc w hshc")
+  tap_in(tab, :bo, "tbtl r tbtl")
+  tab.click("Rename Whirlwind")
+  tab.type("Name this routine", "Boing")
+  expect tab.is_disabled("Save") and tab.is_visible("Another routine has that name.")
+  tab.type("Name this routine", "Spinny")
+  tab.click("Cancel")
+  expect lines_of(tab, "script-bo") == "do Whirlwind, turn right, do Whirlwind"
 }

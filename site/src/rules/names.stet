@@ -1,5 +1,7 @@
 // Names for routines. A name comes from a routine's moves, so it stays put while others are edited.
-import ./moves { Move }
+import ./moves { Move, spell }
+
+pub const longest_name = 14
 
 table ideas_for(move: Move) -> List<Text> {
   :step  => ["Parade", "Stomp", "Strut"]
@@ -12,13 +14,20 @@ table ideas_for(move: Move) -> List<Text> {
   :wait  => ["Statue", "Snooze", "Freeze"]
 }
 
-// A different name for each phrase.
-pub fn name_routines(phrases: [List<Move>]) -> List<Text> {
+// A different name for each phrase. `chosen` has the names that children gave, by the phrase's
+// letters.
+pub fn name_routines(phrases: [List<Move>], chosen: Map<Text, Text>) -> List<Text> {
   claim result.size == phrases.size
   claim every later in 0..result.size { not result[..later].has(result[later]) }
 
+  reserved = phrases.filter_map(phrase => copy chosen.get(spell(phrase)))
   var names = List<Text>()
-  for phrase in phrases { names.push(unused(ideas_for(signature(phrase)), names)) }
+  for phrase in phrases {
+    names.push(match chosen.get(spell(phrase)) {
+      some(name) => unused([name], names)
+      none => unused(ideas_for(signature(phrase)), names + reserved)
+    })
+  }
 
   names
 }
@@ -41,7 +50,13 @@ fn unused(ideas: [Text], taken: [Text]) -> Text {
   "{ideas[0]} {number}"
 }
 
-expect name_routines([[:step, :hop], [:clap, :wait, :clap]]) == ["Boing", "Hooray"]
+expect name_routines([[:step, :hop], [:clap, :wait, :clap]], Map()) == ["Boing", "Hooray"]
 
-expect name_routines(List.filled(5, [:hop]))
+expect name_routines(List.filled(5, [:hop]), Map())
   == ["Boing", "Popcorn", "Leapfrog", "Boing 2", "Boing 3"]
+
+test "a name that a child chose isn't picked for another routine" {
+  var chosen = Map<Text, Text>()
+  chosen["hc"] = "Boing"
+  expect name_routines([[:hop, :step], [:hop, :clap]], chosen) == ["Popcorn", "Boing"]
+}

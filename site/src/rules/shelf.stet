@@ -1,6 +1,7 @@
 // The dances that a child can switch between. Each keeps its own edits.
 import json { Json }
 import ./dance { Dance }
+import ./moves { Move, spell }
 
 pub table Title | label: Str {
   showtime      | "Showtime"
@@ -32,7 +33,13 @@ pub fn original(title: Title) -> Dance {
 }
 
 // What's saved in the browser. A dance that has never been edited isn't in it.
-pub type Shelf { dances: Map<Text, Dance> = Map(), last_open: Text = "" }
+pub type Shelf {
+  dances: Map<Text, Dance> = Map(),
+  last_open: Text = "",
+
+  // The names that routines have been given, by the letters of their moves.
+  pub readonly routine_names: Map<Text, Text> = Map(),
+}
 
 pub Shelf is Json
 
@@ -45,3 +52,12 @@ pub fn Shelf.last_title(self) -> Title { Title.from_name(@last_open) else :showt
 pub fn Shelf.keep(edit self, title: Title, dance: Dance) { @dances[title.name] = dance }
 
 pub fn Shelf.note_open(edit self, title: Title) { @last_open = title.name }
+
+// An empty name goes back to having one picked.
+pub fn Shelf.name_routine(edit self, phrase: [Move], name: Str) {
+  if name.is_empty() {
+    _ = @routine_names.swap_remove(spell(phrase))
+  } else {
+    @routine_names[spell(phrase)] = name
+  }
+}

@@ -4,6 +4,7 @@ import extra/undo
 import ../rules/dance { Stretch }
 import ../rules/draft { Draft }
 import ../rules/fold { fold }
+import ../rules/moves { Move }
 import ../rules/names { name_routines }
 import ../rules/shelf { Shelf, Title }
 
@@ -16,9 +17,19 @@ pub var history = undo.History<Draft>.new(max_steps: 200)
 pub live dance = @draft.dance
 pub live selection = @draft.selection
 pub live program = fold(@dance)
-live routine_names = name_routines(@program.phrases)
+live routine_names = name_routines(@program.phrases, @shelf.value.routine_names)
 
 pub fn name_of(routine: Size) -> Text { @routine_names[routine] }
+
+pub fn name_of_phrase(phrase: [Move]) -> Text? {
+  name_of(try @program.phrases.find_where(other => other == phrase))
+}
+
+pub fn is_name_taken(name: Str, phrase: [Move]) -> Bool {
+  @routine_names.has(name) and name_of_phrase(phrase) != name
+}
+
+pub fn rename(phrase: [Move], name: Str) { @shelf.change(it => it.name_routine(phrase, name)) }
 
 pub fn select(stretch: Stretch) { @draft.select(stretch) }
 

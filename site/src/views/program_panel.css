@@ -36,23 +36,6 @@ h3 { display: flex; align-items: center; gap: 6px; margin: 0; font-size: 0.95rem
   scrollbar-width: thin;
 }
 
-.routine {
-  flex: 1 1 140px;
-  min-width: min-content;
-  padding: 0 6px 8px;
-  border-radius: 12px;
-  background: color-mix(in srgb, var(--tint) 12%, transparent);
-}
-
-.routine h3 {
-  height: 32px;
-  margin: 0 -6px 7px;
-  padding: 0 4px 0 10px;
-  border-radius: 12px 12px 0 0;
-  background: var(--tint);
-  color: white;
-}
-
 .note { margin: 0 2px; color: var(--muted-foreground); font-size: 0.85rem }
 
 .routines .note {

@@ -1,17 +1,18 @@
 // The program, with a column for each dancer and a card for each routine.
 import icons { Icon }
 import ../rules/dance { Stretch }
-import ../rules/spans { first_use }
-import ../rules/marks { in_routine }
-import ../rules/moves { Dancer }
+import ../rules/moves { Dancer, Move }
 import ../state/playback
 import ../state/studio
 import ./critter { Portrait }
+import ./routine_card { RenameDialog, RoutineCard }
 import ./scrolling { Scrolling }
 import ./hint_card { HintCard }
 import ./lines { Lines }
 
 pub view ProgramPanel() {
+  var renaming: List<Move>? = none
+
   // The routines can't show everyone's line at once, so they follow the dancer who's being edited.
   task follow_the_dancers {
     restart on playback.marks, studio.selection.dancer
@@ -26,7 +27,9 @@ pub view ProgramPanel() {
     <div class="pages">
       for dancer in Dancer.all { <Script dancer={dancer}/> }
       <div id="routines" class="routines">
-        for routine in 0..studio.program.routines.size { <Routine routine={routine}/> }
+        for routine in 0..studio.program.routines.size {
+          <RoutineCard routine={routine} on.rename={@renaming = value}/>
+        }
         if studio.program.routines.is_empty() {
           <p class="note">
             <Icon name={icons.sparkles}/>
@@ -37,6 +40,9 @@ pub view ProgramPanel() {
       </div>
     </div>
     <HintCard/>
+    if @renaming is some(phrase) {
+      <RenameDialog phrase={phrase} on.close={@renaming = none}/>
+    }
   </section>
 }
 
@@ -67,20 +73,5 @@ view Script(dancer: Dancer) {
         <Lines blocks={@blocks} marks={@marks} start={Stretch.gap(dancer, 0)}/>
       }
     </div>
-  </section>
-}
-
-view Routine(routine: Size) {
-  body = studio.program.routines.get(routine) else return
-  start = first_use(studio.program, routine, studio.selection.dancer) else return
-  name = studio.name_of(routine)
-
-  <section
-    id="routine-{routine}"
-    class="routine tint-{routine % 4}"
-    aria-label="The routine {name}"
-  >
-    <h3><Icon name={icons.sparkles}/>{name}</h3>
-    <Lines blocks={body} marks={in_routine(playback.marks, routine)} start={start}/>
   </section>
 }
