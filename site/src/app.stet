@@ -1,7 +1,9 @@
+import site
 import widgets/toasts
 import widgets/tooltips
 import ./state/carrying
 import ./state/keys
+import ./state/sharing
 import ./state/speaker { BrowserSpeaker, Speaker }
 import ./views/ghost { Ghost }
 import ./views/palette { Palette, Tools }
@@ -12,9 +14,14 @@ import ./views/timeline { Timeline }
 import ./views/top_bar { TopBar }
 import ./views/transport { Transport }
 
+// The page works in any folder of a site.
+const config = site.Config { base: "./" }
+
 with Scrolling = BrowserScrolling {}, Speaker = BrowserSpeaker {}
 
 view Page() {
+  task open_any_link { sharing.open_link() }
+
   <div
     class="studio"
     on.keydown={keys.press(event)}

@@ -8,6 +8,7 @@ pub table Title | label: Str {
   leader        | "Follow the leader"
   slips         | "Spot the slips"
   mine          | "My dance"
+  shared        | "From a friend"
 }
 
 pub fn original(title: Title) -> Dance {
@@ -28,7 +29,7 @@ pub fn original(title: Title) -> Dance {
       bo: "bcst bcst bcst w bcst bcst bcst",
       luna: "hhhrsc hhhrsc hhhrc hhhrsc",
     )
-    :mine => Dance()
+    :mine | :shared => Dance()
   }
 }
 
@@ -60,4 +61,9 @@ pub fn Shelf.name_routine(edit self, phrase: [Move], name: Str) {
   } else {
     @routine_names[spell(phrase)] = name
   }
+}
+
+// The place for a friend's dance shows only once a link has been opened.
+pub fn Shelf.titles(self) -> List<Title> {
+  Title.all.filter(title => title != :shared or @dances.has(title.name))
 }

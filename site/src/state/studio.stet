@@ -14,6 +14,7 @@ pub var title = @shelf.value.last_title()
 pub var draft = Draft(@shelf.value.dance(@title))
 pub var history = undo.History<Draft>.new(max_steps: 200)
 
+pub live titles = @shelf.value.titles()
 pub live dance = @draft.dance
 pub live selection = @draft.selection
 pub live program = fold(@dance)

@@ -1,0 +1,39 @@
+import test_tabs { open_tab }
+import ./page_helpers { NoScrolling, Silence, blank_page, tap_in, track }
+import ./state/speaker { Speaker }
+import ./views/scrolling { Scrolling }
+
+with test_tabs, Scrolling = NoScrolling {}, Speaker = Silence {}
+
+test "a friend gets the dance, keeps their own, and keeps their edits to it" {
+  tab = blank_page()
+  expect tab.is_disabled("Share") and not tab.is_visible("From a friend")
+  tap_in(tab, :bo, "hct")
+  tab.click("Share")
+  link = tab.copied() else ""
+  expect link.starts_with("http") and link.ends_with("/?dance=-hct--end")
+
+  friend = open_tab("/", browser: "friend")
+  friend.click("My dance")
+  tap_in(friend, :pip, "s")
+  friend.visit("/?dance=-hct--end")
+  expect track(friend, :bo) == "hct" and friend.attribute("From a friend", "aria-pressed") == "true"
+  tap_in(friend, :bo, "w")
+  friend.reload()
+  expect track(friend, :bo) == "hctw"
+  friend.click("My dance")
+  expect track(friend, :pip) == "s" and track(friend, :bo) == ""
+}
+
+test "a second link can be undone, to get the first one back" {
+  tab = open_tab("/?dance=h---end")
+  tab.visit("/?dance=c---end")
+  tab.click("Undo")
+  expect track(tab, :pip) == "h"
+}
+
+test "a link that was cut short says so" {
+  tab = open_tab("/?dance=hhh-cc")
+  expect tab.is_visible("That link has no dance in it. Part of it may be missing.")
+  expect tab.attribute("Showtime", "aria-pressed") == "true"
+}
