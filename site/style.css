@@ -1,6 +1,6 @@
 @import "stet/look";
 
-@palette { color: #6d3fd1; gray: warm }
+@palette { color: #6d3fd1 }
 
 :root {
   --font-sans: ui-rounded, "SF Pro Rounded", "Nunito", "Varela Round", "Segoe UI", system-ui, sans-serif;
@@ -35,8 +35,8 @@ body { background: var(--paper) }
 .dancer-luna { --coat: #8fb4ff }
 
 /* Routines take turns at these colors. */
-.tint-0 { --tint: #c22a78 }
-.tint-1 { --tint: #0b7f78 }
+.tint-0 { --tint: #0b7f78 }
+.tint-1 { --tint: #b0288f }
 .tint-2 { --tint: #b8500c }
 .tint-3 { --tint: #1c6bc4 }
 
@@ -58,4 +58,8 @@ body { background: var(--paper) }
   border-radius: 18px;
   background: var(--card);
   box-shadow: 0 0 0 1px light-dark(#eadcbf, #332a55), 0 3px 0 light-dark(#eadcbf, #332a55);
+}
+
+@media (prefers-reduced-motion: reduce) {
+  *, ::before, ::after { animation: none !important; transition: none !important }
 }

@@ -6,6 +6,7 @@ import ./state/keys
 import ./state/sharing
 import ./state/speaker { BrowserSpeaker, Speaker }
 import ./views/ghost { Ghost }
+import ./views/hint_card { HintCard }
 import ./views/palette { Palette, Tools }
 import ./views/program_panel { ProgramPanel }
 import ./views/scrolling { BrowserScrolling, Scrolling }
@@ -32,7 +33,7 @@ view Page() {
       <section class="theater" aria-label="Stage"><Stage/><Transport/></section>
       <ProgramPanel/>
       <section class="panel editor" aria-label="Timeline">
-        <div class="shelf"><Palette/><Tools/></div>
+        <div class="shelf"><Palette/><HintCard/><Tools/></div>
         <Timeline/>
       </section>
     </main>

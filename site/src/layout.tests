@@ -1,6 +1,6 @@
 // These run in a real browser, since they're about where things are on the screen.
-import test_tabs { BrowserTab, css, wait }
-import ./page_helpers { blank_page, tap_in }
+import test_tabs { BrowserTab, css, open_tab, wait }
+import ./page_helpers { blank_page, scrub_to, tap_in }
 
 with test_tabs
 
@@ -21,4 +21,29 @@ test "a long track and a long script scroll to keep up with the playhead" {
   expect is_inside(tab, "#caret", "#timeline") and is_inside(tab, ".lit", "#script-pip")
   tab.click("Back to the start")
   expect is_inside(tab, ".tile:first-child", "#timeline") and is_inside(tab, ".lit", "#script-pip")
+}
+
+test "the page fits a phone's width, and all of it shows on a tablet or a laptop" {
+  tab = open_tab("/")
+  tab.click("Spot the slips")
+  scrub_to(tab, 20.0)
+  wait(1s)
+  tab.resize(360, 740)
+  expect not tab.overflows_horizontally(css("html"))
+  for (width, height) in [(768, 1024), (1024, 768), (1366, 700)] {
+    tab.resize(width, height)
+    expect not tab.overflows_horizontally(css("html"))
+    timeline = tab.bounding_box(css("#timeline"))
+    expect timeline.y + timeline.height <= F64(height)
+  }
+}
+
+test "pressing the ruler puts the playhead under the pointer" {
+  tab = open_tab("/")
+  tab.point_at(css(".ruler"), 6.5 * 40.0, 10.0)
+  tab.pointer_down()
+  tab.pointer_up()
+  (playhead, tile) = (tab.bounding_box(css("#playhead")), tab.bounding_box("Bo, beat 7: step"))
+  expect playhead.x + playhead.width / 2.0 == tile.x + tile.width / 2.0
+  expect tab.texts(css(".count.dancer-bo")) == ["3 of 3", "2 of 4"]
 }

@@ -25,7 +25,7 @@ pub fn name_routines(phrases: [List<Move>], chosen: Map<Text, Text>) -> List<Tex
   for phrase in phrases {
     names.push(match chosen.get(spell(phrase)) {
       some(name) => unused([name], names)
-      none => unused(ideas_for(signature(phrase)), names + reserved)
+      none => unused(ideas_for(signature(phrase)), copy names + copy reserved)
     })
   }
 

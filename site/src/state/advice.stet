@@ -9,8 +9,7 @@ data Search { dance: Dance, hints: List<Hint> }
 var search = Search { dance: Dance(), hints: [] }
 var turn = 0
 
-pub live is_ready = @search.dance == studio.dance
-pub live found: List<Hint> = if @is_ready { copy @search.hints } else { [] }
+pub live found: List<Hint> = if @search.dance == studio.dance { copy @search.hints } else { [] }
 
 // The one that's on offer.
 pub live hint: Hint? = @found.get(@turn % max(@found.size, 1))

@@ -8,3 +8,5 @@
 .tummy { fill: white; opacity: 0.5 }
 .spots { stroke: color-mix(in srgb, var(--coat) 65%, black); stroke-width: 9; stroke-linecap: round }
 .portrait { flex: none; width: var(--portrait, 28px); height: auto }
+.tail { fill: none; stroke: var(--ink); stroke-width: 11; stroke-linecap: round }
+.tail.fur { stroke: color-mix(in srgb, var(--coat) 70%, white); stroke-width: 6.6 }

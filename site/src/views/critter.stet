@@ -5,6 +5,7 @@ import ../rules/moves { Dancer }
 import ../rules/pose { Pose }
 
 const radius = 27.0
+const curl = "M0 3 C13 5 18 -5 14 -16"
 
 pub view Critter(dancer: Dancer, pose: Pose) {
   // A dancer who's side-on is turned a little toward us, as on a real stage, so that the face
@@ -75,10 +76,10 @@ view Limbs(dancer: Dancer, pose: Pose, angle: F64, is_in_front: Bool) {
   if (angle.cos() < 0.0) == is_in_front {
     <g transform="translate({(radius + 1.0) * (angle + pi).sin()} -18)">
       match dancer {
-        :pip => <path
-          class="limb"
-          d="M-4 4 C-9 -6 -2 -10 -3 -19 A4.5 4.5 0 0 1 6 -19 C7 -8 0 -6 4 2Z"
-        />
+        :pip => {
+          <path class="tail" d={curl}/>
+          <path class="tail fur" d={curl}/>
+        }
         :bo => <path
           class="spots"
           d="M-9 -20 h0.1 M8 -25 h0.1 M3 -11 h0.1"

@@ -11,8 +11,8 @@ pub view HintCard() {
     <Icon name={icons.lightbulb}/>
     if advice.hint is some(hint) {
       <Offer hint={hint}/>
-    } else if advice.is_ready {
-      <p>"When one small change would make your program much shorter, you'll see it here."</p>
+    } else {
+      <p>"Hints turn up here when your moves almost repeat."</p>
     }
   </div>
 }
@@ -26,7 +26,7 @@ view Offer(hint: Hint) {
   </p>
   <div class="choices">
     <button class="small" on.click={editing.pick(hint.change.stretch())}>"Show me"</button>
-    <button class="small primary" on.click={editing.make(hint.change)}>"Change it"</button>
+    <button class="small mend" on.click={editing.make(hint.change)}>"Change it"</button>
     if advice.found.size > 1 {
       <button
         class="small ghost icon"

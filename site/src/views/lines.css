@@ -1,4 +1,4 @@
-ol { display: grid; gap: 3px; margin: 0; padding: 0; list-style: none }
+ol { display: grid; grid-template-columns: minmax(0, 1fr); gap: 3px; margin: 0; padding: 0; list-style: none }
 li { margin: 0; animation: appear 0.25s ease-out }
 
 @keyframes appear { from { opacity: 0; scale: 0.85 } }
@@ -22,6 +22,7 @@ li { margin: 0; animation: appear 0.25s ease-out }
 }
 
 .line > :global(svg) { flex: none; width: 15px; height: 15px }
+.words { overflow: hidden; text-overflow: ellipsis }
 .call { background: var(--tint); color: white }
 
 .top { border-bottom-left-radius: 0; background: var(--loop); color: white }
@@ -30,9 +31,10 @@ li { margin: 0; animation: appear 0.25s ease-out }
 .foot {
   display: flex;
   align-items: center;
-  gap: 3px;
-  height: 20px;
-  padding: 0 3px 0 8px;
+  flex-wrap: wrap;
+  gap: 2px;
+  min-height: 20px;
+  padding: 2px 2px 2px 6px;
   border-radius: 0 7px 7px 7px;
   background: var(--loop);
 }
@@ -52,4 +54,16 @@ li { margin: 0; animation: appear 0.25s ease-out }
   font-weight: 800;
   line-height: 15px;
   white-space: nowrap;
+}
+
+@media (max-width: 1339px) {
+  .call > :global(svg) { display: none }
+}
+
+@media (min-width: 1700px) and (min-height: 900px) {
+  .line { height: 32px; padding-left: 9px; font-size: 1rem }
+  .line > :global(svg) { width: 19px; height: 19px }
+  .riders { --portrait: 31px }
+  .foot { min-height: 25px }
+  .count { padding: 0 7px; font-size: 0.85rem; line-height: 19px }
 }

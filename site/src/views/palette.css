@@ -1,11 +1,11 @@
-.palette { display: flex; flex-wrap: wrap; gap: 6px }
+.palette { display: flex; flex-wrap: wrap; gap: 5px }
 
 .piece {
   display: grid;
   place-items: center;
   align-content: center;
   gap: 1px;
-  min-width: 66px;
+  min-width: 56px;
   height: 54px;
   padding: 0 6px;
   border-radius: 12px;
@@ -30,9 +30,14 @@
   flex-direction: column;
   gap: 2px;
   height: 54px;
-  padding: 0 10px;
+  padding: 0 8px;
   font-size: 0.75rem;
   font-weight: 700;
 }
 
 .tool :global(svg) { width: 20px; height: 20px }
+
+@media (max-width: 599px) {
+  .palette { display: grid; grid-template-columns: repeat(4, 1fr); width: 100% }
+  .tools { justify-content: space-between; width: 100% }
+}

@@ -9,7 +9,7 @@ h2 { margin: 0; font-size: 1.05rem; font-weight: 800 }
 
 .pages {
   display: grid;
-  grid-template: minmax(0, 1fr) / repeat(3, minmax(128px, 1fr)) minmax(0, 1.8fr);
+  grid-template: minmax(0, 1fr) / repeat(3, minmax(128px, 1fr)) minmax(0, 1.9fr);
   flex: 1;
   gap: 8px;
   min-height: 0;
@@ -23,8 +23,8 @@ h2 { margin: 0; font-size: 1.05rem; font-weight: 800 }
 }
 
 h3 { display: flex; align-items: center; gap: 6px; margin: 0; font-size: 0.95rem; font-weight: 800 }
-.script h3 { height: 36px; flex: none; padding: 0 8px }
-.scroller { min-height: 0; padding: 3px 6px 8px; overflow: auto; scrollbar-width: thin }
+.script h3 { height: 34px; flex: none; padding: 2px 8px 0 }
+.scroller { min-height: 0; padding: 5px 6px 8px; overflow: auto; scrollbar-width: thin }
 
 .routines {
   display: flex;
@@ -53,3 +53,19 @@ h3 { display: flex; align-items: center; gap: 6px; margin: 0; font-size: 0.95rem
 }
 
 .routines .note :global(svg) { width: 28px; height: 28px }
+
+/* A script has only one dancer, so in a narrow column their picture gives way to the words. */
+@media (max-width: 1499px) {
+  .script :global(.riders) { opacity: 0 }
+}
+
+@media (max-width: 999px) {
+  .pages { flex: none; height: 210px }
+}
+
+@media (max-width: 639px) {
+  .program { order: 1; padding-inline: 8px }
+  .pages { grid-template: none / repeat(2, minmax(0, 1fr)); height: auto }
+  .script, .routines { max-height: 320px }
+  .gauge { display: none }
+}

@@ -7,7 +7,6 @@ import ../state/studio
 import ./critter { Portrait }
 import ./routine_card { RenameDialog, RoutineCard }
 import ./scrolling { Scrolling }
-import ./hint_card { HintCard }
 import ./lines { Lines }
 
 pub view ProgramPanel() {
@@ -39,7 +38,6 @@ pub view ProgramPanel() {
         }
       </div>
     </div>
-    <HintCard/>
     if @renaming is some(phrase) {
       <RenameDialog phrase={phrase} on.close={@renaming = none}/>
     }

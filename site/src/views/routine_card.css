@@ -1,6 +1,6 @@
 .routine {
   flex: 1 1 130px;
-  min-width: min-content;
+  min-width: 0;
   padding: 0 6px 8px;
   border-radius: 12px;
   background: color-mix(in srgb, var(--tint) 12%, transparent);

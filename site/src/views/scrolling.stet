@@ -14,15 +14,17 @@ pub BrowserScrolling is Scrolling {
     box = document.get_element_by_id(box_id) else return
     item = box.query_selector(selector) catch _ { return } else return
     (outer, inner) = (box.get_bounding_client_rect(), item.get_bounding_client_rect())
-    box.scroll_top += overhang(inner.top - 28.0, inner.bottom + 28.0, outer.top, outer.bottom)
+    box.scroll_top += overhang(inner.top - 40.0, inner.bottom + 28.0, outer.top, outer.bottom)
   }
 
-  // The margin at the left clears the dancers' names, which stay put as the tracks scroll.
+  // The dancers' names stay put as the tracks scroll, and hide what's under them.
   fn follow_across(self, box_id: Str, selector: Str) {
     box = document.get_element_by_id(box_id) else return
     item = box.query_selector(selector) catch _ { return } else return
     (outer, inner) = (box.get_bounding_client_rect(), item.get_bounding_client_rect())
-    box.scroll_left += overhang(inner.left - 160.0, inner.right + 70.0, outer.left, outer.right)
+    names = box.query_selector(".corner") catch _ { return } else return
+    left_edge = names.get_bounding_client_rect().right
+    box.scroll_left += overhang(inner.left - 60.0, inner.right + 70.0, left_edge, outer.right)
   }
 }
 

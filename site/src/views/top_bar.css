@@ -12,3 +12,15 @@ h1 :global(svg) { width: 20px; height: 20px; stroke-width: 3 }
 @media (max-width: 1300px) {
   .words-if-room { display: none }
 }
+
+@media (max-width: 999px) {
+  .dances { order: 1 }
+}
+
+@media (max-width: 599px) {
+  h1 { font-size: 1rem }
+  .top { column-gap: 0 }
+  .extras button { padding-inline: 8px }
+  .dances { width: 100% }
+  .dances button { flex: 1 1 auto; height: auto; min-height: 40px; padding-inline: 6px; font-size: 0.78rem; line-height: 1.1; white-space: normal }
+}

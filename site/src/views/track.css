@@ -88,7 +88,8 @@
 .invitation {
   align-self: start;
   margin: 0 0 0 8px;
-  padding: 0 14px 0 6px;
+  width: calc(8 * var(--cell) - 8px);
+  padding-left: 6px;
   background: var(--card);
   color: var(--muted-foreground);
   line-height: 36px;
@@ -122,3 +123,7 @@
 }
 
 @keyframes glow { 50% { box-shadow: 0 0 12px 4px var(--bulb) } }
+
+@media (max-width: 599px) {
+  .name { flex-direction: column; justify-content: center; gap: 0; height: 58px; padding: 0; font-size: 0.75rem }
+}
