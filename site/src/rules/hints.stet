@@ -4,25 +4,42 @@ import ./dance { Dance }
 import ./fold { fold }
 import ./near_repeats
 
-pub const least_saving = 3
+const least_saving = 3
 const most_hints = 3
 
 pub data Hint { change: Change, lines_saved: Int }
 
-// The hints for different places, with the one that saves the most first.
-pub fn hints_for(dance: Dance) -> List<Hint> {
-  claim every hint in result { is_true(hint, dance) and hint.lines_saved >= 3 }
+// Trying a change means folding the whole dance again. So the search goes a step at a time, and the
+// page can answer a child in between.
+pub type Search {
+  pub readonly dance: Dance,
+  lines_now: Int,
+  untried: List<Change>,
+  found: List<Hint> = [],
+}
+  claim @lines_now == fold(@dance).length()
+  claim every hint in @found { is_true(hint, @dance) and hint.lines_saved >= 3 }
 
-  var hints = List<Hint>()
+pub fn Search.new(dance: Dance) -> Search {
   program = fold(dance)
-  lines_now = program.line_count()
-  for change in near_repeats.likely_changes(dance, program.phrases) {
-    changed = change.applied_to(dance) else continue
-    lines_saved = lines_now - fold(changed).line_count()
-    if lines_saved >= least_saving { hints.push(Hint { change, lines_saved }) }
-  }
+  untried = near_repeats.likely_changes(dance, program.phrases).reversed()
+  Search { dance, lines_now: program.line_count(), untried }
+}
 
-  best_of(hints)
+// Tries one more change, or returns false if they've all been tried.
+pub fn Search.step(edit self) -> Bool {
+  change = @untried.pop() else return false
+  changed = change.applied_to(@dance) else return true
+  lines_saved = @lines_now - fold(changed).line_count()
+  if lines_saved >= least_saving { @found.push(Hint { change, lines_saved }) }
+  true
+}
+
+// The hints for different places, with the one that saves the most first.
+pub fn Search.hints(self) -> List<Hint> {
+  claim every hint in result { is_true(hint, @dance) and hint.lines_saved >= 3 }
+
+  best_of(@found)
 }
 
 // Making the change would shorten the program by just as many lines as the hint says.

@@ -1,6 +1,13 @@
 import ./change { Fix }
 import ./moves { Dancer, Move, spelled }
 
+fn hints_for(dance: Dance) -> List<Hint> {
+  var search = Search(dance)
+  while search.step() {}
+
+  search.hints()
+}
+
 fn hint(dancer: Dancer, beat: Size, fix: Fix, saves: Int) -> Hint {
   Hint { change: Change { dancer, beat, fix }, lines_saved: saves }
 }

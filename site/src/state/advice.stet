@@ -1,15 +1,13 @@
 // The hints for the dance that's open.
 import ../rules/dance { Dance }
-import ../rules/hints { Hint, hints_for }
+import ../rules/hints { Hint, Search }
 import ./studio
 
-// Hints are kept with the dance that they're for, so that they're never shown for another.
-data Search { dance: Dance, hints: List<Hint> }
-
-var search = Search { dance: Dance(), hints: [] }
+var finished = Search(Dance())
 var turn = 0
 
-pub live found: List<Hint> = if @search.dance == studio.dance { copy @search.hints } else { [] }
+// A search knows which dance it was for, so its hints are never shown for another.
+pub live found: List<Hint> = if @finished.dance == studio.dance { @finished.hints() } else { [] }
 
 // The one that's on offer.
 pub live hint: Hint? = @found.get(@turn % max(@found.size, 1))
@@ -21,6 +19,9 @@ task look_for_hints {
   restart on studio.dance
 
   await sleep(500ms)
-  @search = Search { dance: studio.dance, hints: hints_for(studio.dance) }
+  var search = Search(studio.dance)
+  while search.step() { await sleep(5ms) }
+
+  @finished = search
   @turn = 0
 }
