@@ -1,5 +1,5 @@
 // These run in a real browser, since a drop goes by where the pointer is.
-import test_tabs { BrowserTab, css }
+import test_tabs { BrowserTab, css, open_blank_tab, wait }
 import ./page_helpers { blank_page, selected, tap_in, track }
 import ./rules/moves { Dancer }
 
@@ -78,4 +78,21 @@ test "a tap that slips a little still adds one move" {
   pick_up(tab, "Add hop")
   tab.pointer_up()
   expect track(tab, :pip) == "h"
+}
+
+test "a finger drags a move, and a touch that's interrupted drops nothing" {
+  tab = open_blank_tab()
+  tab.add_touch_screen()
+  tab.visit("/")
+  tab.tap("My dance")
+  for is_interrupted in [true, false] {
+    tab.finger_down("Add clap", 15.0, 15.0)
+    wait(1s)
+    tab.finger_move(css("#lane-luna"), 100.0, 20.0)
+    expect tab.count(css("#lane-luna .landing")) == 1
+    if is_interrupted { tab.cancel_touch() } else { tab.finger_up() }
+  }
+
+  tab.tap("Add hop")
+  expect track(tab, :luna) == "ch" and tab.count(css(".carried")) == 0
 }

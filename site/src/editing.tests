@@ -50,3 +50,15 @@ test "a full track says so once, and keeps its moves" {
   expect tab.count(css(".toast")) == 1
   expect tab.is_visible("That won't fit. A track has room for 48 moves.")
 }
+
+test "Shift selects a stretch of one track" {
+  tab = blank_page()
+  tap_in(tab, :pip, "shct")
+  tab.click("Pip, beat 4: twirl")
+  tab.key_down("shift")
+  tab.click("Pip, beat 2: hop")
+  tab.key_up("shift")
+  tab.click("Swap")
+  tab.click("Swap for wait")
+  expect track(tab, :pip) == "swww"
+}
