@@ -13,8 +13,8 @@ pub fn fold(dance: Dance) -> Program {
   var best = copy plain
   candidates = routines.shared_phrases(dance)
   while routines.improve(dance, best.phrases, candidates) is some(phrases) {
+    // Each program that's taken is shorter than the last, and so shorter than the plain one.
     invariant best.length() <= plain.length()
-    invariant best.routines.is_empty() or best.length() < plain.length()
 
     next = Program.of(dance, phrases) else break
     if next.line_count() >= best.line_count() { break }

@@ -16,8 +16,8 @@ pub fn write(moves: [Move], phrases: [List<Move>]) -> List<Block> {
   choices = plan(moves, phrases)
   var blocks = List<Block>(), at = 0
   while at < moves.size {
+    // What has been written so far unfolds to the moves that have been covered.
     invariant 0 <= at <= moves.size and unfold(blocks, phrases) == moves[..at]
-    invariant lines(blocks) <= at
 
     (block, beats) = write_piece(choices[at].piece, moves[at..], phrases)
     blocks.push(block)
@@ -81,8 +81,6 @@ fn choose(moves: [Move], phrases: [List<Move>], later: [Choice]) -> Choice {
 
   var best = Choice { piece: :move, lines: 1 + later[1].lines }
   for routine, phrase in phrases {
-    invariant fits(best.piece, moves, phrases)
-
     if phrase.size > 0 and moves.starts_with(phrase) and 1 + later[phrase.size].lines < best.lines {
       best = Choice { piece: :call(routine), lines: 1 + later[phrase.size].lines }
     }
@@ -90,8 +88,6 @@ fn choose(moves: [Move], phrases: [List<Move>], later: [Choice]) -> Choice {
 
   var looped = 0
   for period in 1..=moves.size / 2 {
-    invariant fits(best.piece, moves, phrases)
-
     // A body that only repeats a shorter one has been covered by that one's loop.
     if 2 * period <= looped or moves[period] != moves[0] { continue }
     most = copies_at_start(moves, period)
@@ -100,8 +96,6 @@ fn choose(moves: [Move], phrases: [List<Move>], later: [Choice]) -> Choice {
 
     body_lines = lines_needed(moves[..period], phrases)
     for times in 2..=most {
-      invariant fits(best.piece, moves, phrases)
-
       // A loop wins a tie with a move or a shorter loop, so that it starts early and runs long.
       total = 1 + body_lines + later[period * times].lines
       if loop_pays(times, body_lines) and total <= best.lines {

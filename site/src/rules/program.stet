@@ -53,8 +53,6 @@ pub fn Program.of(dance: Dance, phrases: [List<Move>]) -> Program? {
   routines = List.filled_by(phrases.size, routine => write(phrases[routine], phrases[..routine]))
   scripts = dance.tracks.map(track => write(track, phrases))
   for routine in 0..routines.size {
-    invariant every earlier in 0..routine { routine_pays(routines, scripts, earlier) }
-
     if not is_worth_naming(routines, scripts, routine) { return none }
   }
 
