@@ -1,4 +1,4 @@
-import ./blocks { Block }
+import ./blocks { Block, count_lines }
 import ./helpers { Recipe, brief }
 import ./moves { Move, spell }
 
@@ -44,6 +44,28 @@ test "running the program does the moves on the timeline" (recipe: Recipe) {
   program = fold(dance)
   expect program.scripts.map(script => spell(run(program, script)))
     == dance.tracks.map(track => spell(track))
+}
+
+// Copies a routine's lines to each place that calls it.
+fn written_out(blocks: [Block], routine: Size, lines: [Block]) -> List<Block> {
+  blocks.flat_map(block => match block {
+    :call(called) if called == routine => lines.list()
+    :repeat(times, body) => [:repeat(times, written_out(body, routine, lines))]
+    else => [block]
+  })
+}
+
+test "writing a routine out at each call makes the program longer" (recipe: Recipe) {
+  program = fold(recipe.dance())
+  for routine, lines in program.routines {
+    others = program.routines[..routine] + program.routines[routine + 1..]
+    without = (others + program.scripts).sum(body => count_lines(written_out(body, routine, lines)))
+    expect others.size + without > program.line_count()
+  }
+}
+
+test "a phrase that isn't worth a routine is refused" {
+  expect Program.of(Dance.spelled("slh", bo: "slh"), [[:step, :left, :hop]]) is none
 }
 
 test "no routine can be dropped by writing the rest another way" (recipe: Recipe) {
