@@ -22,8 +22,12 @@ test "a move from the palette drops into the nearest gap, or at the end" {
   for (move, beats) in [("hop", 1.4), ("clap", 0.2), ("wait", 15.0)] {
     pick_up(tab, "Add {move}")
     carry_to(tab, :bo, beats)
-    expect tab.count(css("#lane-bo .landing")) == 1
+    landing = tab.bounding_box(css("#lane-bo .landing"))
     tab.pointer_up()
+    wait(1s)
+    expect tab.attribute(css(".tile[aria-pressed=true]"), "aria-label")?.ends_with(move) == true
+    expect landing.x
+      == tab.bounding_box(css("#lane-bo")).x + 40.0 * F64(selected(tab, :bo)[0] - 1) + 2.0
   }
 
   expect track(tab, :bo) == "cshsw" and track(tab, :pip) == ""

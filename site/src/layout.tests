@@ -47,3 +47,13 @@ test "pressing the ruler puts the playhead under the pointer" {
   expect playhead.x + playhead.width / 2.0 == tile.x + tile.width / 2.0
   expect tab.texts(css(".count.dancer-bo")) == ["3 of 3", "2 of 4"]
 }
+
+test "the caret is just after the selection, and the gauge is the program's share of the moves" {
+  tab = blank_page()
+  tap_in(tab, :pip, "hhhh hhhh")
+  tab.click("Pip, beat 3: hop")
+  wait(1s)
+  (caret, next) = (tab.bounding_box(css("#caret")), tab.bounding_box("Pip, beat 4: hop"))
+  expect caret.x + caret.width == next.x
+  expect tab.attribute(css(".gauge span"), "style")?.contains("25%") == true
+}

@@ -80,3 +80,15 @@ test "the dance goes on playing through an edit, and stops if it's all removed" 
   wait(100ms)
   expect beat(tab) == "" and tab.is_disabled("Play")
 }
+
+test "the whole route shows before the dancer sets off, and Fast takes four beats a second" {
+  tab = blank_page()
+  tap_in(tab, :bo, "sls")
+  tab.click("Back to the start")
+  expect tab.attribute(css(".dancer-bo .route"), "points")
+    == "320.0,250.5 320.0,280.5 320.0,280.5 361.3,280.5"
+  tab.click("Fast")
+  tab.click("Play")
+  wait(625ms)
+  expect beat(tab) == "Beat 3 of 3"
+}

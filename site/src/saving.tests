@@ -70,3 +70,12 @@ test "a saved dance that's damaged is passed over" {
   tab.reload()
   expect track(tab, :bo).starts_with("sssr")
 }
+
+test "a redone edit is saved" {
+  tab = blank_page()
+  tap_in(tab, :pip, "hc")
+  tab.click("Undo")
+  tab.click("Redo")
+  tab.reload()
+  expect track(tab, :pip) == "hc"
+}
