@@ -1,4 +1,5 @@
 // Plain versions of the rules, for tests to compare with.
+import random { Rng }
 import ./dance { Dance }
 import ./moves { Move, spell }
 import ./blocks { Block }
@@ -34,4 +35,41 @@ pub data Recipe { phrases: List<List<Move>>, picks: [List<(u8, u8)>; 3] }
 pub fn Recipe.dance(self, most: Int = 48) -> Dance {
   tracks = @picks.map(picks => patterned(@phrases, picks, most: most))
   Dance(pip: tracks[0], bo: tracks[1], luna: tracks[2])
+}
+
+// The same dance for the same seed, so that a test can count how often a search succeeds. Its
+// tracks share a few phrases, and have a slip or two. Odd seeds use only three moves, which makes
+// many chance repeats for a search to be misled by.
+pub fn drawn_dance(seed: Int, most: Int = 48) -> Dance {
+  var rng = random.new(seed), phrases = List<List<Move>>(), tracks = List<List<Move>>()
+  palette = Move.all.first_items(if seed % 2 == 1 { 3 } else { 8 })
+  for _ in 0..rng.between(1, 4) {
+    var phrase = List<Move>()
+    for _ in 0..rng.between(2, 6) { phrase.push(palette[rng.below(palette.size)]) }
+    phrases.push(phrase)
+  }
+
+  for _ in 0..3 {
+    var track = List<Move>()
+    for _ in 0..rng.below(7) {
+      track.extend(phrases[rng.below(phrases.size)].repeat(rng.between(1, 3)))
+    }
+
+    track.truncate(most)
+    for _ in 0..rng.below(3) { slip(edit track, palette, edit rng) }
+    tracks.push(track.first_items(most).list())
+  }
+
+  Dance(pip: tracks[0], bo: tracks[1], luna: tracks[2])
+}
+
+fn slip(edit track: List<Move>, palette: [Move], edit rng: Rng) {
+  if track.is_empty() { return }
+  at = rng.below(track.size)
+  move = palette[rng.below(palette.size)]
+  match rng.below(3) {
+    0 => track[at] = move
+    1 => track.insert(at, move)
+    else => _ = track.remove(at)
+  }
 }

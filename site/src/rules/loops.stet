@@ -88,11 +88,14 @@ fn choose(moves: [Move], phrases: [List<Move>], later: [Choice]) -> Choice {
 
   var looped = 0
   for period in 1..=moves.size / 2 {
-    // A body that only repeats a shorter one has been covered by that one's loop.
-    if 2 * period <= looped or moves[period] != moves[0] { continue }
+    if moves[period] != moves[0] { continue }
+
+    // A body that only repeats a shorter one has been covered by that one's loop, unless it can be
+    // written as one call.
+    if 2 * period <= looped and not phrases.any(phrase => phrase == moves[..period]) { continue }
     most = copies_at_start(moves, period)
     if most < 2 { continue }
-    looped = period * most
+    looped = max(looped, period * most)
 
     body_lines = lines_needed(moves[..period], phrases)
     for times in 2..=most {

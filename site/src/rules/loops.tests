@@ -1,4 +1,5 @@
-import ./helpers { brief, patterned }
+import ./fold { fold }
+import ./helpers { brief, drawn_dance, patterned }
 import ./moves { spelled }
 
 fn folded(letters: Str) -> Text { brief(write(spelled(letters), [])) }
@@ -21,13 +22,17 @@ test "a phrase is called where that's shorter, in loops too" {
   expect brief(write(spelled("c slh slh slh w slh"), phrases)) == "c 3(A) w A"
 }
 
-// Tries every split and every loop, for each part of the moves.
-fn fewest_lines(moves: [Move]) -> Int {
+test "a call is looped even if its phrase is itself a loop" {
+  expect brief(write(spelled("lbbs".repeat(9)), [spelled("lbbs".repeat(3))])) == "3(A)"
+}
+
+// Tries every split, every loop and every call, for each part of the moves.
+fn fewest_lines(moves: [Move], phrases: [List<Move>] = []) -> Int {
   var fewest = Map<(Int, Int), Int>()
   for size in 1..=moves.size {
     for from in 0..=moves.size - size {
       part = moves[from..from + size]
-      var best = size
+      var best = if phrases.any(phrase => phrase == part) { 1 } else { size }
       for cut in 1..size {
         best = min(best, fewest[(from, cut)] + fewest[(from + cut, size - cut)])
         if part == part[..cut].repeat(size / cut) { best = min(best, 1 + fewest[(from, cut)]) }
@@ -49,6 +54,19 @@ test "nor is one for any ten hops and claps" {
   for bits in 0..1024 {
     moves = List.filled_by(10, i => if ((bits >> i) & 1) == 1 { Move.hop } else { Move.clap })
     expect count_lines(write(moves, [])) == fewest_lines(moves)
+  }
+}
+
+// This isn't so for every dance. `choose` doesn't try a body that's several rounds of a shorter
+// loop and has a call that runs from one into the next, which helps about one track in 36,000.
+test "nor, for these dances, is any way of writing loops and calls" {
+  set_time_limit(120s)
+  for seed in 0..1500 {
+    dance = drawn_dance(seed)
+    phrases = fold(dance).phrases
+    for track in dance.tracks {
+      expect count_lines(write(track, phrases)) == fewest_lines(track, phrases: phrases)
+    }
   }
 }
 
