@@ -1,4 +1,5 @@
 import ./change { Fix }
+import ./helpers { drawn_dance }
 import ./moves { Dancer, Move, spelled }
 
 fn hints_for(dance: Dance) -> List<Hint> {
@@ -46,4 +47,71 @@ test "any one slip in a long loop is found" (beat: u8, wrong: Move) {
   if wrong == right { return }
   expect hints_for(Dance(luna: moves)).first()?.change
     == Change { dancer: :luna, beat: at, fix: :swap(right) }
+}
+
+test "a slip is found among many likelier ones" {
+  hints = hints_for(Dance.spelled("bbsswwwbbssw", bo: "bbsswwwbbshw"))
+  expect hints.has(hint(:bo, 10, :swap(:step), 3))
+}
+
+// Every track that's one move different.
+fn one_move_from(track: [Move]) -> List<List<Move>> {
+  var tracks = Set<List<Move>>()
+  for at in 0..=track.size {
+    (before, after) = (track[..at], track[min(at + 1, track.size)..])
+    tracks.add(before + after)
+    for move in Move.all {
+      tracks.add(before + [move] + after)
+      tracks.add(before + [move] + track[at..])
+    }
+  }
+
+  tracks.keys()
+}
+
+// Folds the dance again for every change that there is.
+fn most_saved(dance: Dance) -> Int {
+  lines_now = fold(dance).line_count()
+  var most = 0
+  for index, track in dance.tracks {
+    for changed in one_move_from(track) {
+      var tracks = copy dance.tracks
+      tracks[index] = changed
+      lines = fold(Dance(pip: tracks[0], bo: tracks[1], luna: tracks[2])).line_count()
+      most = max(most, lines_now - lines)
+    }
+  }
+
+  most
+}
+
+// The figures are what the search manages now, on dances that never change.
+test "nearly every dance that a full search has a hint for gets one, and gets the best" {
+  set_time_limit(120s)
+  var deserving = 0, hinted = 0, best = 0
+  for seed in 0..400 {
+    dance = drawn_dance(seed, most: if seed < 360 { 12 } else { 24 })
+    most = most_saved(dance)
+    if most < 3 { continue }
+    offered = hints_for(dance).first()?.lines_saved
+    deserving += 1
+    if offered is not none { hinted += 1 }
+    if offered == most { best += 1 }
+  }
+
+  expect deserving == 227
+  expect hinted >= 221
+  expect best >= 219
+}
+
+test "there are at most three hints, for different places, and the best is first" (seed: u16) {
+  hints = hints_for(drawn_dance(seed, most: 24))
+  expect hints.size <= 3
+  for later, it in hints {
+    for earlier in hints[..later] {
+      expect earlier.lines_saved >= it.lines_saved
+      expect earlier.change.dancer != it.change.dancer
+        or (earlier.change.beat - it.change.beat).abs() > 1
+    }
+  }
 }
