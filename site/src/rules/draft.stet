@@ -14,6 +14,9 @@ pub fn Draft.select(edit self, stretch: Stretch) {
 
 // Puts moves in place of a stretch, and selects them. Each edit returns none if it can't be made.
 pub fn Draft.replaced(self, stretch: Stretch, moves: [Move]) -> Draft? {
+  claim result?.dance == @dance.replaced(stretch, moves)
+  claim if result is some(now) { now.dance.moves_in(now.selection) == moves }
+
   dance = try @dance.replaced(stretch, moves)
   Draft { dance, selection: Stretch { ..stretch, to: stretch.from + moves.size } }
 }
@@ -42,10 +45,24 @@ pub fn Draft.relocated(self, stretch: Stretch, gap: Stretch) -> Draft? {
     now.dance.moves_in(now.selection) == @dance.moves_in(stretch)
   }
 
+  // Every other move stays on its track, in the same order.
+  claim if result is some(now) {
+    every dancer: Dancer {
+      moves_outside(now.dance, now.selection, dancer) == moves_outside(@dance, stretch, dancer)
+    }
+  }
+
   is_later = gap.dancer == stretch.dancer and gap.from > stretch.from
   at = if is_later { max(gap.from - stretch.size(), stretch.from) } else { gap.from }
   lifted = try @replaced(stretch, [])
   lifted.replaced(Stretch.gap(gap.dancer, at), @dance.moves_in(stretch))
+}
+
+spec fn moves_outside(dance: Dance, stretch: Stretch, dancer: Dancer) -> [Move] {
+  require stretch.to <= dance.track(stretch.dancer).size
+
+  track = dance.track(dancer)
+  if dancer == stretch.dancer { track[..stretch.from] + track[stretch.to..] } else { track }
 }
 
 // The move just before the selection for a step of -1, or just after it for 1. Before the first

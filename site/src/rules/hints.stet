@@ -38,6 +38,9 @@ pub fn Search.step(edit self) -> Bool {
 // The hints for different places, with the one that saves the most first.
 pub fn Search.hints(self) -> List<Hint> {
   claim every hint in result { is_true(hint, @dance) and hint.lines_saved >= 3 }
+  claim every hint in @found {
+    result.size > 0 and result[0].lines_saved >= hint.lines_saved
+  }
 
   best_of(@found)
 }
@@ -53,6 +56,9 @@ spec fn is_true(hint: Hint, dance: Dance) -> Bool {
 // meant.
 fn best_of(hints: [Hint]) -> List<Hint> {
   claim every hint in result { hints.has(hint) }
+  claim every hint in hints {
+    result.size > 0 and result[0].lines_saved >= hint.lines_saved
+  }
 
   var kept = List<Hint>()
   for hint in hints.sorted_by(rank) {
