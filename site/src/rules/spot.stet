@@ -4,6 +4,8 @@ import ./blocks { Block, calls_exist, repeated, unfold, unfold_block }
 import ./moves { Dancer, Move }
 import ./program { Program }
 
+part lemmas/spot
+
 // `line` is a place in a list of blocks, and `inner` goes on inside that block. `done` is how many
 // times the loop has already been all the way round.
 pub type Spot =
@@ -19,10 +21,21 @@ pub fn Spot.line(self) -> Size {
 
 // The part of this spot that's in a routine's own lines, if it goes through that routine.
 pub fn Spot.within(self, routine: Int) -> Spot? {
+  claim result == calls_around(self).first_where(call => call.0 == routine)?.1
+
   match self {
     :on_move(_) => none
     :in_loop(_, _, inner) => inner.within(routine)
     :in_call(_, called, inner) => if called == routine { inner } else { inner.within(routine) }
+  }
+}
+
+// The routines that a spot goes through, from the outside in, each with the part that's in it.
+spec fn calls_around(spot: Spot) -> [(Size, Spot)] {
+  match spot {
+    :on_move(_) => []
+    :in_loop(_, _, inner) => calls_around(inner)
+    :in_call(_, routine, inner) => [(routine, inner)] + calls_around(inner)
   }
 }
 
@@ -50,7 +63,41 @@ pub spec fn is_reached(
   }
 }
 
-spec fn depth(spot: Spot) -> Int {
+// The spot is reached at this beat, and its line says the move that the blocks have there.
+pub spec fn is_at(program: Program, blocks: [Block], spot: Spot, beat: Int) -> Bool {
+  moves = unfold(blocks, program.phrases)
+  0 <= beat < moves.size and is_reached(program, blocks, spot, beat, moves[beat])
+}
+
+// How many of a routine's moves have been done since it was called, by someone who's at this spot
+// at this beat. It's -1 if they aren't in that routine.
+pub spec fn beat_in_routine(
+  program: Program,
+  blocks: [Block],
+  spot: Spot,
+  beat: Int,
+  routine: Size,
+) -> Int {
+  decreases depth(spot)
+
+  if spot.line() >= blocks.size { return -1 }
+  rest = beat - unfold(blocks[..spot.line()], program.phrases).size
+  match (spot, blocks[spot.line()]) {
+    (:in_loop(_, done, inner), :repeat(_, body)) => beat_in_routine(
+      program,
+      body,
+      inner,
+      rest - done * unfold(body, program.phrases).size,
+      routine,
+    )
+    (:in_call(_, called, _), _) if called == routine => rest
+    (:in_call(_, called, inner), _) if called < program.routines.size =>
+      beat_in_routine(program, program.routines[called], inner, rest, routine)
+    else => -1
+  }
+}
+
+pub spec fn depth(spot: Spot) -> Int {
   claim result >= 0
 
   match spot {
@@ -124,29 +171,5 @@ pub fn block_beats(block: Block, phrases: [List<Move>]) -> Size {
     :move(_) => 1
     :repeat(times, body) => times * beats_of(body, phrases)
     :call(routine) => phrases[routine].size
-  }
-}
-
-proof fn repeats_in_step(moves: [Move], times: Int, at: Int) {
-  require 0 <= at < repeated(moves, times).size
-  claim moves.size > 0 and at / moves.size < times
-  claim repeated(moves, times)[at] == moves[at % moves.size]
-}
-
-proof fn routine_means_phrase(program: Program, routine: Size) {
-  require routine < program.routines.size
-  claim unfold(program.routines[routine], program.phrases) == program.phrases[routine]
-
-  ignores_later_phrases(program.routines[routine], program.phrases, routine)
-}
-
-proof fn ignores_later_phrases(blocks: [Block], phrases: [List<Move>], known: Size) {
-  require known <= phrases.size and blocks.all(block => calls_exist(block, known))
-  claim unfold(blocks, phrases[..known]) == unfold(blocks, phrases)
-
-  prove every block in blocks {
-    unfold_block(block, phrases[..known]) == unfold_block(block, phrases)
-  } by {
-    if block is :repeat(_, body) { ignores_later_phrases(body, phrases, known) }
   }
 }

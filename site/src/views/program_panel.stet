@@ -1,6 +1,7 @@
 // The program, with a column for each dancer and a card for each routine.
 import icons { Icon }
 import ../rules/dance { Stretch }
+import ../rules/marks { in_script }
 import ../rules/moves { Dancer, Move }
 import ../state/playback
 import ../state/studio
@@ -60,7 +61,7 @@ view Score() {
 
 view Script(dancer: Dancer) {
   live blocks = studio.program.script(dancer).list()
-  live marks = playback.marks.filter(mark => mark.dancer == dancer)
+  live marks = in_script(playback.marks, dancer)
 
   <section class="script dancer-{dancer.name}" aria-label="{dancer.label}'s program">
     <h3><Portrait dancer={dancer}/>{dancer.label}</h3>
