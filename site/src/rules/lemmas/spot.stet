@@ -7,7 +7,7 @@ proof fn repeats_in_step(moves: [Move], times: Int, at: Int) {
   claim repeated(moves, times)[at] == moves[at % moves.size]
 }
 
-proof fn routine_means_phrase(program: Program, routine: Size) {
+pub proof fn routine_means_phrase(program: Program, routine: Size) {
   require routine < program.routines.size
   claim unfold(program.routines[routine], program.phrases) == program.phrases[routine]
 
