@@ -1,6 +1,7 @@
 // These run in a real browser, since they're about where things are on the screen.
 import test_tabs { BrowserTab, css, open_tab, wait }
 import ./page_helpers { blank_page, scrub_to, tap_in }
+import ./rules/moves { Dancer }
 
 with test_tabs
 
@@ -21,6 +22,67 @@ test "a long track and a long script scroll to keep up with the playhead" {
   expect is_inside(tab, "#caret", "#timeline") and is_inside(tab, ".lit", "#script-pip")
   tab.click("Back to the start")
   expect is_inside(tab, ".tile:first-child", "#timeline") and is_inside(tab, ".lit", "#script-pip")
+}
+
+test "every dancer's script scrolls, whoever is chosen" {
+  set_time_limit(120s)
+  tab = open_tab("/?dance=sblrhtcwslhcbrtw-wcthrlbswtrbchls-hsrtbwlcthbsrwcl-end")
+  tab.resize(1000, 720)
+  for time in [15.5, 0.5] {
+    scrub_to(tab, time)
+    for dancer in Dancer.all {
+      expect is_inside(tab, "#script-{dancer.name} .lit", "#script-{dancer.name}")
+    }
+  }
+}
+
+// Four routines of seven moves, which are too tall to show at once. Pip starts in the first while
+// Bo is in the last, and they end the other way round.
+fn crowded_routines() -> BrowserTab {
+  (a, b, c, d) = ("sblrhtc", "wcthrlb", "hsrtbwl", "tlswbrc")
+  tab = open_tab("/?dance={a}{b}{c}{d}-{d}{c}{b}{a}--end")
+  tab.resize(1000, 720)
+  expect tab.count(css(".routine")) == 4
+  tab
+}
+
+// The routine's name stays at the top of the box, and mustn't cover the line.
+fn is_followed(tab: BrowserTab, dancer: Dancer) -> Bool {
+  rider = ".rider.dancer-{dancer.name}"
+  line = "#routines .lit:has({rider})"
+  name = tab.bounding_box(css(".routine:has({rider}) > header"))
+  is_inside(tab, line, "#routines") and not name.overlaps(tab.bounding_box(css(line)))
+}
+
+test "the routines scroll to follow the chosen dancer, down and back up" {
+  set_time_limit(120s)
+  tab = crowded_routines()
+  for dancer in [Dancer.pip, :bo] {
+    tab.click("Add moves to {dancer.label}")
+    for time in [0.5, 6.5, 13.5, 20.5, 27.5, 21.5, 14.5, 7.5, 0.5] {
+      scrub_to(tab, time)
+      expect is_followed(tab, dancer)
+    }
+  }
+}
+
+test "they go to another dancer who's chosen, though the playhead stays on its beat" {
+  set_time_limit(120s)
+  tab = crowded_routines()
+  tab.click("Pip, beat 1: step")
+  expect is_followed(tab, :pip) and not is_followed(tab, :bo)
+  tab.press("down")
+  expect is_followed(tab, :bo) and not is_followed(tab, :pip)
+}
+
+test "they keep the dancer in sight when a tablet is turned" {
+  set_time_limit(120s)
+  tab = crowded_routines()
+  tab.resize(1366, 1024)
+  scrub_to(tab, 27.5)
+  tab.resize(1000, 720)
+  wait(1s)
+  expect is_followed(tab, :pip)
 }
 
 test "the page fits a phone's width, and all of it shows on a tablet or a laptop" {

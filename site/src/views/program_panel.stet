@@ -14,8 +14,9 @@ pub view ProgramPanel() {
   var renaming: List<Move>? = none
 
   // The routines can't show everyone's line at once, so they follow the dancer who's being edited.
+  // A new size of window can move a line out of sight while the dancer stays on it.
   task follow_the_dancers {
-    restart on playback.marks, studio.selection.dancer
+    restart on playback.marks, studio.selection.dancer, Window.size()
 
     await next_draw()
     for dancer in Dancer.all { Scrolling.follow_down("script-{dancer.name}", ".lit") }
