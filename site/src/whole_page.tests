@@ -1,6 +1,6 @@
 // Holds the page to its rules for any dance, going only by what's on the screen.
 import test_tabs { BrowserTab, css, open_tab, wait }
-import ./page_helpers { NoScrolling, Silence, score, scrub_to, track }
+import ./page_helpers { NoScrolling, Silence, score, scrub_to, selected, track }
 import ./rules/helpers { Recipe }
 import ./rules/link { to_link }
 import ./rules/moves { Dancer, Move, spell }
@@ -11,7 +11,15 @@ with test_tabs, Scrolling = NoScrolling {}, Speaker = Silence {}
 
 // A move that a reader of the program comes to, with the selectors of the lines that they're on,
 // and of each loop's foot with the count that they'd have there.
-data Reached { move: Move, lines: List<Text>, counts: List<(Text, Text)> = [] }
+data Reached {
+  move: Move,
+  lines: List<Text>,
+  counts: List<(Text, Text)> = [],
+
+  // Every line that they went through to get here, from the outside in. A loop's comes with its
+  // round, and a call's with its routine, as a band would say them.
+  path: List<(Text, Text)>,
+}
 
 // Follows the lines in the element at `parent`, as a child would with a finger.
 fn follow(tab: BrowserTab, parent: Str) -> List<Reached> {
@@ -29,7 +37,11 @@ fn follow_line(tab: BrowserTab, line: Str) -> List<Reached> {
     body = follow(tab, line)
     return List
       .filled_by(times, done => body.map(it => {
-        Reached { ..it, counts: it.counts + [("{line} > .foot", "{done + 1} of {times}")] }
+        Reached {
+          ..it,
+          counts: it.counts + [("{line} > .foot", "{done + 1} of {times}")],
+          path: [("{line}", "time {done + 1} of {times} round a loop")] + it.path,
+        }
       }))
       .flatten()
   }
@@ -37,12 +49,15 @@ fn follow_line(tab: BrowserTab, line: Str) -> List<Reached> {
   if words.strip_prefix("do ") is some(name) {
     routine =
       tab.texts(css(".routine h3")).find_where(title => title == name) else panic("no such routine")
-    return follow(tab, "#routine-{routine}")
-      .map(it => Reached { ..it, lines: it.lines + ["{line}"] })
+    return follow(tab, "#routine-{routine}").map(it => Reached {
+      ..it,
+      lines: it.lines + ["{line}"],
+      path: [("{line}", "{name}")] + it.path,
+    })
   }
 
   move = Move.all.first_where(move => move.label == words) else panic("no such move")
-  [Reached { move, lines: ["{line}"] }]
+  [Reached { move, lines: ["{line}"], path: [("{line}", "")] }]
 }
 
 fn check_highlight(tab: BrowserTab, dancer: Dancer, reached: Reached?) {
@@ -50,20 +65,63 @@ fn check_highlight(tab: BrowserTab, dancer: Dancer, reached: Reached?) {
   expect tab.count(css(rider)) == (reached?.lines.size else 0)
   expect tab.count(css(count)) == (reached?.counts.size else 0)
   here = reached else return
-  for line in here.lines { expect tab.count(css("{line}.lit {rider}")) == 1 }
+  for line in here.lines {
+    expect tab.count(css("{line}.lit > [aria-current=true] ~ * {rider}")) == 1
+  }
+
   for (foot, text) in here.counts { expect tab.texts(css("{foot} {count}")) == [text] }
+}
+
+// The first beat after `from` that's outside the round or the call that's `levels` deep there.
+fn end_of_go(reached: [Reached], from: Size, levels: Size) -> Size {
+  go = reached[from].path[..levels]
+  from + (reached[from..].find_where(it => not it.path.starts_with(go)) else reached.size - from)
+}
+
+// There's a band for each round and each call in the outer two levels, and no other.
+fn check_bands(tab: BrowserTab, dancer: Dancer, reached: [Reached], beat: Int) {
+  var expected = 0
+  for depth in 0..2 {
+    var from = 0
+    while from < reached.size {
+      if reached[from].path.size <= depth + 1 {
+        from += 1
+        continue
+      }
+
+      to = end_of_go(reached, from, depth + 1)
+      label = "{dancer.label}, beats {from + 1} to {to}: {reached[from].path[depth].1}"
+      style = (tab.attribute(label, "style") else "").replace(" ", "")
+      expect ["--from:{from};", "--size:{to - from};", "--depth:{depth};"].all(
+        it => style.contains(it)
+      )
+      expect tab.count(css(".band.now[aria-label='{label}']"))
+        == if from <= beat < to { 1 } else { 0 }
+      expected += 1
+      from = to
+    }
+  }
+
+  expect tab.count(css("#lane-{dancer.name} .band")) == expected
 }
 
 fn check_the_rules(tab: BrowserTab, beats: [Int]) {
   lines = tab.count(css(".line")) + tab.count(css(".routine"))
   expect score(tab)
     == "{tab.count(css(".tile")).with_noun("move", "moves")} in {lines.with_noun("line", "lines")}"
-  for dancer in Dancer.all {
-    reached = follow(tab, "#script-{dancer.name}")
+  followed = Dancer.all.map(dancer => (dancer, follow(tab, "#script-{dancer.name}")))
+  for (dancer, reached) in followed {
     expect spell(reached.map(it => it.move)) == track(tab, dancer)
-    for beat in beats {
-      scrub_to(tab, min(F64(beat) + 0.5, 48.0))
+  }
+
+  for index, beat in beats {
+    scrub_to(tab, min(F64(beat) + 0.5, 48.0))
+    lit = followed.flat_map(((_, reached)) => reached.get(beat)?.lines else [])
+    expect tab.count(css(".lit")) == Set.of(lit).size
+    expect tab.count(css(".line[aria-current=true]")) == Set.of(lit).size
+    for (dancer, reached) in followed {
       check_highlight(tab, dancer, reached.get(beat))
+      if index == 0 { check_bands(tab, dancer, reached, beat) }
     }
   }
 }
@@ -92,6 +150,38 @@ test "so is the fullest and most tangled dance" {
   tab = open_tab("/?dance={pip}-{bo}-{luna}-end")
   wait(1s)
   check_the_rules(tab, [0, 17, 47, 48])
+}
+
+// Nested loops, a routine in a loop, loops in a routine, and a routine that calls another.
+const nested_dance =
+  "/?dance=whhhchhhcthhhchhhctslrbwslrbtslrbwslrbt-cslrbwslrbthhhchhhct-ttslrb-end"
+
+test "the bands and the highlight go through routines that call routines" {
+  set_time_limit(120s)
+  tab = open_tab(nested_dance)
+  expect tab.count(css(".routine .call")) > 0 and tab.count(css(".routine .loop .loop")) > 0
+  check_the_rules(tab, [14, 2, 7, 26, 36])
+}
+
+test "tapping any line selects the tiles where the chosen dancer first does it" {
+  set_time_limit(120s)
+  tab = open_tab(nested_dance)
+  dancer = each(Dancer.pip, Dancer.bo, Dancer.luna)
+  tab.click("Add moves to {dancer.label}")
+  reached = follow(tab, "#script-{dancer.name}")
+  var tapped = Set<Text>()
+  for from, it in reached {
+    for depth, (line, _) in it.path {
+      if tapped.has(line) { continue }
+      tapped.add(line)
+      tab.click(css("{line} > .line"))
+
+      // A loop's line stands for all of its rounds.
+      size =
+        reached[from..end_of_go(reached, from, depth)].count(other => other.path[depth].0 == line)
+      expect selected(tab, dancer) == List.filled_by(size, at => from + at + 1)
+    }
+  }
 }
 
 test "the rules still hold after a toddler has had the mouse" {
