@@ -100,3 +100,15 @@ test "a finger drags a move, and a touch that's interrupted drops nothing" {
   tab.tap("Add hop")
   expect track(tab, :luna) == "ch" and tab.count(css(".carried")) == 0
 }
+
+test "a routine's + drags all of its moves onto a track" {
+  tab = blank_page()
+  tap_in(tab, :pip, "hshc w hshc")
+  tap_in(tab, :bo, "tt")
+  tab.point_at("Add Boing", 5.0, 5.0)
+  tab.pointer_down()
+  tab.point_at("Add Boing", 18.0, 18.0)
+  carry_to(tab, :bo, 1.0)
+  tab.pointer_up()
+  expect track(tab, :bo) == "thshct" and track(tab, :pip) == "hshcwhshc"
+}

@@ -1,5 +1,5 @@
 import test_tabs { css }
-import ./page_helpers { NoScrolling, Silence, blank_page, tap_in, track }
+import ./page_helpers { NoScrolling, Silence, blank_page, selected, tap_in, track }
 import ./state/speaker { Speaker }
 import ./views/scrolling { Scrolling }
 
@@ -61,4 +61,14 @@ test "Shift selects a stretch of one track" {
   tab.click("Swap")
   tab.click("Swap for wait")
   expect track(tab, :pip) == "swww"
+}
+
+test "Shift on another track selects just that tile" {
+  tab = blank_page()
+  tap_in(tab, :bo, "www")
+  tap_in(tab, :pip, "s")
+  tab.key_down("shift")
+  tab.click("Bo, beat 3: wait")
+  tab.key_up("shift")
+  expect selected(tab, :bo) == [3] and selected(tab, :pip).is_empty()
 }

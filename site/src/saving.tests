@@ -79,3 +79,35 @@ test "a redone edit is saved" {
   tab.reload()
   expect track(tab, :pip) == "hc"
 }
+
+test "a saved track may have 48 moves, but not 49" {
+  size = each(48, 49)
+  hops = List.filled(size, `"hop"`).join(",")
+  tab = open_blank_tab()
+  tab.visit("/")
+  tab.store(
+    :local,
+    "dances",
+    `{"dances":{"mine":{"tracks":[[` + hops + `],[],[]]}},"last_open":"mine"}`,
+  )
+  tab.reload()
+  expect track(tab, :pip) == if size == 48 { "h".repeat(48) } else { "hhhctscbscbscbscbhhhct" }
+}
+
+test "with no room to save, a dance can still be edited, and is there after a look at another" {
+  tab = blank_page()
+  tab.set_storage_full(true)
+  tap_in(tab, :pip, "hhh")
+  expect lines_of(tab, "script-pip") == "repeat 3, hop"
+  tab.click("Showtime")
+  tab.click("My dance")
+  expect track(tab, :pip) == "hhh"
+}
+
+test "starting an example over brings back its own moves" {
+  tab = open_tab("/")
+  tab.click("Follow the leader")
+  tap_in(tab, :pip, "w")
+  tab.click("Start over")
+  expect track(tab, :pip) == "hhhsctb".repeat(3) and tab.is_disabled("Start over")
+}
