@@ -92,3 +92,29 @@ test "the whole route shows before the dancer sets off, and Fast takes four beat
   wait(625ms)
   expect beat(tab) == "Beat 3 of 3"
 }
+
+test "the dancer on the stage does the move that's under the playhead" {
+  tab = blank_page()
+  tap_in(tab, :luna, "htcw")
+  var seen = List<Text>()
+  for time in [0.4, 1.4, 2.4, 3.4, 4.0] {
+    scrub_to(tab, time)
+    seen.push(looks(tab, "#performer-luna"))
+    expect looks(tab, "#performer-pip") == "standing"
+  }
+
+  expect seen == ["high in the air", "back to us", "sparks", "asleep", "standing"]
+}
+
+fn looks(tab: BrowserTab, performer: Str) -> Text {
+  transform = tab.attribute(css("{performer} .critter"), "transform") else ""
+  height = transform.strip_prefix("translate(0 ")?.cut(')').0.to_float() else panic("no height")
+  signs = [
+    ("high in the air", height < -40.0),
+    ("back to us", tab.count(css("{performer} .tummy")) == 0),
+    ("sparks", tab.count(css("{performer} .sparks")) == 1),
+    ("asleep", tab.texts(css("{performer} text")) == ["z z"]),
+  ]
+  shown = signs.filter(sign => sign.1).map(sign => sign.0)
+  if shown.is_empty() { "standing" } else { shown.join(", ") }
+}

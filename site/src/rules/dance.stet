@@ -47,7 +47,12 @@ pub fn Dance.moves_in(self, stretch: Stretch) -> [Move] {
 pub fn Dance.end_of(self, dancer: Dancer) -> Stretch { Stretch.gap(dancer, @track(dancer).size) }
 
 // The dance lasts as long as its longest track.
-pub fn Dance.beats(self) -> Size { @tracks.map(track => track.size).max() else 0 }
+pub fn Dance.beats(self) -> Size {
+  claim every dancer: Dancer { @track(dancer).size <= result }
+  claim any dancer in Dancer.all { @track(dancer).size == result }
+
+  @tracks.map(track => track.size).max() else 0
+}
 
 pub fn Dance.move_count(self) -> Int { @tracks.sum(track => track.size) }
 

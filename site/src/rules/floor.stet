@@ -29,6 +29,14 @@ pub fn Place.stride(self, move: Move) -> (Int, Int) {
 
 // A dancer who steps into the edge of the stage stays where they are.
 pub fn Place.after(self, move: Move) -> Place {
+  spec distance = (result.column - @column).abs() + (result.row - @row).abs()
+  spec is_at_edge = @column == 0 or @column == columns - 1 or @row == 0 or @row == rows - 1
+  claim if move is :step | :back {
+    distance == 1 or (distance == 0 and is_at_edge)
+  } else {
+    distance == 0
+  }
+
   (across, down) = @stride(move)
   Place {
     column: Column.of(@column + across) else @column,
@@ -57,4 +65,13 @@ test "someone who faces the audience and turns left goes to the audience's right
 test "the edge of the stage stops a dancer" {
   expect route(:pip, List.filled(5, :step)).map(place => place.row) == [3, 4, 5, 6, 6, 6]
   expect route(:pip, [:right, :step, :step, :step]).last()?.column == 0
+}
+
+test "each dancer can walk to all four edges, and no further" (dancer: Dancer) {
+  ends = List.filled_by(4, turns => {
+    route(dancer, List.filled(turns, Move.left) + List.filled(20, Move.step))[turns + 20]
+  })
+
+  column = start_of(dancer).column
+  expect ends.map(end => (end.column, end.row)) == [(column, 6), (12, 3), (column, 0), (0, 3)]
 }

@@ -36,3 +36,12 @@ pub fn sounds_at(dance: Dance, beat: Int) -> List<Sound> {
 pub fn hertz(semitones: Int) -> F64 { 261.63 * 2.0.pow(F64(semitones) / 12.0) }
 
 expect hertz(9).round() == 440.0
+
+test "every move but a wait has its own sound, and each dancer their own octave" {
+  sounds = Move.all.flat_map(move => sounds_at(Dance(pip: [move]), 0))
+  expect sounds.size == 7
+    and Set.of(sounds).size == 7
+    and sounds_at(Dance(pip: [:wait]), 0).is_empty()
+  expect sounds_at(Dance.spelled("s", bo: "s", luna: "s"), 0)
+    == [:tone(0, 0), :tone(-12, -12), :tone(12, 12)]
+}
