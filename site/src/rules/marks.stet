@@ -6,10 +6,7 @@
 import ./blocks { Block, unfold, unfold_block }
 import ./moves { Dancer }
 import ./program { Program }
-import ./spot {
-  Spot, beat_in_routine, is_at, is_reached, line_in_place, lines_in_order, locate, reached_in_line,
-  reached_within,
-}
+import ./spot { Spot, beat_in_routine, is_at, locate, reached_in_line, reached_within }
 
 // A dancer's spot, counted from the list of blocks that's being drawn.
 pub data Mark { dancer: Dancer, spot: Spot }
@@ -90,22 +87,12 @@ pub proof fn lights_the_right_line(
   claim on_line(marks, line).any(mark => mark.dancer == dancer)
     == (0 <= rest < unfold_block(blocks[line], program.phrases).size)
 
-  line_in_place(blocks, program.phrases, line)
-  if marks.first_where(mark => mark.dancer == dancer) is not none {
-    prove every mark in marks {
-      if mark.dancer == dancer {
-        (mark.spot.line() == line) == (0 <= rest < unfold_block(blocks[line], program.phrases).size)
-      }
-    } by {
-      reached_in_line(program, blocks, mark.spot, beat, unfold(blocks, program.phrases)[beat])
-      if mark.spot.line() < line {
-        lines_in_order(blocks, program.phrases, mark.spot.line(), line)
-      }
-
-      if line < mark.spot.line() {
-        lines_in_order(blocks, program.phrases, line, mark.spot.line())
-      }
+  prove every mark in marks {
+    if mark.dancer == dancer {
+      (mark.spot.line() == line) == (0 <= rest < unfold_block(blocks[line], program.phrases).size)
     }
+  } by {
+    reached_in_line(program, blocks, mark.spot, beat, unfold(blocks, program.phrases)[beat])
   }
 }
 

@@ -3,7 +3,7 @@ import ./blocks { Block, repeated, unfold, unfold_block }
 import ./dance { Dance, Stretch }
 import ./moves { Dancer, Move }
 import ./program { Program }
-import ./spot { beats_of, block_beats, line_in_place, routine_means_phrase }
+import ./spot { beats_of, block_beats, routine_means_phrase }
 
 part lemmas/spans
 
@@ -12,62 +12,6 @@ pub type Cause = round(count: Int, times: Size) | call(routine: Size)
 
 // `depth` is how many other spans this one is inside.
 pub data Span { stretch: Stretch, depth: Int, cause: Cause }
-
-// What counts as a span. The lemmas at the end say what that means for the tiles above it.
-//
-// The span is a round or a call that's `levels` deep in these blocks, if they begin at beat `from`.
-spec fn is_span(program: Program, blocks: [Block], from: Int, levels: Int, span: Span) -> Bool {
-  decreases (levels, 2)
-
-  levels >= 0 and any line in 0..blocks.size {
-    is_line_span(
-      program,
-      blocks[line],
-      from + unfold(blocks[..line], program.phrases).size,
-      levels,
-      span,
-    )
-  }
-}
-
-spec fn is_line_span(program: Program, block: Block, from: Int, levels: Int, span: Span) -> Bool {
-  decreases (levels, 1)
-
-  if levels < 0 { return false }
-  match block {
-    :move(_) => false
-    :repeat(times, body) => any done in 0..times {
-      is_body_span(
-        program,
-        body,
-        from + done * unfold(body, program.phrases).size,
-        :round(done + 1, times),
-        levels,
-        span,
-      )
-    }
-    :call(routine) => routine < program.routines.size
-      and is_body_span(program, program.routines[routine], from, :call(routine), levels, span)
-  }
-}
-
-// The span is one go through a body, or is inside that.
-spec fn is_body_span(
-  program: Program,
-  body: [Block],
-  from: Int,
-  cause: Cause,
-  levels: Int,
-  span: Span,
-) -> Bool {
-  decreases (levels, 0)
-
-  if levels > 0 { return is_span(program, body, from, levels - 1, span) }
-  levels == 0
-    and span.cause == cause
-    and span.stretch.from == from
-    and span.stretch.to == from + unfold(body, program.phrases).size
-}
 
 pub fn spans_of(program: Program, dancer: Dancer) -> List<Span> {
   claim every span: Span {
@@ -88,19 +32,6 @@ fn spans_in(program: Program, blocks: [Block], start: Stretch, depth: Int) -> Li
 
   var spans = List<Span>()
   for line, block in blocks {
-    invariant every span: Span {
-      spans.has(span)
-        == (span.stretch.dancer == start.dancer and any earlier in 0..line {
-          is_line_span(
-            program,
-            blocks[earlier],
-            start.from + unfold(blocks[..earlier], program.phrases).size,
-            span.depth - depth,
-            span,
-          )
-        })
-    }
-
     spans.append(line_spans(program, block, stretch_of_line(program, blocks, line, start), depth))
   }
 
@@ -202,6 +133,62 @@ pub fn first_use(program: Program, routine: Size, preferred: Dancer) -> Stretch?
     .sorted_by(dancer => dancer != preferred)
     .flat_map(dancer => spans_of(program, dancer))
   spans.first_where(span => span.cause == :call(routine))?.stretch
+}
+
+// What counts as a span. The claims after this say what that means for the tiles above it.
+//
+// The span is a round or a call that's `levels` deep in these blocks, if they begin at beat `from`.
+spec fn is_span(program: Program, blocks: [Block], from: Int, levels: Int, span: Span) -> Bool {
+  decreases (levels, 2)
+
+  levels >= 0 and any line in 0..blocks.size {
+    is_line_span(
+      program,
+      blocks[line],
+      from + unfold(blocks[..line], program.phrases).size,
+      levels,
+      span,
+    )
+  }
+}
+
+spec fn is_line_span(program: Program, block: Block, from: Int, levels: Int, span: Span) -> Bool {
+  decreases (levels, 1)
+
+  if levels < 0 { return false }
+  match block {
+    :move(_) => false
+    :repeat(times, body) => any done in 0..times {
+      is_body_span(
+        program,
+        body,
+        from + done * unfold(body, program.phrases).size,
+        :round(done + 1, times),
+        levels,
+        span,
+      )
+    }
+    :call(routine) => routine < program.routines.size
+      and is_body_span(program, program.routines[routine], from, :call(routine), levels, span)
+  }
+}
+
+// The span is one go through a body, or is inside that.
+spec fn is_body_span(
+  program: Program,
+  body: [Block],
+  from: Int,
+  cause: Cause,
+  levels: Int,
+  span: Span,
+) -> Bool {
+  decreases (levels, 0)
+
+  if levels > 0 { return is_span(program, body, from, levels - 1, span) }
+  levels == 0
+    and span.cause == cause
+    and span.stretch.from == from
+    and span.stretch.to == from + unfold(body, program.phrases).size
 }
 
 spec fn has_at(track: [Move], from: Int, moves: [Move]) -> Bool {

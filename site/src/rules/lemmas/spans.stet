@@ -14,8 +14,6 @@ proof fn line_is_there(
     from + unfold(blocks[..line], phrases).size,
     unfold_block(blocks[line], phrases),
   )
-
-  line_in_place(blocks, phrases, line)
 }
 
 proof fn round_is_there(track: [Move], from: Int, moves: [Move], times: Int, done: Int) {
@@ -49,7 +47,6 @@ proof fn span_is_true(
       is_true_of(span, track, program.phrases)
     }
   } by {
-    line_is_there(track, from, blocks, program.phrases, line)
     line_span_is_true(
       program,
       track,

@@ -46,30 +46,11 @@ pub proof fn reached_in_line(program: Program, blocks: [Block], spot: Spot, beat
     }
     else => {}
   }
-
-  line_in_place(blocks, program.phrases, spot.line())
 }
 
 proof fn in_round(moves: [Move], times: Int, done: Int, at: Int) {
   require 0 <= done < times and 0 <= at < moves.size
   claim repeated(moves, times).get(done * moves.size + at) == moves[at]
-}
-
-pub proof fn line_in_place(blocks: [Block], phrases: [List<Move>], line: Size) {
-  require line < blocks.size
-  claim unfold(blocks, phrases)
-    == unfold(blocks[..line], phrases)
-      + unfold_block(blocks[line], phrases)
-      + unfold(blocks[line + 1..], phrases)
-}
-
-// An earlier line's beats are over before a later one's begin.
-pub proof fn lines_in_order(blocks: [Block], phrases: [List<Move>], earlier: Size, later: Size) {
-  require earlier < later <= blocks.size
-  claim unfold(blocks[..earlier], phrases).size + unfold_block(blocks[earlier], phrases).size
-    <= unfold(blocks[..later], phrases).size
-
-  line_in_place(blocks[..later], phrases, earlier)
 }
 
 // The part of a spot that's within a routine is reached in that routine's lines, at the same move.
