@@ -30,6 +30,8 @@ test "a hint can add a move or take one out" {
   tab = blank_page()
   tap_in(tab, :pip, "slhc slhc slh")
   expect hint(tab) == "Almost a repeat! Give Pip an extra “clap” on beat 12, and 8 lines become 5."
+  bulb = (tab.attribute(css("#bulb"), "style") else "").replace(" ", "")
+  expect bulb.contains("--at:11;") and bulb.contains("--size:0;")
   tab.click("Change it")
   tap_in(tab, :pip, "w slhc slhc slhc")
   expect hint(tab) == "Almost a repeat! Take out Pip's “wait” on beat 13, and 9 lines become 5."
@@ -55,4 +57,15 @@ test "a hint goes the moment that the dance changes" {
   expect tab.is_visible("Change it")
   tab.click("Remove")
   expect not tab.is_visible("Change it") and tab.count(css("#bulb")) == 0
+}
+
+test "after an edit, the hint that saves the most is offered first again" {
+  tab = blank_page()
+  tap_in(tab, :pip, "slh slh srh slh slh")
+  tap_in(tab, :bo, "tbc tbc w tbc tbc")
+  expect hint(tab).contains("Swap Pip's")
+  tab.click("Another hint")
+  expect hint(tab).contains("Take out Bo's")
+  tap_in(tab, :luna, "w")
+  expect hint(tab).contains("Swap Pip's")
 }

@@ -24,6 +24,17 @@ test "a long track and a long script scroll to keep up with the playhead" {
   expect is_inside(tab, ".tile:first-child", "#timeline") and is_inside(tab, ".lit", "#script-pip")
 }
 
+test "a move that's added far along the track comes into sight while the dance plays" {
+  set_time_limit(120s)
+  tab = open_tab("/?dance={"h".repeat(40)}---end")
+  tab.click("Slow")
+  tab.click("Play")
+  wait(100ms)
+  expect not is_inside(tab, "#caret", "#timeline")
+  tab.press("c")
+  expect is_inside(tab, "#caret", "#timeline")
+}
+
 test "every dancer's script scrolls, whoever is chosen" {
   set_time_limit(120s)
   tab = open_tab("/?dance=sblrhtcwslhcbrtw-wcthrlbswtrbchls-hsrtbwlcthbsrwcl-end")

@@ -25,10 +25,12 @@ table picture_of(move: Move) -> Str {
 fn check_shows(tab: BrowserTab, selector: Str, move: Move) {
   outline = tab.attribute(css("{selector} svg path"), "d") else ""
   expect codec.hex(sha256(outline.bytes)).first_bytes(8) == picture_of(move)
+
+  // The class is what gives it the move's color.
   expect tab.is_visible(css("{selector}.move-{move.name} svg"))
 }
 
-test "a move has its own picture and color on a tile, in the program, the palette and the menu" {
+test "a move has its own picture on a tile, in the program, the palette and the menu" {
   tab = open_tab("/?dance=sblrhtcw---end")
   for beat, move in Move.all {
     check_shows(tab, "#tile-pip-{beat}", move)

@@ -63,13 +63,17 @@ fn follow_line(tab: BrowserTab, line: Str) -> List<Reached> {
 fn check_highlight(tab: BrowserTab, dancer: Dancer, reached: Reached?) {
   (rider, count) = (".rider.dancer-{dancer.name}", ".count.dancer-{dancer.name}")
   expect tab.count(css(rider)) == (reached?.lines.size else 0)
+  expect tab.count(css("{rider} .critter.dancer-{dancer.name}")) == tab.count(css(rider))
   expect tab.count(css(count)) == (reached?.counts.size else 0)
   here = reached else return
   for line in here.lines {
     expect tab.count(css("{line}.lit > [aria-current=true] ~ * {rider}")) == 1
   }
 
-  for (foot, text) in here.counts { expect tab.texts(css("{foot} {count}")) == [text] }
+  for (foot, text) in here.counts {
+    expect tab.texts(css("{foot} {count}")) == [text]
+    expect tab.name_of(css("{foot} {count}")) == "{dancer.label} is on time {text}"
+  }
 }
 
 // The first beat after `from` that's outside the round or the call that's `levels` deep there.

@@ -1,5 +1,5 @@
 import ./blocks { Block, count_lines }
-import ./helpers { Recipe, brief }
+import ./helpers { Recipe, brief, drawn_dance }
 import ./moves { Move, spell }
 
 // The routines come first, then "||", and then the scripts.
@@ -68,12 +68,25 @@ test "a phrase that isn't worth a routine is refused" {
   expect Program.of(Dance.spelled("slh", bo: "slh"), [[:step, :left, :hop]]) is none
 }
 
-test "no routine can be dropped by writing the rest another way" (recipe: Recipe) {
-  dance = recipe.dance()
+fn check_every_routine_is_needed(dance: Dance) {
   program = fold(dance)
   for routine in 0..program.phrases.size {
     fewer = program.phrases[..routine] + program.phrases[routine + 1..]
     if Program.of(dance, fewer) is some(other) { expect other.line_count() > program.line_count() }
+  }
+}
+
+test "no routine can be dropped by writing the rest another way" (recipe: Recipe) {
+  check_every_routine_is_needed(recipe.dance())
+}
+
+// Few dances are tangled enough for a later routine to make an earlier one needless.
+test "nor can one in many tangled dances, where the search also runs to its end" {
+  set_time_limit(120s)
+  for seed in 0..1000 {
+    dance = drawn_dance(seed)
+    check_every_routine_is_needed(dance)
+    expect routines.improve(dance, fold(dance).phrases, routines.shared_phrases(dance)) is none
   }
 }
 

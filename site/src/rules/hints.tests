@@ -115,3 +115,14 @@ test "there are at most three hints, for different places, and the best is first
     }
   }
 }
+
+test "a slip on each track gets a hint each" {
+  hints =
+    hints_for(Dance.spelled("slh slh srh slh slh", bo: "tbc tbc w tbc tbc", luna: "rw rw rc rw rw"))
+  expect hints.map(it => it.change.dancer).sorted_by(dancer => Int(dancer)) == [:pip, :bo, :luna]
+}
+
+// Taking the clap out would save as much, but would bring the wait forward.
+test "in a tie a swap is offered, so that later moves keep their beats" {
+  expect hints_for(Dance.spelled("hhhchhh w")) == [hint(:pip, 3, :swap(:hop), 3)]
+}
