@@ -92,12 +92,14 @@ fn choose(moves: [Move], phrases: [List<Move>], later: [Choice]) -> Choice {
 
     // A body that only repeats a shorter one has been covered by that one's loop, unless it can be
     // written as one call.
-    if 2 * period <= looped and not phrases.any(phrase => phrase == moves[..period]) { continue }
+    is_covered = 2 * period <= looped
+    if is_covered and not phrases.any(phrase => phrase == moves[..period]) { continue }
     most = copies_at_start(moves, period)
     if most < 2 { continue }
     looped = max(looped, period * most)
 
-    body_lines = lines_needed(moves[..period], phrases)
+    // A covered body has only got this far by being one call.
+    body_lines = if is_covered { 1 } else { lines_needed(moves[..period], phrases) }
     for times in 2..=most {
       // A loop wins a tie with a move or a shorter loop, so that it starts early and runs long.
       total = 1 + body_lines + later[period * times].lines
