@@ -26,6 +26,14 @@ test "a call is looped even if its phrase is itself a loop" {
   expect brief(write(spelled("lbbs".repeat(9)), [spelled("lbbs".repeat(3))])) == "3(A)"
 }
 
+test "a loop is left out where the program is as short without it" {
+  // "2(s h) 3(h)" is five lines too.
+  expect folded("shs hhhh") == "s h s 4(h)"
+
+  // "3(h) s" is three lines too.
+  expect brief(write(spelled("hhhs"), [spelled("hs")])) == "h h A"
+}
+
 // Tries every split, every loop and every call, for each part of the moves.
 fn fewest_lines(moves: [Move], phrases: [List<Move>] = []) -> Int {
   var fewest = Map<(Int, Int), Int>()
