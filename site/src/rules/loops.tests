@@ -34,34 +34,44 @@ test "a loop is left out where the program is as short without it" {
   expect brief(write(spelled("hhhs"), [spelled("hs")])) == "h h A"
 }
 
-// Tries every split, every loop and every call, for each part of the moves.
-fn fewest_lines(moves: [Move], phrases: [List<Move>] = []) -> Int {
-  var fewest = Map<(Int, Int), Int>()
+// The fewest lines that the moves can be written in, and the fewest loops that it takes to get that
+// short. It tries every split, every loop and every call, for each part of the moves.
+fn fewest(moves: [Move], phrases: [List<Move>] = []) -> (Int, Int) {
+  var known = Map<(Int, Int), (Int, Int)>()
   for size in 1..=moves.size {
     for from in 0..=moves.size - size {
       part = moves[from..from + size]
-      var best = if phrases.any(phrase => phrase == part) { 1 } else { size }
+      var ways: List<(Int, Int)> = [(size, 0)]
+      if phrases.any(phrase => phrase == part) { ways.push((1, 0)) }
       for cut in 1..size {
-        best = min(best, fewest[(from, cut)] + fewest[(from + cut, size - cut)])
-        if part == part[..cut].repeat(size / cut) { best = min(best, 1 + fewest[(from, cut)]) }
+        (start, rest) = (known[(from, cut)], known[(from + cut, size - cut)])
+        ways.push((start.0 + rest.0, start.1 + rest.1))
+        if part == part[..cut].repeat(size / cut) { ways.push((1 + start.0, 1 + start.1)) }
       }
 
-      fewest[(from, size)] = best
+      known[(from, size)] = ways.min() else panic("moves can always be written out")
     }
   }
 
-  fewest.get((0, moves.size)) else 0
+  known.get((0, moves.size)) else (0, 0)
 }
 
-test "no way of writing loops is shorter" (phrases: List<List<Move>>, picks: List<(u8, u8)>) {
+fn lines_and_loops(blocks: [Block]) -> (Int, Int) {
+  (count_lines(blocks), brief(blocks).bytes.count(letter => letter == '('))
+}
+
+test "no way of writing loops is shorter, or as short with fewer" (
+  phrases: List<List<Move>>,
+  picks: List<(u8, u8)>,
+) {
   moves = patterned(phrases, picks, most: 32)
-  expect count_lines(write(moves, [])) == fewest_lines(moves)
+  expect lines_and_loops(write(moves, [])) == fewest(moves)
 }
 
 test "nor is one for any ten hops and claps" {
   for bits in 0..1024 {
     moves = List.filled_by(10, i => if ((bits >> i) & 1) == 1 { Move.hop } else { Move.clap })
-    expect count_lines(write(moves, [])) == fewest_lines(moves)
+    expect lines_and_loops(write(moves, [])) == fewest(moves)
   }
 }
 
@@ -73,7 +83,7 @@ test "nor, for these dances, is any way of writing loops and calls" {
     dance = drawn_dance(seed)
     phrases = fold(dance).phrases
     for track in dance.tracks {
-      expect count_lines(write(track, phrases)) == fewest_lines(track, phrases: phrases)
+      expect lines_and_loops(write(track, phrases)) == fewest(track, phrases: phrases)
     }
   }
 }
