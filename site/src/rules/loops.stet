@@ -5,8 +5,21 @@ import ./moves { Move }
 // What to write first for the moves that start at some beat.
 type Piece = move | call(routine: Size) | repeat(period: Size, times: Size)
 
-// The best piece for a beat, and the lines that it takes to get from there to the end.
-data Choice { piece: Piece, lines: Int }
+// Of two ways that take as many lines, the one with fewer loops is cheaper. Otherwise a child could
+// be shown a loop that the program is just as short without.
+data Cost { lines: Int, loops: Int = 0 }
+
+Cost is Ordered
+
+const one_line = Cost { lines: 1 }
+const top_of_loop = Cost { lines: 1, loops: 1 }
+
+fn Cost.plus(self, other: Cost) -> Cost {
+  Cost { lines: @lines + other.lines, loops: @loops + other.loops }
+}
+
+// The best piece for a beat, and what it costs to get from there to the end.
+data Choice { piece: Piece, cost: Cost }
 
 pub fn write(moves: [Move], phrases: [List<Move>]) -> List<Block> {
   claim unfold(result, phrases) == moves
@@ -28,7 +41,9 @@ pub fn write(moves: [Move], phrases: [List<Move>]) -> List<Block> {
 }
 
 // The lines that `write` would take. It's quicker, since it builds nothing.
-pub fn lines_needed(moves: [Move], phrases: [List<Move>]) -> Int { plan(moves, phrases)[0].lines }
+pub fn lines_needed(moves: [Move], phrases: [List<Move>]) -> Int { cost_of(moves, phrases).lines }
+
+fn cost_of(moves: [Move], phrases: [List<Move>]) -> Cost { plan(moves, phrases)[0].cost }
 
 // Returns the block for the start of `moves`, and the beats that it covers.
 fn write_piece(piece: Piece, moves: [Move], phrases: [List<Move>]) -> (Block, Size) {
@@ -69,7 +84,7 @@ fn plan(moves: [Move], phrases: [List<Move>]) -> List<Choice> {
   claim result.size == moves.size + 1
   claim every at in 0..moves.size { fits(result[at].piece, moves[at..], phrases) }
 
-  var choices = List.filled(moves.size + 1, Choice { piece: :move, lines: 0 })
+  var choices = List.filled(moves.size + 1, Choice { piece: :move, cost: Cost { lines: 0 } })
   for at in reverse 0..moves.size { choices[at] = choose(moves[at..], phrases, choices[at..]) }
 
   choices
@@ -79,11 +94,11 @@ fn plan(moves: [Move], phrases: [List<Move>]) -> List<Choice> {
 fn choose(moves: [Move], phrases: [List<Move>], later: [Choice]) -> Choice {
   claim fits(result.piece, moves, phrases)
 
-  var best = Choice { piece: :move, lines: 1 + later[1].lines }
+  var best = Choice { piece: :move, cost: one_line.plus(later[1].cost) }
   for routine, phrase in phrases {
-    if phrase.size > 0 and moves.starts_with(phrase) and 1 + later[phrase.size].lines < best.lines {
-      best = Choice { piece: :call(routine), lines: 1 + later[phrase.size].lines }
-    }
+    if phrase.is_empty() or not moves.starts_with(phrase) { continue }
+    cost = one_line.plus(later[phrase.size].cost)
+    if cost < best.cost { best = Choice { piece: :call(routine), cost } }
   }
 
   var looped = 0
@@ -99,12 +114,12 @@ fn choose(moves: [Move], phrases: [List<Move>], later: [Choice]) -> Choice {
     looped = max(looped, period * most)
 
     // A covered body has only got this far by being one call.
-    body_lines = if is_covered { 1 } else { lines_needed(moves[..period], phrases) }
+    body = if is_covered { one_line } else { cost_of(moves[..period], phrases) }
     for times in 2..=most {
-      // A loop wins a tie with a move or a shorter loop, so that it starts early and runs long.
-      total = 1 + body_lines + later[period * times].lines
-      if loop_pays(times, body_lines) and total <= best.lines {
-        best = Choice { piece: :repeat(period, times), lines: total }
+      // A loop wins a tie with a later or a shorter loop, so that it starts early and runs long.
+      cost = top_of_loop.plus(body).plus(later[period * times].cost)
+      if loop_pays(times, body.lines) and cost <= best.cost {
+        best = Choice { piece: :repeat(period, times), cost }
       }
     }
   }
