@@ -26,6 +26,11 @@ test "a call is looped even if its phrase is itself a loop" {
   expect brief(write(spelled("lbbs".repeat(9)), [spelled("lbbs".repeat(3))])) == "3(A)"
 }
 
+test "a loop's body can have a call that runs from one round of a shorter loop into the next" {
+  phrases = [spelled("bcsw"), spelled("bcswwr bcsww")]
+  expect brief(write(spelled("bcswwr".repeat(8)), phrases)) == "4(B r)"
+}
+
 test "a loop is left out where the program is as short without it" {
   // "2(s h) 3(h)" is five lines too.
   expect folded("shs hhhh") == "s h s 4(h)"
