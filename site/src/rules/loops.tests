@@ -1,3 +1,4 @@
+import random
 import ./fold { fold }
 import ./helpers { brief, drawn_dance, patterned }
 import ./moves { spelled }
@@ -90,6 +91,22 @@ test "nor, for these dances, is any way of writing loops and calls" {
     for track in dance.tracks {
       expect lines_and_loops(write(track, phrases)) == fewest(track, phrases: phrases)
     }
+  }
+}
+
+// Routines that are cut from the middle of a long loop can be called across its rounds.
+test "nor is any way of writing a long loop, whichever stretches of it are routines" {
+  set_time_limit(120s)
+  for seed in 0..400 {
+    var rng = random.new(seed), round = List<Move>(), phrases = List<List<Move>>()
+    for _ in 0..rng.between(1, 6) { round.push(Move.all[rng.below(3)]) }
+    moves = round.repeat(48).first_items(rng.between(24, 48)).list()
+    for _ in 0..rng.between(1, 3) {
+      from = rng.below(6)
+      phrases.push(moves[from..from + rng.between(2, 14)].list())
+    }
+
+    expect lines_and_loops(write(moves, phrases)) == fewest(moves, phrases: phrases)
   }
 }
 
