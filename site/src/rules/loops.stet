@@ -21,12 +21,16 @@ fn Cost.plus(self, other: Cost) -> Cost {
 // The best piece for a beat, and what it costs to get from there to the end.
 data Choice { piece: Piece, cost: Cost }
 
+// The cost of each loop's body that has been tried. A long loop has the same ones in every round.
+type Bodies = Map<List<Move>, Cost>
+
 pub fn write(moves: [Move], phrases: [List<Move>]) -> List<Block> {
   claim unfold(result, phrases) == moves
   claim result.all(block => loops_pay(block) and calls_exist(block, phrases.size))
   claim lines(result) <= moves.size
 
-  choices = plan(moves, phrases)
+  var bodies = Bodies()
+  choices = plan(moves, phrases, edit bodies)
   var blocks = List<Block>(), at = 0
   while at < moves.size {
     // What has been written so far unfolds to the moves that have been covered.
@@ -41,9 +45,10 @@ pub fn write(moves: [Move], phrases: [List<Move>]) -> List<Block> {
 }
 
 // The lines that `write` would take. It's quicker, since it builds nothing.
-pub fn lines_needed(moves: [Move], phrases: [List<Move>]) -> Int { cost_of(moves, phrases).lines }
-
-fn cost_of(moves: [Move], phrases: [List<Move>]) -> Cost { plan(moves, phrases)[0].cost }
+pub fn lines_needed(moves: [Move], phrases: [List<Move>]) -> Int {
+  var bodies = Bodies()
+  plan(moves, phrases, edit bodies)[0].cost.lines
+}
 
 // Returns the block for the start of `moves`, and the beats that it covers.
 fn write_piece(piece: Piece, moves: [Move], phrases: [List<Move>]) -> (Block, Size) {
@@ -80,18 +85,20 @@ spec fn fits(piece: Piece, moves: [Move], phrases: [List<Move>]) -> Bool {
 
 // Makes a choice for each beat, and one for the end. It goes backward, so that each choice knows
 // what the rest will cost.
-fn plan(moves: [Move], phrases: [List<Move>]) -> List<Choice> {
+fn plan(moves: [Move], phrases: [List<Move>], edit bodies: Bodies) -> List<Choice> {
   claim result.size == moves.size + 1
   claim every at in 0..moves.size { fits(result[at].piece, moves[at..], phrases) }
 
   var choices = List.filled(moves.size + 1, Choice { piece: :move, cost: Cost { lines: 0 } })
-  for at in reverse 0..moves.size { choices[at] = choose(moves[at..], phrases, choices[at..]) }
+  for at in reverse 0..moves.size {
+    choices[at] = choose(moves[at..], phrases, choices[at..], edit bodies)
+  }
 
   choices
 }
 
 // `later[n]` is the choice for what's left after n of these moves.
-fn choose(moves: [Move], phrases: [List<Move>], later: [Choice]) -> Choice {
+fn choose(moves: [Move], phrases: [List<Move>], later: [Choice], edit bodies: Bodies) -> Choice {
   claim fits(result.piece, moves, phrases)
 
   var best = Choice { piece: :move, cost: one_line.plus(later[1].cost) }
@@ -101,20 +108,20 @@ fn choose(moves: [Move], phrases: [List<Move>], later: [Choice]) -> Choice {
     if cost < best.cost { best = Choice { piece: :call(routine), cost } }
   }
 
-  var looped = 0
+  // The beats that the longest loop so far covers, and what its body costs.
+  var looped = 0, looped_body = one_line
   for period in 1..=moves.size / 2 {
     if moves[period] != moves[0] { continue }
 
-    // A body that only repeats a shorter one has been covered by that one's loop, unless it can be
-    // written as one call.
+    // A body that only repeats that one's can be cheaper only by its calls, and not if that's one
+    // line.
     is_covered = 2 * period <= looped
-    if is_covered and not phrases.any(phrase => phrase == moves[..period]) { continue }
+    if is_covered and (looped_body == one_line or phrases.is_empty()) { continue }
     most = copies_at_start(moves, period)
     if most < 2 { continue }
-    looped = max(looped, period * most)
 
-    // A covered body has only got this far by being one call.
-    body = if is_covered { one_line } else { cost_of(moves[..period], phrases) }
+    body = cost_of_body(moves[..period], phrases, edit bodies)
+    if period * most > looped { (looped, looped_body) = (period * most, body) }
     for times in 2..=most {
       // A loop wins a tie with a later or a shorter loop, so that it starts early and runs long.
       cost = top_of_loop.plus(body).plus(later[period * times].cost)
@@ -125,6 +132,14 @@ fn choose(moves: [Move], phrases: [List<Move>], later: [Choice]) -> Choice {
   }
 
   best
+}
+
+fn cost_of_body(moves: [Move], phrases: [List<Move>], edit bodies: Bodies) -> Cost {
+  if moves.size == 1 { return one_line }
+  if bodies.get(moves) is some(cost) { return cost }
+  cost = plan(moves, phrases, edit bodies)[0].cost
+  bodies[moves.list()] = cost
+  cost
 }
 
 // How many times in a row the first `period` moves are done.

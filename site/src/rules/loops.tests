@@ -81,9 +81,7 @@ test "nor is one for any ten hops and claps" {
   }
 }
 
-// This isn't so for every dance. `choose` doesn't try a body that's several rounds of a shorter
-// loop and has a call that runs from one into the next, which helps about one track in 36,000.
-test "nor, for these dances, is any way of writing loops and calls" {
+test "nor is any way of writing loops and calls" {
   set_time_limit(120s)
   for seed in 0..1500 {
     dance = drawn_dance(seed)
