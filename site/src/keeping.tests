@@ -1,4 +1,5 @@
 // Whatever a child does in one dance, every dance stays as they left it.
+import random
 import test_tabs { BrowserTab, open_tab }
 import ./page_helpers { NoScrolling, Silence, tap_in, track }
 import ./rules/moves { Move }
@@ -19,21 +20,21 @@ fn go_to(tab: BrowserTab, place: Place) {
   if place.way_in.starts_with("/") { tab.visit(place.way_in) } else { tab.click(place.way_in) }
 }
 
-data Visit { place: Place, in_second_tab: Bool, added: Move, then_reloads: Bool }
-
-test "every dance keeps its moves, through any run of links, tabs and reloads" (
-  visits: List<Visit>,
-) {
+// Each visit loads a page, so the runs come from a few seeds, where generated ones took minutes.
+test "every dance keeps its moves, through any run of links, tabs and reloads" {
   set_time_limit(120s)
-  tabs = [open_tab("/"), open_tab("/")]
+  var rng = random.new(each(0..6))
   var expected = Map.of(Place.all, place => (place, "{place.pip}"))
-  for visit in visits.first_items(6) {
-    tab = tabs[if visit.in_second_tab { 1 } else { 0 }]
-    go_to(tab, visit.place)
-    tap_in(tab, :pip, visit.added.letter)
-    expected[visit.place] += visit.added.letter
-    expect track(tab, :pip) == expected[visit.place]
-    if visit.then_reloads { tab.reload() }
+  tabs = [open_tab("/"), open_tab("/")]
+  for _ in 0..10 {
+    tab = tabs[rng.below(tabs.size)]
+    place = Place.all[rng.below(Place.all.size)]
+    added = Move.all[rng.below(Move.all.size)].letter
+    go_to(tab, place)
+    tap_in(tab, :pip, added)
+    expected[place] += added
+    expect track(tab, :pip) == expected[place]
+    if rng.below(2) == 0 { tab.reload() }
   }
 
   for place, moves in expected {

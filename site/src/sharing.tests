@@ -1,4 +1,4 @@
-import test_tabs { open_tab }
+import test_tabs { open_blank_tab, open_tab, role }
 import ./page_helpers { NoScrolling, Silence, blank_page, lines_of, tap_in, track }
 import ./state/speaker { Speaker }
 import ./views/scrolling { Scrolling }
@@ -25,10 +25,31 @@ test "a friend gets the dance, keeps their own, and keeps their edits to it" {
   expect track(friend, :pip) == "s" and track(friend, :bo) == ""
 }
 
-test "a second link can be undone, to get the first one back" {
+test "after a second link, the first is in a menu, with its edits" {
   tab = open_tab("/?dance=h---end")
+  tap_in(tab, :pip, "w")
   tab.visit("/?dance=c---end")
-  tab.click("Undo")
+  tab.reload()
+  expect track(tab, :pip) == "c" and tab.attribute("From friends", "aria-pressed") == "true"
+  tab.click("From friends")
+  expect tab.texts(role(:menuitemradio)) == ["Friend's dance 1", "Friend's dance 2"]
+  expect tab.attribute("Friend's dance 2", "aria-checked") == "true"
+  tab.click("Friend's dance 1")
+  expect track(tab, :pip) == "hw"
+}
+
+test "a friend's dance that the first version saved is still there, and a link leaves it be" {
+  tab = open_blank_tab()
+  tab.store(
+    :local,
+    "dances",
+    `{"dances":{"shared":{"tracks":[["hop"],[],[]]}},"last_open":"shared"}`,
+  )
+  tab.visit("/")
+  expect track(tab, :pip) == "h" and tab.attribute("From a friend", "aria-pressed") == "true"
+  tab.visit("/?dance=c---end")
+  tab.click("From friends")
+  tab.click("Friend's dance 1")
   expect track(tab, :pip) == "h"
 }
 
@@ -72,7 +93,7 @@ test "a link never replaces the dance that was open" {
   tab = blank_page()
   tap_in(tab, :pip, "s")
   tab.visit("/?dance=h---end")
-  tab.click("Undo")
+  expect tab.is_disabled("Undo")
   tab.click("My dance")
   expect track(tab, :pip) == "s"
 }

@@ -1,18 +1,43 @@
 // The dances that a child can switch between. Each keeps its own edits.
 import json { Json }
 import ./dance { Dance }
+import ./link { from_link, to_link }
 import ./moves { Move, spell }
 
-pub table Title | label: Str {
+pub table Starter | label: Str {
   showtime      | "Showtime"
   leader        | "Follow the leader"
   slips         | "Spot the slips"
   mine          | "My dance"
-  shared        | "From a friend"
+}
+
+// A friend's dance is known by the moves that they sent, so each link has a place of its own.
+pub type Title = starter(Starter) | shared(sent: Dance)
+
+// The first version had one place for every link, and didn't keep what had been sent.
+const first_shared_key = "shared"
+
+fn Title.key(self) -> Text {
+  match self {
+    :starter(starter) => starter.name
+    :shared(sent) => if sent == Dance() { first_shared_key } else { to_link(sent) }
+  }
+}
+
+fn Title.from_key(key: Str) -> Title? {
+  if Starter.from_name(key) is some(starter) { return :starter(starter) }
+  :shared(if key == first_shared_key { Dance() } else { try from_link(key) })
 }
 
 pub fn original(title: Title) -> Dance {
   match title {
+    :starter(starter) => starting_moves(starter)
+    :shared(sent) => sent
+  }
+}
+
+fn starting_moves(starter: Starter) -> Dance {
+  match starter {
     // Luna hops where she should step, so her square doesn't close and the first screen has a hint.
     :showtime => Dance.spelled(
       "hhhct scb scb scb scb hhhct",
@@ -29,11 +54,11 @@ pub fn original(title: Title) -> Dance {
       bo: "bcst bcst bcst w bcst bcst bcst",
       luna: "hhhrsc hhhrsc hhhrc hhhrsc",
     )
-    :mine | :shared => Dance()
+    :mine => Dance()
   }
 }
 
-// What's saved in the browser. A dance that has never been edited isn't in it.
+// What's saved in the browser. A starter that has never been edited isn't in it.
 pub type Shelf {
   dances: Map<Text, Dance> = Map(),
   last_open: Text = "",
@@ -46,13 +71,22 @@ pub Shelf is Json
 
 pub fn Shelf.new() -> Shelf { Shelf {} }
 
-pub fn Shelf.dance(self, title: Title) -> Dance { @dances.get(title.name) else original(title) }
+pub fn Shelf.dance(self, title: Title) -> Dance { @dances.get(title.key()) else original(title) }
 
-pub fn Shelf.last_title(self) -> Title { Title.from_name(@last_open) else :showtime }
+pub fn Shelf.last_title(self) -> Title { Title.from_key(@last_open) else :starter(:showtime) }
 
-pub fn Shelf.keep(edit self, title: Title, dance: Dance) { @dances[title.name] = dance }
+pub fn Shelf.keep(edit self, title: Title, dance: Dance) { @dances[title.key()] = dance }
 
-pub fn Shelf.note_open(edit self, title: Title) { @last_open = title.name }
+// Makes a place for a friend's dance, unless it has one already.
+pub fn Shelf.receive(edit self, sent: Dance) {
+  // A link never changes a dance that's been saved.
+  claim every key, dance in old @dances { @dances.get(key) == dance }
+
+  key = Title.shared(sent).key()
+  if not @dances.has(key) { @dances[key] = sent }
+}
+
+pub fn Shelf.note_open(edit self, title: Title) { @last_open = title.key() }
 
 // An empty name goes back to having one picked.
 pub fn Shelf.name_routine(edit self, phrase: [Move], name: Str) {
@@ -63,7 +97,7 @@ pub fn Shelf.name_routine(edit self, phrase: [Move], name: Str) {
   }
 }
 
-// The place for a friend's dance shows only once a link has been opened.
-pub fn Shelf.titles(self) -> List<Title> {
-  Title.all.filter(title => title != :shared or @dances.has(title.name))
+// The dances that came in links, in the order that they came.
+pub fn Shelf.from_friends(self) -> List<Title> {
+  @dances.keys().filter_map(key => Title.from_key(key)).filter(title => title is :shared(_))
 }

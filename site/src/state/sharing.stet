@@ -2,7 +2,6 @@
 import browser
 import router
 import widgets/toasts
-import ../rules/draft { Draft }
 import ../rules/link { from_link, to_link }
 import ./studio
 
@@ -17,12 +16,10 @@ pub action copy_link() {
   }
 }
 
-// A friend's dance has its own place on the shelf, so that it never replaces the child's.
 pub fn open_link() {
   text = router.query("dance") else return
   if from_link(text) is some(dance) {
-    studio.open(:shared)
-    studio.accept(Draft(dance))
+    studio.receive(dance)
   } else {
     toasts.show(
       "That link has no dance in it. Part of it may be missing.",
@@ -31,6 +28,6 @@ pub fn open_link() {
     )
   }
 
-  // Otherwise a reload would open the link again, over any edits.
+  // Otherwise a reload would go back to this dance from whichever is open.
   router.replace("./")
 }

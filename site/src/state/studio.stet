@@ -1,7 +1,7 @@
 // The dance that's open, its history, and the program that it folds into.
 import storage
 import extra/undo
-import ../rules/dance { Stretch }
+import ../rules/dance { Dance, Stretch }
 import ../rules/draft { Draft }
 import ../rules/fold { fold }
 import ../rules/moves { Move }
@@ -14,7 +14,7 @@ pub var title = @shelf.value.last_title()
 pub var draft = Draft(@shelf.value.dance(@title))
 pub var history = undo.History<Draft>.new(max_steps: 200)
 
-pub live titles = @shelf.value.titles()
+pub live from_friends = @shelf.value.from_friends()
 pub live dance = @draft.dance
 pub live selection = @draft.selection
 pub live program = fold(@dance)
@@ -60,8 +60,13 @@ pub fn open(chosen: Title) {
   @shelf.change(it => it.note_open(chosen))
 }
 
+pub fn receive(sent: Dance) {
+  @shelf.change(it => it.receive(sent))
+  open(:shared(sent))
+}
+
 fn save() {
-  (open_title, edited) = (@title, copy @draft.dance)
+  (open_title, edited) = (copy @title, copy @draft.dance)
   @shelf.change(it => it.keep(open_title, edited))
 }
 

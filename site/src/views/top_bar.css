@@ -4,7 +4,7 @@ h1 span { display: inline-flex; align-items: center; gap: 6px; color: var(--prim
 h1 :global(svg) { width: 20px; height: 20px; stroke-width: 3 }
 
 .dances { max-width: 100%; overflow-x: auto; scrollbar-width: none }
-.dances button { flex: none; font-weight: 700; white-space: nowrap }
+.dances .choice { flex: none; font-weight: 700; white-space: nowrap }
 
 .extras { display: flex }
 .extras button { padding-inline: 10px; font-weight: 700 }
@@ -22,5 +22,5 @@ h1 :global(svg) { width: 20px; height: 20px; stroke-width: 3 }
   .top { column-gap: 0 }
   .extras button { padding-inline: 8px }
   .dances { width: 100% }
-  .dances button { flex: 1 1 auto; height: auto; min-height: 40px; padding-inline: 6px; font-size: 0.78rem; line-height: 1.1; white-space: normal }
+  .dances .choice { flex: 1 1 auto; height: auto; min-height: 40px; padding-inline: 6px; font-size: 0.78rem; line-height: 1.1; white-space: normal }
 }

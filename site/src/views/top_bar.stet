@@ -1,5 +1,6 @@
 import icons { Icon }
-import ../rules/shelf { original }
+import widgets/menus
+import ../rules/shelf { Starter, Title, original }
 import ../state/editing
 import ../state/sharing
 import ../state/studio
@@ -11,11 +12,16 @@ pub view TopBar() {
   <header class="top">
     <h1>"From Timeline to "<span>"Loops"<Icon name={icons.repeat}/></span></h1>
     <div class="segmented dances" role="group" aria-label="Dances">
-      for title in studio.titles {
-        <button aria-pressed={title == studio.title} on.click={editing.open(title)}>
-          if title == :mine { <Icon name={icons.pencil}/> }
-          {title.label}
-        </button>
+      for starter in Starter.all {
+        <Choice title={:starter(starter)}>
+          if starter == :mine { <Icon name={icons.pencil}/> }
+          {starter.label}
+        </Choice>
+      }
+      match studio.from_friends {
+        [] => {}
+        [only] => <Choice title={only}>"From a friend"</Choice>
+        else => <FromFriends/>
       }
     </div>
     <div class="extras">
@@ -41,4 +47,19 @@ pub view TopBar() {
     </div>
     if @shows_help { <Help on.close={@shows_help = false}/> }
   </header>
+}
+
+view Choice(title: Title, children: view()) {
+  <button class="choice" aria-pressed={title == studio.title} on.click={editing.open(title)}>children()</button>
+}
+
+view FromFriends() {
+  <menus.Menu class="choice" aria-pressed={studio.title is :shared(_)}>
+    view label() { "From friends" <Icon name={icons.chevron_down}/> }
+    for index, title in studio.from_friends key index {
+      <menus.RadioItem checked={title == studio.title} on.click={editing.open(title)}>
+        "Friend's dance {index + 1}"
+      </menus.RadioItem>
+    }
+  </menus.Menu>
 }
