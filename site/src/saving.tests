@@ -49,6 +49,17 @@ test "starting over can be undone" {
   expect track(tab, :pip) == "hc"
 }
 
+test "and can still be undone after a look at another dance" {
+  tab = blank_page()
+  tap_in(tab, :pip, "hc")
+  tab.click("Start over")
+  tab.click("Showtime")
+  tab.click("My dance")
+  expect tab.is_enabled("Undo")
+  tab.click("Undo")
+  expect track(tab, :pip) == "hc"
+}
+
 test "two tabs share their edits, and Undo in one can't erase the other's" {
   first = blank_page()
   tap_in(first, :pip, "h")
