@@ -42,3 +42,30 @@ test "every dance keeps its moves, through any run of links, tabs and reloads" {
     expect track(tabs[0], :pip) == moves
   }
 }
+
+type Detour = reload | other_dance | link | other_tab
+
+test "Undo brings back any dance that was started over, wherever the child has been since" {
+  set_time_limit(120s)
+  place = each(Place.mine, Place.example, Place.from_ada)
+  var tab = open_tab("/")
+  go_to(tab, place)
+  tap_in(tab, :bo, "wc")
+  tab.click("Start over")
+  match each(Detour.reload, Detour.other_dance, Detour.link, Detour.other_tab) {
+    :reload => tab.reload()
+    :other_dance => tab.click("Showtime")
+    :link => go_to(tab, :from_ben)
+    :other_tab => tab = open_tab("/")
+  }
+
+  go_to(tab, place)
+  expect tab.is_enabled("Undo")
+  was = track(tab, :bo)
+  tab.click("Undo")
+  tab.reload()
+  expect track(tab, :pip) == place.pip and track(tab, :bo) == was + "wc"
+
+  // Undo isn't offered where it would swap a dance that's being worked on for an old one.
+  expect tab.is_disabled("Undo")
+}
