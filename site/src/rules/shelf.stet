@@ -63,6 +63,9 @@ pub type Shelf {
   dances: Map<Text, Dance> = Map(),
   last_open: Text = "",
 
+  // Each dance as it was when it was last started over.
+  set_aside: Map<Text, Dance> = Map(),
+
   // The names that routines have been given, by the letters of their moves.
   pub readonly routine_names: Map<Text, Text> = Map(),
 }
@@ -76,6 +79,20 @@ pub fn Shelf.dance(self, title: Title) -> Dance { @dances.get(title.key()) else 
 pub fn Shelf.last_title(self) -> Title { Title.from_key(@last_open) else :starter(:showtime) }
 
 pub fn Shelf.keep(edit self, title: Title, dance: Dance) { @dances[title.key()] = dance }
+
+pub fn Shelf.start_over(edit self, title: Title) {
+  claim @dance(title) == original(title)
+  claim if old @dance(title) != original(title) { @before_start_over(title) == old @dance(title) }
+
+  if @dance(title) == original(title) { return }
+  @set_aside[title.key()] = @dance(title)
+  @keep(title, original(title))
+}
+
+// It's none once new moves have been made, since going back would then lose those.
+pub fn Shelf.before_start_over(self, title: Title) -> Dance? {
+  if @dance(title) == original(title) { @set_aside.get(title.key()) } else { none }
+}
 
 // Makes a place for a friend's dance, unless it has one already.
 pub fn Shelf.receive(edit self, sent: Dance) {

@@ -4,7 +4,7 @@ import ../rules/change { Change }
 import ../rules/dance { Stretch, max_beats }
 import ../rules/draft { Draft }
 import ../rules/moves { Dancer, Move }
-import ../rules/shelf { Title, original }
+import ../rules/shelf { Title }
 import ./playback
 import ./studio
 
@@ -49,9 +49,8 @@ pub fn open(title: Title) {
   playback.scrub(0.0)
 }
 
-// This is an edit like any other, so Undo brings the child's dance back.
 pub fn start_over() {
-  studio.accept(Draft(original(studio.title)))
+  studio.start_over()
   playback.scrub(0.0)
   toasts.show("Started over. Undo brings your moves back.")
 }

@@ -6,13 +6,13 @@ import ../rules/draft { Draft }
 import ../rules/fold { fold }
 import ../rules/moves { Move }
 import ../rules/names { name_routines }
-import ../rules/shelf { Shelf, Title }
+import ../rules/shelf { Shelf, Title, original }
 
 live shelf = storage.slot("dances", Shelf(), on.outside_change: catch_up())
 
 pub var title = @shelf.value.last_title()
 pub var draft = Draft(@shelf.value.dance(@title))
-pub var history = undo.History<Draft>.new(max_steps: 200)
+pub var history = first_history(@shelf.value, @title)
 
 pub live from_friends = @shelf.value.from_friends()
 pub live dance = @draft.dance
@@ -39,6 +39,12 @@ pub fn accept(edited: Draft) {
   if edited.dance != @draft.dance { @history.record(@draft) }
   @draft = edited
   save()
+}
+
+pub fn start_over() {
+  open_title = copy @title
+  @shelf.change(it => it.start_over(open_title))
+  accept(Draft(original(open_title)))
 }
 
 pub fn undo_edit() -> Bool {
@@ -72,7 +78,14 @@ fn save() {
 
 fn load() {
   @draft = Draft(@shelf.value.dance(@title))
-  @history.clear()
+  @history = first_history(@shelf.value, @title)
+}
+
+// Start over takes a whole dance in one tap, so that step outlasts the rest of the history.
+fn first_history(saved: Shelf, opened: Title) -> undo.History<Draft> {
+  var steps = undo.History<Draft>.new(max_steps: 200)
+  if saved.before_start_over(opened) is some(before) { steps.record(Draft(before)) }
+  steps
 }
 
 // If another tab has edited this dance, the history has to go, or Undo would erase that work.
