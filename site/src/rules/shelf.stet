@@ -5,10 +5,10 @@ import ./link { from_link, to_link }
 import ./moves { Move, spell }
 
 pub table Starter | label: Str {
-  showtime      | "Showtime"
-  leader        | "Follow the leader"
-  slips         | "Spot the slips"
-  mine          | "My dance"
+  showtime        | "Showtime"
+  leader          | "Follow the leader"
+  slips           | "Spot the slips"
+  mine            | "My dance"
 }
 
 // A friend's dance is known by the moves that they sent, so each link has a place of its own.

@@ -50,7 +50,9 @@ pub view TopBar() {
 }
 
 view Choice(title: Title, children: view()) {
-  <button class="choice" aria-pressed={title == studio.title} on.click={editing.open(title)}>children()</button>
+  <button class="choice" aria-pressed={title == studio.title} on.click={editing.open(title)}>
+    children()
+  </button>
 }
 
 view FromFriends() {
