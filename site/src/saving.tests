@@ -1,4 +1,4 @@
-import test_tabs { css, open_blank_tab, open_tab, wait }
+import test_tabs { TabStorageArea, css, open_blank_tab, open_tab, wait }
 import ./page_helpers { NoScrolling, Silence, blank_page, lines_of, score, tap_in, track }
 import ./state/speaker { Speaker }
 import ./views/scrolling { Scrolling }
@@ -77,7 +77,7 @@ test "two tabs share their edits, and Undo in one can't erase the other's" {
 test "a saved dance that's damaged is passed over" {
   tab = open_blank_tab()
   tab.visit("/")
-  tab.store(:local, "dances", `{"dances":{"mine":{"tracks":[["hop"]]}},"last_open":"mine"}`)
+  tab.store(:unsent, "dances", `{"dances":{"mine":{"tracks":[["hop"]]}},"last_open":"mine"}`)
   tab.reload()
   expect track(tab, :bo).starts_with("sssr")
 }
@@ -97,7 +97,7 @@ test "a saved track may have 48 moves, but not 49" {
   tab = open_blank_tab()
   tab.visit("/")
   tab.store(
-    :local,
+    each(TabStorageArea.unsent, TabStorageArea.local),
     "dances",
     `{"dances":{"mine":{"tracks":[[` + hops + `],[],[]]}},"last_open":"mine"}`,
   )
@@ -121,4 +121,20 @@ test "starting an example over brings back its own moves" {
   tap_in(tab, :pip, "w")
   tab.click("Start over")
   expect track(tab, :pip) == "hhhsctb".repeat(3) and tab.is_disabled("Start over")
+}
+
+test "what the first version saved is still there once another dance has been edited" {
+  tab = open_blank_tab()
+  tab.store(
+    :local,
+    "dances",
+    `{"dances":{"mine":{"tracks":[["hop","step","hop","clap"],["hop","step","hop","clap"],[]]}},`
+      + `"routine_names":{"hshc":"Jelly"}}`,
+  )
+  tab.visit("/")
+  tap_in(tab, :pip, "w")
+  tab.reload()
+  expect track(tab, :pip).ends_with("hhhctw")
+  tab.click("My dance")
+  expect track(tab, :bo) == "hshc" and lines_of(tab, "script-bo") == "do Jelly"
 }

@@ -8,7 +8,12 @@ import ../rules/moves { Move }
 import ../rules/names { name_routines }
 import ../rules/shelf { Shelf, Title, original }
 
-live shelf = storage.slot("dances", Shelf(), on.outside_change: catch_up())
+// The area :unsent outlasts a browser that's killed. The first version saved to the usual area, so
+// that's where the dances come from until the next save.
+live first_shelf = storage.slot("dances", Shelf())
+
+live shelf =
+  storage.slot("dances", @first_shelf.value, area: :unsent, on.outside_change: catch_up())
 
 pub var title = @shelf.value.last_title()
 pub var draft = Draft(@shelf.value.dance(@title))
