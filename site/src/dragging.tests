@@ -84,6 +84,17 @@ test "a tap that slips a little still adds one move" {
   expect track(tab, :pip) == "h"
 }
 
+test "a tap that slips toward the timeline still goes to the chosen dancer" {
+  tab = blank_page()
+  tab.resize(1440, 900)
+  tap_in(tab, :luna, "c")
+  tab.point_at("Add hop", 25.0, 42.0)
+  tab.pointer_down()
+  tab.point_at("Add hop", 25.0, 53.0)
+  tab.pointer_up()
+  expect track(tab, :pip) == "" and track(tab, :luna) == "ch"
+}
+
 test "a finger drags a move, and a touch that's interrupted drops nothing" {
   tab = open_blank_tab()
   tab.add_touch_screen()
