@@ -95,6 +95,26 @@ test "a tap that slips toward the timeline still goes to the chosen dancer" {
   expect track(tab, :pip) == "" and track(tab, :luna) == "ch"
 }
 
+test "a slipped tap on a move or a tile does what a tap does, from any corner and in any direction" {
+  set_time_limit(120s)
+  tab = blank_page()
+  tab.resize(1440, 900)
+  tap_in(tab, :bo, "sct")
+  (target, moves, beat) = each(("Bo, beat 2: clap", "sct", 2), ("Add hop", "scth", 4))
+  box = tab.bounding_box(target)
+  for (x, y) in [(4.0, 4.0), (box.width - 4.0, box.height - 4.0)] {
+    for (across, down) in [(18.0, 0.0), (-18.0, 0.0), (0.0, 18.0), (0.0, -18.0)] {
+      tab.click("Add moves to Bo")
+      tab.point_at(target, x, y)
+      tab.pointer_down()
+      tab.point_at(target, x + across, y + down)
+      tab.pointer_up()
+      expect track(tab, :pip) == "" and track(tab, :bo) == moves and selected(tab, :bo) == [beat]
+      if moves != "sct" { tab.click("Undo") }
+    }
+  }
+}
+
 test "a finger drags a move, and a touch that's interrupted drops nothing" {
   tab = open_blank_tab()
   tab.add_touch_screen()
