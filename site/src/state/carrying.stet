@@ -11,7 +11,12 @@ pub type Cargo = fresh(List<Move>) | placed(Stretch)
 // What's being carried, and the gap that it would drop into.
 pub var cargo: Cargo? = none
 pub var landing: Stretch? = none
-var lifted_at = dragging.Point { x: 0.0, y: 0.0 }
+
+// A child's tap often slides far enough to count as a drag. It's still taken as a tap until the
+// pointer has been this many pixels from where it was pressed.
+const longest_slip = 24.0
+var pressed_at = dragging.Point { x: 0.0, y: 0.0 }
+var is_slipped_tap = true
 
 pub live drag =
   dragging.drag<Cargo>(on.lift: lift(value), on.follow: aim(), on.drop: drop(), on.cancel: let_go())
@@ -26,17 +31,18 @@ pub live moves: List<Move> = match @cargo {
 // Moves that are let go away from the timeline are taken off it.
 pub live would_remove = @cargo is some(:placed(_)) and @landing is none
 
-pub fn press_palette(moves: [Move], event: PointerEvent) {
-  @drag.begin(:fresh(moves.list()), event.handle)
-}
+pub fn press_palette(moves: [Move], event: PointerEvent) { press(:fresh(moves.list()), event) }
 
 // Pressing a selected tile takes the whole selection with it.
 pub fn press_tile(dancer: Dancer, beat: Size, event: PointerEvent) {
   is_selected = studio.selection.has(dancer, beat)
-  @drag.begin(
-    :placed(if is_selected { studio.selection } else { Stretch.beat(dancer, beat) }),
-    event.handle,
-  )
+  press(:placed(if is_selected { studio.selection } else { Stretch.beat(dancer, beat) }), event)
+}
+
+fn press(cargo: Cargo, event: PointerEvent) {
+  if not @drag.begin(cargo, event.handle) { return }
+  @pressed_at = @drag.pointer
+  @is_slipped_tap = true
 }
 
 pub fn is_lifted(dancer: Dancer, beat: Size) -> Bool {
@@ -45,11 +51,18 @@ pub fn is_lifted(dancer: Dancer, beat: Size) -> Bool {
 
 fn lift(cargo: Cargo) {
   @cargo = cargo
-  @lifted_at = @drag.pointer
   aim()
 }
 
-pub fn aim() { @landing = gap_at(@drag.pointer.x, @drag.pointer.y) }
+pub fn aim() {
+  (x, y) = (@drag.pointer.x, @drag.pointer.y)
+  if (x - @pressed_at.x).hypot(y - @pressed_at.y) >= longest_slip { @is_slipped_tap = false }
+  @landing = match @cargo {
+    _ if not @is_slipped_tap => gap_at(x, y)
+    some(:placed(stretch)) => Stretch.gap(stretch.dancer, stretch.from)
+    else => none
+  }
+}
 
 // Small hands miss, so anywhere near the timeline counts as the nearest track.
 const forgiveness = 10.0
@@ -66,18 +79,13 @@ fn gap_at(x: F64, y: F64) -> Stretch? {
 fn drop() {
   match (@cargo, @landing) {
     (some(:fresh(moves)), some(gap)) => editing.insert(gap, moves)
-    (some(:fresh(moves)), none) if is_slipped_tap() => editing.add(moves)
+    (some(:fresh(moves)), none) if @is_slipped_tap => editing.add(moves)
     (some(:placed(stretch)), some(gap)) => editing.relocate(stretch, gap)
     (some(:placed(stretch)), none) => editing.take_off(stretch)
     else => {}
   }
 
   let_go()
-}
-
-// A child's tap often slides far enough to count as a drag.
-fn is_slipped_tap() -> Bool {
-  (@drag.pointer.x - @lifted_at.x).hypot(@drag.pointer.y - @lifted_at.y) < 24.0
 }
 
 fn let_go() {

@@ -17,12 +17,12 @@
   white-space: nowrap;
   cursor: grab;
   user-select: none;
-  transition: translate 0.1s;
 }
 
-.piece:hover { translate: 0 -2px }
-.piece:active { translate: 0 1px }
-.piece :global(svg) { width: 24px; height: 24px }
+/* Only the picture moves. A button that did would slide out from under a pointer at its edge. */
+.piece :global(svg) { width: 24px; height: 24px; transition: translate 0.1s }
+.piece:hover :global(svg) { translate: 0 -2px }
+.piece:active :global(svg) { translate: 0 1px }
 
 .tools { display: flex; margin-inline-start: auto }
 
