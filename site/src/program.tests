@@ -74,3 +74,15 @@ test "two routines can't be given one name, and Cancel changes nothing" {
   tab.click("Cancel")
   expect lines_of(tab, "script-bo") == "do Whirlwind, turn right, do Whirlwind"
 }
+
+test "nor a name that differs only by a space, since the page would show them alike" {
+  tab = blank_page()
+  tap_in(tab, :pip, "hshc w hshc")
+  tap_in(tab, :bo, "tbtl r tbtl")
+  tab.click("Rename Boing")
+  tab.type("Name this routine", "Jelly legs")
+  tab.click("Save")
+  tab.click("Rename Whirlwind")
+  tab.type("Name this routine", "Jelly  legs")
+  expect tab.is_disabled("Save") and tab.is_visible("Another routine has that name.")
+}
