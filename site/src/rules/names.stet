@@ -1,4 +1,5 @@
 // Names for routines. A name comes from a routine's moves, so it stays put while others are edited.
+import unicode
 import ./moves { Move, spell }
 
 pub const longest_name = 14
@@ -20,6 +21,12 @@ pub fn name_routines(phrases: [List<Move>], chosen: Map<Text, Text>) -> List<Tex
   claim result.size == phrases.size
   claim every later in 0..result.size { not result[..later].has(result[later]) }
 
+  // Each name can be read, and can be told from the others.
+  claim every name in result { not as_read(name).is_empty() }
+  claim every later in 0..result.size {
+    every earlier in 0..later { as_read(result[earlier]) != as_read(result[later]) }
+  }
+
   reserved = phrases.filter_map(phrase => copy chosen.get(spell(phrase)))
   var names = List<Text>()
   for phrase in phrases {
@@ -31,6 +38,19 @@ pub fn name_routines(phrases: [List<Move>], chosen: Map<Text, Text>) -> List<Tex
 
   names
 }
+
+// What a reader can tell of a name. A page runs spaces together, and some characters draw nothing.
+pub fn as_read(name: Str) -> Text {
+  var seen = ""
+  for letter in name.chars {
+    if not letter.is_space() and not unicode.is_default_ignorable(letter) { seen.push_char(letter) }
+  }
+
+  seen
+}
+
+expect as_read("Jelly  legs") == as_read("Jelly\u{a0}legs\u{200b}")
+expect as_read("\u{3000}\u{200b}") == "" and as_read("Spin 2") != as_read("Spin 3")
 
 // The move that's done most. Steps and waits count for half, since most routines have some.
 fn signature(phrase: [Move]) -> Move {
