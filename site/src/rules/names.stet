@@ -1,4 +1,5 @@
-// Names for routines. A name comes from a routine's moves, so it stays put while others are edited.
+// Names for routines. One that a child gave belongs to the routine's moves. One that's picked goes
+// by the move that's done most, so it passes to a shorter routine with that move, if one turns up.
 import unicode
 import ./moves { Move, spell }
 
@@ -19,7 +20,6 @@ table ideas_for(move: Move) -> List<Text> {
 // letters.
 pub fn name_routines(phrases: [List<Move>], chosen: Map<Text, Text>) -> List<Text> {
   claim result.size == phrases.size
-  claim every later in 0..result.size { not result[..later].has(result[later]) }
 
   // Each name can be read, and can be told from the others.
   claim every name in result { not as_read(name).is_empty() }
@@ -31,8 +31,8 @@ pub fn name_routines(phrases: [List<Move>], chosen: Map<Text, Text>) -> List<Tex
   var names = List<Text>()
   for phrase in phrases {
     names.push(match chosen.get(spell(phrase)) {
-      some(name) => unused([name], names)
-      none => unused(ideas_for(signature(phrase)), copy names + copy reserved)
+      some(name) if not as_read(name).is_empty() => unused([name], names)
+      else => unused(ideas_for(signature(phrase)), copy names + copy reserved)
     })
   }
 
@@ -61,13 +61,17 @@ fn signature(phrase: [Move]) -> Move {
 }
 
 fn unused(ideas: [Text], taken: [Text]) -> Text {
-  claim not taken.has(result)
+  claim is_free(result, taken)
 
-  if ideas.first_where(idea => not taken.has(idea)) is some(idea) { return idea }
+  if ideas.first_where(idea => is_free(idea, taken)) is some(idea) { return idea }
   var number = 2
-  while taken.has("{ideas[0]} {number}") { number += 1 }
+  while not is_free("{ideas[0]} {number}", taken) { number += 1 }
 
   "{ideas[0]} {number}"
+}
+
+fn is_free(name: Str, taken: [Text]) -> Bool {
+  not as_read(name).is_empty() and taken.all(other => as_read(other) != as_read(name))
 }
 
 expect name_routines([[:step, :hop], [:clap, :wait, :clap]], Map()) == ["Boing", "Hooray"]
@@ -79,4 +83,9 @@ test "a name that a child chose isn't picked for another routine" {
   var chosen = Map<Text, Text>()
   chosen["hc"] = "Boing"
   expect name_routines([[:hop, :step], [:hop, :clap]], chosen) == ["Popcorn", "Boing"]
+}
+
+test "a saved name that reads like another gets a number, and one that draws nothing is replaced" {
+  chosen = Map.of([("h", "a b"), ("c", "a  b"), ("t", "\u{3000}")], it => ("{it.0}", "{it.1}"))
+  expect name_routines([[:hop], [:clap], [:twirl]], chosen) == ["a b", "a  b 2", "Whirlwind"]
 }

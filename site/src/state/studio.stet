@@ -5,7 +5,7 @@ import ../rules/dance { Dance, Stretch }
 import ../rules/draft { Draft }
 import ../rules/fold { fold }
 import ../rules/moves { Move }
-import ../rules/names { name_routines }
+import ../rules/names { as_read, name_routines }
 import ../rules/shelf { Shelf, Title, original }
 
 // The area :unsent outlasts a browser that's killed. The first version saved to the usual area, so
@@ -32,7 +32,9 @@ pub fn name_of_phrase(phrase: [Move]) -> Text? {
 }
 
 pub fn is_name_taken(name: Str, phrase: [Move]) -> Bool {
-  @routine_names.has(name) and name_of_phrase(phrase) != name
+  any routine, other in @program.phrases {
+    other != phrase and as_read(name_of(routine)) == as_read(name)
+  }
 }
 
 pub fn rename(phrase: [Move], name: Str) { @shelf.change(it => it.name_routine(phrase, name)) }
