@@ -130,3 +130,13 @@ test "the caret is just after the selection, and the gauge is the program's shar
   expect caret.x + caret.width == next.x
   expect tab.attribute(css(".gauge span"), "style")?.contains("25%") == true
 }
+
+// Loops four deep, which is the most that fits on a track.
+const deepest_track = "hhhchhhcthhhchhhctw".repeat(2)
+
+test "the innermost loop shows its number on a tablet" {
+  tab = open_tab("/?dance={deepest_track}---end")
+  tab.resize(1024, 768)
+  expect tab.texts(css(".loop .loop .loop .loop > .top")) == ["repeat 3"]
+  expect not tab.overflows_horizontally(css(".top .words"))
+}
