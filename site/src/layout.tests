@@ -140,3 +140,23 @@ test "the innermost loop shows its number on a tablet" {
   expect tab.texts(css(".loop .loop .loop .loop > .top")) == ["repeat 3"]
   expect not tab.overflows_horizontally(css(".top .words"))
 }
+
+test "every word of the program is whole, however deep or long, and in any window" {
+  set_time_limit(120s)
+  calls_in_loops = ("slrbw".repeat(3) + "tbtlr").repeat(2)
+  tab = open_tab("/?dance={deepest_track}-{calls_in_loops}-tbtlrhslrbw-end")
+  for routine in 0..tab.count(css(".routine")) {
+    tab.click(css("#routine-{routine} .title"))
+    tab.type("Name this routine", "WWWWWWWWWWWWW{routine}")
+    tab.click("Save")
+  }
+
+  expect tab.count(css(".routine")) >= 2 and tab.count(css(".loop .call")) > 0
+  for (width, height) in [
+    (360, 740), (640, 900), (768, 1024), (1024, 768), (1366, 700), (1920, 1080),
+  ] {
+    tab.resize(width, height)
+    wait(1s)
+    expect not tab.overflows_horizontally(css(".words, .line, .title, .title span, .foot"))
+  }
+}
