@@ -10,19 +10,21 @@ li { margin: 0; animation: appear 0.25s ease-out }
   justify-content: start;
   gap: 5px;
   width: 100%;
-  height: 25px;
-  min-height: 0;
-  padding: 0 4px 0 6px;
+  height: auto;
+  min-height: 25px;
+  padding: 2px 4px 2px 6px;
   border-radius: 7px;
   background: var(--fill);
   color: var(--ink);
   font-size: 0.82rem;
   font-weight: 700;
-  white-space: nowrap;
+  line-height: 1.1;
+  text-align: start;
+  white-space: normal;
 }
 
 .line > :global(svg) { flex: none; width: 15px; height: 15px }
-.words { overflow: hidden; text-overflow: ellipsis }
+.words { overflow-wrap: anywhere }
 .call { background: var(--tint); color: white }
 
 .top { border-bottom-left-radius: 0; background: var(--loop); color: white }
@@ -61,7 +63,7 @@ li { margin: 0; animation: appear 0.25s ease-out }
 }
 
 @media (min-width: 1700px) and (min-height: 900px) {
-  .line { height: 32px; padding-left: 9px; font-size: 1rem }
+  .line { min-height: 32px; padding-left: 9px; font-size: 1rem }
   .line > :global(svg) { width: 19px; height: 19px }
   .riders { --portrait: 31px }
   .foot { min-height: 25px }
