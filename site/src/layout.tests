@@ -160,3 +160,10 @@ test "every word of the program is whole, however deep or long, and in any windo
     expect not tab.overflows_horizontally(css(".words, .line, .title, .title span, .foot"))
   }
 }
+
+test "a long loop's count shows while the dancer is near its top" {
+  tab = open_tab("/?dance={"sblrhtcwsr".repeat(2)}---end")
+  tab.resize(1024, 768)
+  wait(1s)
+  expect is_inside(tab, "#script-pip .count", "#script-pip")
+}
