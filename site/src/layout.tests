@@ -167,3 +167,25 @@ test "a long loop's count shows while the dancer is near its top" {
   wait(1s)
   expect is_inside(tab, "#script-pip .count", "#script-pip")
 }
+
+test "the lit line and all of its counts show at every beat, and none covers another" {
+  set_time_limit(120s)
+  long_loop = "sblrhtcwsr".repeat(2)
+  (box, pip, bo) = each(
+    ("#script-pip", "{deepest_track}", ""),
+    ("#script-pip", "w" + (long_loop + "h").repeat(2), ""),
+    ("#routines", "{long_loop}t", "c{long_loop}t"),
+  )
+  tab = open_tab("/?dance={pip}-{bo}--end")
+  tab.resize(768, 1024)
+  for beat in 0..20 {
+    scrub_to(tab, F64(beat) + 0.5)
+    wait(300ms)
+    outer = tab.bounding_box(css(box))
+    shown = tab.bounding_boxes(css("{box} .lit:has(.dancer-pip), {box} .count.dancer-pip"))
+    for index, it in shown {
+      expect outer.y <= it.y and it.y + it.height <= outer.y + outer.height
+      expect not shown[..index].any(other => other.overlaps(it))
+    }
+  }
+}
