@@ -30,16 +30,35 @@ li { margin: 0; animation: appear 0.25s ease-out }
 .top { border-bottom-left-radius: 0; background: var(--loop); color: white }
 .loop > ol { padding: 3px 0 3px 3px; border-left: 8px solid var(--loop) }
 
+.loop { position: relative; --foot: 20px }
+
+.loop::before {
+  content: "";
+  position: absolute;
+  inset: auto 0 0;
+  height: var(--foot);
+  border-radius: 0 7px 7px 7px;
+  background: var(--loop);
+}
+
 .foot {
   display: flex;
   align-items: center;
   flex-wrap: wrap;
   gap: 2px;
-  min-height: 20px;
+  min-height: var(--foot);
   padding: 2px 2px 2px 6px;
-  border-radius: 0 7px 7px 7px;
-  background: var(--loop);
+  border-bottom-left-radius: 7px;
+  background: linear-gradient(90deg, var(--loop) 8px, transparent 0);
+  pointer-events: none;
 }
+
+/* A count stays in sight while its loop does, above those of the loops round it. It leaves the
+   loop's bar behind, which would make the loop seem to end there. */
+.foot:has(.count) { position: sticky; z-index: 2; bottom: 0 }
+.loop .loop > .foot { bottom: var(--foot) }
+.loop .loop .loop > .foot { bottom: calc(2 * var(--foot)) }
+.loop .loop .loop .loop > .foot { bottom: calc(3 * var(--foot)) }
 
 .instruction { position: relative }
 .lit .line { box-shadow: 0 0 0 2px var(--card), 0 0 0 4.5px var(--playhead); z-index: 1 }
@@ -52,6 +71,7 @@ li { margin: 0; animation: appear 0.25s ease-out }
   border-radius: 8px;
   background: color-mix(in srgb, var(--coat) 75%, white);
   color: var(--ink);
+  box-shadow: 0 0 0 2px var(--loop);
   font-size: 0.68rem;
   font-weight: 800;
   line-height: 15px;
@@ -66,6 +86,6 @@ li { margin: 0; animation: appear 0.25s ease-out }
   .line { min-height: 32px; padding-left: 9px; font-size: 1rem }
   .line > :global(svg) { width: 19px; height: 19px }
   .riders { --portrait: 31px }
-  .foot { min-height: 25px }
+  .loop { --foot: 25px }
   .count { padding: 0 7px; font-size: 0.85rem; line-height: 19px }
 }

@@ -24,7 +24,8 @@ h2 { margin: 0; font-size: 1.05rem; font-weight: 800 }
 
 h3 { display: flex; align-items: center; gap: 6px; margin: 0; font-size: 0.95rem; font-weight: 800 }
 .script h3 { height: 34px; flex: none; padding: 2px 8px 0 }
-.scroller { min-height: 0; padding: 5px 6px 8px; overflow: auto; scrollbar-width: thin }
+.scroller { min-height: 0; padding: 5px 6px 0; overflow: auto; scrollbar-width: thin }
+.scroller::after { content: ""; display: block; height: 8px }
 
 .routines {
   display: flex;
