@@ -1,0 +1,22 @@
+// The timeline scrolls to whatever the child has just asked for. These run in a real browser.
+import test_tabs { BrowserTab, css, open_tab, wait }
+
+with test_tabs
+
+// The dancers' names stay put, and hide the tiles that scroll under them.
+fn is_in_sight(tab: BrowserTab, target: Str) -> Bool {
+  wait(100ms)
+  (it, timeline) = (tab.bounding_box(target), tab.bounding_box(css("#timeline")))
+  names = tab.bounding_box(css(".corner"))
+  names.x + names.width <= it.x and it.x + it.width <= timeline.x + timeline.width
+}
+
+test "a selection that's widened by the keys stays in sight at the end that grows" {
+  set_time_limit(120s)
+  (key, reached) = each(("shift+right", 44), ("shift+left", 4))
+  tab = open_tab("/?dance={"h".repeat(48)}---end")
+  tab.resize(768, 1024)
+  tab.click("Pip, beat 24: hop")
+  for _ in 0..20 { tab.press(key) }
+  expect is_in_sight(tab, "Pip, beat {reached}: hop")
+}
