@@ -20,3 +20,24 @@ test "a selection that's widened by the keys stays in sight at the end that grow
   for _ in 0..20 { tab.press(key) }
   expect is_in_sight(tab, "Pip, beat {reached}: hop")
 }
+
+test "whatever points at a beat brings it into sight, even if the playhead is there already" {
+  set_time_limit(120s)
+  tab = open_tab("/")
+  tab.resize(768, 1024)
+  wait(1s)
+  for (control, beat) in [
+    ("Back to the start", "#playhead"),
+    ("Show me", "#tile-luna-15"),
+    (css("#script-bo .line", text: "wait"), "#tile-bo-16"),
+    ("Add moves to Luna", "#caret"),
+    ("My dance", "#caret"),
+  ] {
+    for _ in 0..2 {
+      tab.scroll_by(css("#timeline"), 2000.0, 0.0)
+      wait(1s)
+      tab.click(control)
+      expect is_in_sight(tab, css(beat))
+    }
+  }
+}
