@@ -53,7 +53,7 @@ pub fn press(event: KeyEvent) {
     :add(move) => editing.add([move])
     :along(step) => go_to(studio.draft.neighbor(step))
     :across(step) => go_to(studio.draft.level_with(step))
-    :widen(step) => studio.select(studio.draft.widened(step))
+    :widen(step) => widen(step)
     :again => editing.do_again()
     :remove => editing.remove()
     :undo => editing.undo()
@@ -66,6 +66,17 @@ pub fn press(event: KeyEvent) {
 // The focus goes along, so that a screen reader says which move has been reached.
 fn go_to(stretch: Stretch) {
   editing.pick(stretch)
+  focus_on(stretch, stretch.from)
+}
+
+// The focus goes to the end that has grown, which brings that into sight.
+fn widen(step: Int) {
+  wider = studio.draft.widened(step)
+  studio.select(wider)
+  focus_on(wider, if step < 0 { wider.from } else { wider.to - 1 })
+}
+
+fn focus_on(stretch: Stretch, beat: Int) {
   name = stretch.dancer.name
-  Window.focus(if stretch.size() > 0 { "tile-{name}-{stretch.from}" } else { "name-{name}" })
+  Window.focus(if stretch.size() > 0 { "tile-{name}-{beat}" } else { "name-{name}" })
 }

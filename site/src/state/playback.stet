@@ -18,6 +18,9 @@ type Motion = paused | playing | showing(until: F64)
 
 var motion = Motion.paused
 var wanted_time = 0.0
+
+// How often the playhead has been put somewhere, even if it was there already.
+pub var jumps = 0
 pub var tempo = Tempo.medium
 
 live sound = storage.slot("sound", true)
@@ -44,6 +47,7 @@ pub fn play_or_pause() {
 
 pub fn scrub(to: F64) {
   @wanted_time = to.clamp(0.0, @end)
+  @jumps += 1
   @motion = :paused
 }
 

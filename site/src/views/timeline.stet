@@ -18,7 +18,7 @@ fn bring_into_sight(beat: Int) {
 
 pub view Timeline() {
   task follow_the_playhead {
-    restart on playback.beat
+    restart on playback.beat, playback.jumps
 
     if not @is_scrubbing { bring_into_sight(playback.beat) }
   }
