@@ -63,3 +63,8 @@ body { background: var(--paper) }
 @media (prefers-reduced-motion: reduce) {
   *, ::before, ::after { animation: none !important; transition: none !important }
 }
+
+/* These say what they do by color alone, so they keep it. */
+@media (forced-colors: active) {
+  .playhead, .caret, .count, .band.now { forced-color-adjust: none }
+}

@@ -23,7 +23,7 @@
   font-weight: 800;
 }
 
-.name[aria-pressed="true"] { background: color-mix(in srgb, var(--coat) 28%, transparent); box-shadow: inset 0 0 0 2px var(--coat) }
+.name[aria-pressed="true"] { background: color-mix(in srgb, var(--coat) 28%, transparent); box-shadow: inset 0 0 0 2px var(--coat); color: inherit }
 
 /* The empty slots are drawn by the background, so that the lane is one thing to tap. */
 .lane {
