@@ -1,5 +1,5 @@
 // A dance that's being edited, with the part of it that's selected.
-import ./dance { Dance, Stretch }
+import ./dance { Dance, Stretch, max_beats }
 import ./moves { Dancer, Move }
 
 pub type Draft { pub readonly dance: Dance, pub readonly selection: Stretch }
@@ -38,6 +38,23 @@ pub fn Draft.removed(self) -> Draft? {
 // Carries a stretch to a gap, which is counted as it was before the stretch was lifted.
 pub fn Draft.relocated(self, stretch: Stretch, gap: Stretch) -> Draft? {
   require stretch.to <= @dance.track(stretch.dancer).size
+
+  // A drag to a gap on a track is refused only if that's another track, with no room.
+  spec target = @dance.track(gap.dancer)
+  claim if gap.from <= target.size {
+    (result is none) == (gap.dancer != stretch.dancer and target.size + stretch.size() > max_beats)
+  }
+
+  // The moves land on the gap's track, just after those others that were before the gap.
+  spec lifted_before = if gap.dancer == stretch.dancer {
+    min(gap.from, stretch.to) - min(gap.from, stretch.from)
+  } else {
+    0
+  }
+
+  claim if result is some(now) {
+    now.selection.dancer == gap.dancer and now.selection.from == gap.from - lifted_before
+  }
 
   // A drag never loses a move or makes a new one.
   claim if result is some(now) { now.dance.move_count() == @dance.move_count() }

@@ -37,6 +37,17 @@ pub fn Place.after(self, move: Move) -> Place {
     distance == 0
   }
 
+  // A step goes the way that the dancer faces, and only an edge on that side stops it.
+  spec forward = if move == :step { 1 } else if move == :back { -1 } else { 0 }
+  claim (result.column, result.row) == match @turns.floor_mod(4) {
+    0 => (@column, (@row + forward).clamp(0, rows - 1))
+    1 => ((@column + forward).clamp(0, columns - 1), @row)
+    2 => (@column, (@row - forward).clamp(0, rows - 1))
+    else => ((@column - forward).clamp(0, columns - 1), @row)
+  }
+
+  claim result.turns - @turns == if move == :left { 1 } else if move == :right { -1 } else { 0 }
+
   (across, down) = @stride(move)
   Place {
     column: Column.of(@column + across) else @column,
