@@ -1,6 +1,10 @@
 // A routine's name and color stand for its moves, so they stay with them.
+import random { Rng }
 import test_tabs { BrowserTab, css, open_tab }
-import ./page_helpers { NoScrolling, Silence, blank_page, lines_of, score, tap_in }
+import ./page_helpers { NoScrolling, Silence, blank_page, lines_of, score, tap_in, track }
+import ./rules/dance { Dance }
+import ./rules/fold { fold }
+import ./rules/moves { Dancer, spell }
 import ./state/speaker { Speaker }
 import ./views/scrolling { Scrolling }
 
@@ -74,4 +78,87 @@ test "six routines have six colors" {
   expect score(tab) == "67 moves in 55 lines"
   names = ["Boing", "Hooray", "Whirlwind", "High Five", "Carousel", "Moonwalk"]
   expect names.map(name => tint_of(tab, name)) == [0, 1, 2, 3, 4, 5]
+}
+
+// The name and the color of each routine on the screen, by its moves.
+type Seen = Map<Text, (Text, Int)>
+
+fn look_at(tab: BrowserTab) -> Seen {
+  dance = Dance.spelled(track(tab, :pip), bo: track(tab, :bo), luna: track(tab, :luna))
+  names = tab.texts(css(".routine h3"))
+  expect Set.of(names).size == names.size
+  var seen = Seen()
+  for routine, phrase in fold(dance).phrases {
+    seen[spell(phrase)] = (copy names[routine], tint_of(tab, names[routine]))
+  }
+
+  seen
+}
+
+// These would all be called Boing. One routine can be a part of another.
+const hop_phrases = ["hwbl", "hsht", "hrhwb", "hwblhst", "thbhlc"]
+
+type Step = add | remove | undo | redo | rename | reload | look_away | new_tab
+
+fn take_step(edit tab: BrowserTab, step: Step, edit rng: Rng) {
+  dancer = Dancer.all[rng.below(Dancer.all.size)]
+  match step {
+    :add => tap_in(tab, dancer, hop_phrases[rng.below(hop_phrases.size)])
+    :remove => if not track(tab, dancer).is_empty() {
+      tab.press_in(css("#tile-{dancer.name}-{rng.below(track(tab, dancer).size)}"), "enter")
+      tab.click("Remove")
+    }
+    :undo => tab.press("ctrl+z")
+    :redo => tab.press("ctrl+shift+z")
+    :rename => {
+      names = tab.texts(css(".routine h3"))
+      if not names.is_empty() {
+        rename(tab, names[rng.below(names.size)], "Mine {rng.below(1000000)}")
+      }
+    }
+    :reload => tab.reload()
+    :look_away => for place in ["Follow the leader", "From a friend"] { tab.click(place) }
+    :new_tab => tab = open_tab("/")
+  }
+}
+
+test "whatever a child does, a routine that stays keeps its color, and any name but one they give" {
+  set_time_limit(120s)
+  var rng = random.new(each(0..6))
+  first_tab = open_tab("/?dance=thbhlcsthbhlc-hrhwbchrhwb-hshtrhwblhst-end")
+  var tab = copy first_tab, before = look_at(tab)
+  for _ in 0..16 {
+    step = if rng.below(2) == 0 { Step.add } else { Step.all[rng.below(Step.all.size)] }
+    take_step(edit tab, step, edit rng)
+    after = look_at(tab)
+    for moves, (name, tint) in after {
+      if before.get(moves) is some(was) {
+        expect tint == was.1 and (name == was.0 or (step == :rename and name.starts_with("Mine")))
+      } else if after.size <= 8 {
+        expect after.count((_, other) => other.1 == tint) == 1
+      }
+    }
+
+    before = after
+  }
+
+  expect look_at(first_tab) == before
+}
+
+test "Undo and Redo go back through the very names and colors that there were" {
+  set_time_limit(120s)
+  var rng = random.new(each(0..4))
+  var tab = open_tab("/?dance=thbhlcsthbhlc-hrhwbchrhwb-hshtrhshtshwblchwbl-end")
+  var seen: List<Seen> = [look_at(tab)]
+  for _ in 0..6 {
+    take_step(edit tab, :remove, edit rng)
+    seen.push(look_at(tab))
+  }
+
+  for (key, expected) in [("ctrl+z", seen.reversed()), ("ctrl+shift+z", copy seen)] {
+    for it in expected[1..] {
+      tab.press(key)
+      expect look_at(tab) == it
+    }
+  }
 }
