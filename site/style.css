@@ -34,11 +34,15 @@ body { background: var(--paper) }
 .dancer-bo { --coat: #5fcf6b }
 .dancer-luna { --coat: #8fb4ff }
 
-/* Routines take turns at these colors. */
+/* The routines' colors, which have white words on them. */
 .tint-0 { --tint: #0b7f78 }
 .tint-1 { --tint: #b0288f }
 .tint-2 { --tint: #b8500c }
 .tint-3 { --tint: #1c6bc4 }
+.tint-4 { --tint: #4d7c0f }
+.tint-5 { --tint: #c4183c }
+.tint-6 { --tint: #5b6472 }
+.tint-7 { --tint: #6e4620 }
 
 .swatch {
   display: inline-grid;

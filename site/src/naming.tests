@@ -1,9 +1,9 @@
 // A routine's name and color stand for its moves, so they stay with them.
 import random { Rng }
-import test_tabs { BrowserTab, css, open_tab }
-import ./page_helpers { NoScrolling, Silence, blank_page, lines_of, score, tap_in, track }
-import ./rules/dance { Dance }
+import test_tabs { BrowserTab, css, open_blank_tab, open_tab }
+import ./page_helpers { NoScrolling, Silence, blank_page, lines_of, score, tap_in }
 import ./rules/fold { fold }
+import ./rules/link { from_link }
 import ./rules/moves { Dancer, spell }
 import ./state/speaker { Speaker }
 import ./views/scrolling { Scrolling }
@@ -69,6 +69,84 @@ test "a name that a child gave outranks a picked one, but takes no color" {
   tab.click("Showtime")
   tap_in(tab, :bo, nine_moves)
   check_showtime(tab, "Popcorn", "Boing")
+
+  // Popcorn is in the program throughout, so it doesn't take its old name back.
+  tab.click("Undo")
+  expect tab.texts(css(".routine h3")).has("Popcorn") and tint_of(tab, "Popcorn") == 0
+  tab.click("Redo")
+  check_showtime(tab, "Popcorn", "Boing")
+}
+
+test "a name that was outranked from another dance changes just once" {
+  tab = open_tab("/")
+  tap_in(tab, :bo, nine_moves)
+  other = if each(false, true) { open_tab("/") } else { copy tab }
+  other.click("My dance")
+  tap_in(other, :pip, nine_moves)
+  rename(other, "Boing", "Boing")
+  tab.click("Showtime")
+  check_showtime(tab, "Popcorn", "Boing")
+  other.click("My dance")
+  rename(other, "Boing", "Jelly")
+  tab.click("Showtime")
+  check_showtime(tab, "Popcorn", "Jelly")
+}
+
+// Pip has Boing, and Bo has Popcorn, which is longer.
+const two_routines = "/?dance=hwblchwbl-hshtrchshtr--end"
+
+test "a dance that has only been looked at keeps its names when one is given elsewhere" {
+  tab = open_blank_tab()
+  if each(false, true) {
+    tab.visit(two_routines)
+  } else {
+    tab.store(
+      :local,
+      "dances",
+      `{"dances":{"shared":{"tracks":[["hop","wait","back","left","clap","hop","wait","back","left"],`
+        + `["hop","step","hop","twirl","right"],["hop","step","hop","twirl","right"]]}},"last_open":"shared"}`,
+    )
+    tab.visit("/")
+  }
+
+  expect tab.texts(css(".routine h3")) == ["Boing", "Popcorn"]
+  tab.click("My dance")
+  tap_in(tab, :pip, nine_moves)
+  rename(tab, "Boing", "Jelly")
+  tab.click("From a friend")
+  expect tab.texts(css(".routine h3")) == ["Jelly", "Popcorn"]
+}
+
+test "Start over goes back to the first names and colors, and Undo takes that back too" {
+  tab = open_tab(two_routines)
+  tab.click("Remove")
+  expect tab.texts(css(".routine h3")) == ["Popcorn"]
+  tap_in(tab, :luna, "hhtbs c hhtbs")
+  tap_in(tab, :pip, "l")
+  edited = look_at(tab)
+  expect edited["hhtbs"] == ("Boing", 0) and edited["hwbl"] == ("Leapfrog", 2)
+  tab.click("Start over")
+  fresh = look_at(tab)
+  expect fresh == look_at(open_tab(two_routines, browser: "friend"))
+  if each(false, true) { tab.reload() }
+  tab.click("Undo")
+  expect look_at(tab) == edited
+  tab.click("Redo")
+  expect look_at(tab) == fresh
+}
+
+test "of two routines that were given one name in two dances, the newcomer takes a number" {
+  tab = blank_page()
+  tap_in(tab, :pip, nine_moves)
+  rename(tab, "Boing", "Jelly")
+  tab.click("Showtime")
+  rename(tab, "Boing", "Jelly")
+  tap_in(tab, :bo, nine_moves)
+  check_showtime(tab, "Jelly", "Jelly 2")
+  rename(tab, "Jelly", "")
+  check_showtime(tab, "Boing", "Jelly 2")
+  rename(tab, "Jelly 2", "Jelly")
+  check_showtime(tab, "Boing", "Jelly")
 }
 
 test "six routines have six colors" {
@@ -84,7 +162,9 @@ test "six routines have six colors" {
 type Seen = Map<Text, (Text, Int)>
 
 fn look_at(tab: BrowserTab) -> Seen {
-  dance = Dance.spelled(track(tab, :pip), bo: track(tab, :bo), luna: track(tab, :luna))
+  // The link is much quicker to read than the tiles.
+  tab.click("Share")
+  dance = from_link((tab.copied() else "").cut('=').1 else "") else panic("the link has no dance")
   names = tab.texts(css(".routine h3"))
   expect Set.of(names).size == names.size
   var seen = Seen()
@@ -98,23 +178,21 @@ fn look_at(tab: BrowserTab) -> Seen {
 // These would all be called Boing. One routine can be a part of another.
 const hop_phrases = ["hwbl", "hsht", "hrhwb", "hwblhst", "thbhlc"]
 
-type Step = add | remove | undo | redo | rename | reload | look_away | new_tab
+type Step = remove | undo | redo | rename | reload | look_away | new_tab
 
 fn take_step(edit tab: BrowserTab, step: Step, edit rng: Rng) {
-  dancer = Dancer.all[rng.below(Dancer.all.size)]
   match step {
-    :add => tap_in(tab, dancer, hop_phrases[rng.below(hop_phrases.size)])
-    :remove => if not track(tab, dancer).is_empty() {
-      tab.press_in(css("#tile-{dancer.name}-{rng.below(track(tab, dancer).size)}"), "enter")
+    :remove => {
+      dancer = Dancer.all[rng.below(Dancer.all.size)].name
+      tiles = tab.count(css("#lane-{dancer} .tile"))
+      tab.press_in(css("#tile-{dancer}-{rng.below(tiles)}"), "enter")
       tab.click("Remove")
     }
     :undo => tab.press("ctrl+z")
     :redo => tab.press("ctrl+shift+z")
     :rename => {
       names = tab.texts(css(".routine h3"))
-      if not names.is_empty() {
-        rename(tab, names[rng.below(names.size)], "Mine {rng.below(1000000)}")
-      }
+      rename(tab, names[rng.below(names.size)], "Mine {rng.below(1000000)}")
     }
     :reload => tab.reload()
     :look_away => for place in ["Follow the leader", "From a friend"] { tab.click(place) }
@@ -122,27 +200,39 @@ fn take_step(edit tab: BrowserTab, step: Step, edit rng: Rng) {
   }
 }
 
-test "whatever a child does, a routine that stays keeps its color, and any name but one they give" {
-  set_time_limit(120s)
-  var rng = random.new(each(0..6))
-  first_tab = open_tab("/?dance=thbhlcsthbhlc-hrhwbchrhwb-hshtrhwblhst-end")
-  var tab = copy first_tab, before = look_at(tab)
-  for _ in 0..16 {
-    step = if rng.below(2) == 0 { Step.add } else { Step.all[rng.below(Step.all.size)] }
-    take_step(edit tab, step, edit rng)
-    after = look_at(tab)
-    for moves, (name, tint) in after {
-      if before.get(moves) is some(was) {
-        expect tint == was.1 and (name == was.0 or (step == :rename and name.starts_with("Mine")))
-      } else if after.size <= 8 {
-        expect after.count((_, other) => other.1 == tint) == 1
-      }
+fn check_against(edit before: Seen, tab: BrowserTab, was_renamed: Bool = false) {
+  after = look_at(tab)
+  for moves, (name, tint) in after {
+    if before.get(moves) is some(was) {
+      expect tint == was.1 and (name == was.0 or (was_renamed and name.starts_with("Mine")))
+    } else {
+      expect after.count((_, other) => other.1 == tint) == 1
     }
-
-    before = after
   }
 
-  expect look_at(first_tab) == before
+  before = after
+}
+
+test "whatever a child does, a routine that stays keeps its color, and any name but one they give" {
+  set_time_limit(120s)
+  var rng = random.new(each(0..3))
+  first_tab = open_tab("/?dance=thbhlcsthbhlc-hrhwbchrhwb-hshtrhwblhst-end")
+  var tab = copy first_tab, seen = look_at(tab)
+  for _ in 0..6 {
+    dancer = Dancer.all[rng.below(Dancer.all.size)]
+    for letter in hop_phrases[rng.below(hop_phrases.size)].chars {
+      tap_in(tab, dancer, "{letter}")
+      check_against(edit seen, tab)
+    }
+
+    for _ in 0..2 {
+      step = Step.all[rng.below(Step.all.size)]
+      take_step(edit tab, step, edit rng)
+      check_against(edit seen, tab, was_renamed: step == :rename)
+    }
+  }
+
+  expect look_at(first_tab) == seen
 }
 
 test "Undo and Redo go back through the very names and colors that there were" {

@@ -1,11 +1,15 @@
 #!/usr/bin/env -S python3 -B
 """What the page says by color alone, which a page test can't see."""
+import itertools
 import json
+import math
+import re
 import tempfile
 
 from chromium import Browser, serve_site
 
 MOVES = ["step", "back", "left", "right", "hop", "twirl", "clap", "wait"]
+PHRASES = ["sltb", "brcl", "lhwr", "rtsh", "hcbt", "twlc", "csrw", "wbhs"]
 LOOKS = {
     "light": {"name": "prefers-color-scheme", "value": "light"},
     "dark": {"name": "prefers-color-scheme", "value": "dark"},
@@ -16,6 +20,15 @@ LOOKS = {
 def style_of(selector, name="backgroundColor"):
     element = f"document.querySelector({json.dumps(selector)})"
     return browser.value_of(f"getComputedStyle({element}).{name}")
+
+
+def rgb(color):
+    return [int(part) for part in re.findall(r"\d+", color)]
+
+
+def contrast_with_white(color):
+    light = [((part / 255 + 0.055) / 1.055) ** 2.4 for part in rgb(color)]
+    return 1.05 / (0.2126 * light[0] + 0.7152 * light[1] + 0.0722 * light[2] + 0.05)
 
 
 site = serve_site()
@@ -40,3 +53,16 @@ with tempfile.TemporaryDirectory(ignore_cleanup_errors=True) as profile, Browser
             assert len(set(colors)) == len(MOVES), look
             for place in [".tile", ".line"]:
                 assert [style_of(f"{place}.move-{move}") for move in MOVES] == colors, (look, place)
+
+    # Each of eight routines has its own color, which is on its card, its calls and its bands.
+    browser.visit(f"{site}?dance={''.join(PHRASES)}-{''.join(reversed(PHRASES))}--end")
+    browser.wait_for("document.querySelector('#routine-7')")
+    for look in ["light", "dark"]:
+        browser.call("Emulation.setEmulatedMedia", features=[LOOKS[look], stillness])
+        tints = [style_of(f"#routine-{routine} header") for routine in range(8)]
+        assert [style_of(f".call.tint-{tint}") for tint in range(8)] == tints, look
+        assert len({style_of(f".band.tint-{tint}:not(.round)", "getPropertyValue('--band')")
+                    for tint in range(8)}) == 8, look
+        assert all(contrast_with_white(tint) >= 4.5 for tint in tints), look
+        for one, other in itertools.combinations(tints, 2):
+            assert math.dist(rgb(one), rgb(other)) > 60, (look, one, other)

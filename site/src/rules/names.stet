@@ -1,5 +1,5 @@
 // Names for routines. One that a child gave belongs to the routine's moves. One that's picked goes
-// by the move that's done most, so it passes to a shorter routine with that move, if one turns up.
+// by the move that's done most.
 import unicode
 import ./moves { Move, spell }
 
@@ -17,8 +17,9 @@ table ideas_for(move: Move) -> List<Text> {
 }
 
 // A different name for each phrase. `chosen` has the names that children gave, by the phrase's
-// letters.
-pub fn name_routines(phrases: [List<Move>], chosen: Map<Text, Text>) -> List<Text> {
+// letters, and `kept` has the name of each routine that has one already.
+pub fn name_routines(phrases: [List<Move>], chosen: Map<Text, Text>, kept: [Text?]) -> List<Text> {
+  require kept.size == phrases.size
   claim result.size == phrases.size
 
   // Each name can be read, and can be told from the others.
@@ -27,16 +28,23 @@ pub fn name_routines(phrases: [List<Move>], chosen: Map<Text, Text>) -> List<Tex
     every earlier in 0..later { as_read(result[earlier]) != as_read(result[later]) }
   }
 
-  reserved = phrases.filter_map(phrase => copy chosen.get(spell(phrase)))
-  var names = List<Text>()
-  for phrase in phrases {
-    names.push(match chosen.get(spell(phrase)) {
-      some(name) if not as_read(name).is_empty() => unused([name], names)
-      else => unused(ideas_for(signature(phrase)), copy names + copy reserved)
-    })
+  reserved = phrases.map(phrase => given_name(phrase, chosen))
+  var names = kept.list()
+  for routine, phrase in phrases {
+    if names[routine] is not none { continue }
+    names[routine] = match reserved[routine] {
+      some(name) => unused([copy name], names)
+      none => unused(ideas_for(signature(phrase)), copy names + copy reserved)
+    }
   }
 
-  names
+  names.map(name => name else panic("a routine has no name"))
+}
+
+// A name that draws nothing doesn't count.
+pub fn given_name(phrase: [Move], chosen: Map<Text, Text>) -> Text? {
+  name = try chosen.get(spell(phrase))
+  if as_read(name).is_empty() { none } else { copy name }
 }
 
 // What a reader can tell of a name. A page runs spaces together, and some characters draw nothing.
@@ -60,7 +68,7 @@ fn signature(phrase: [Move]) -> Move {
   }) else :wait
 }
 
-fn unused(ideas: [Text], taken: [Text]) -> Text {
+fn unused(ideas: [Text], taken: [Text?]) -> Text {
   claim is_free(result, taken)
 
   if ideas.first_where(idea => is_free(idea, taken)) is some(idea) { return idea }
@@ -70,22 +78,25 @@ fn unused(ideas: [Text], taken: [Text]) -> Text {
   "{ideas[0]} {number}"
 }
 
-fn is_free(name: Str, taken: [Text]) -> Bool {
-  not as_read(name).is_empty() and taken.all(other => as_read(other) != as_read(name))
+pub fn is_free(name: Str, taken: [Text?]) -> Bool {
+  not as_read(name).is_empty()
+    and not taken.any(it => it is some(other) and as_read(other) == as_read(name))
 }
 
-expect name_routines([[:step, :hop], [:clap, :wait, :clap]], Map()) == ["Boing", "Hooray"]
+expect name_routines([[:step, :hop], [:clap, :wait, :clap]], Map(), [none, none])
+  == ["Boing", "Hooray"]
 
-expect name_routines(List.filled(5, [:hop]), Map())
+expect name_routines(List.filled(5, [:hop]), Map(), List.filled(5, none))
   == ["Boing", "Popcorn", "Leapfrog", "Boing 2", "Boing 3"]
 
 test "a name that a child chose isn't picked for another routine" {
   var chosen = Map<Text, Text>()
   chosen["hc"] = "Boing"
-  expect name_routines([[:hop, :step], [:hop, :clap]], chosen) == ["Popcorn", "Boing"]
+  expect name_routines([[:hop, :step], [:hop, :clap]], chosen, [none, none]) == ["Popcorn", "Boing"]
 }
 
 test "a saved name that reads like another gets a number, and one that draws nothing is replaced" {
   chosen = Map.of([("h", "a b"), ("c", "a  b"), ("t", "\u{3000}")], it => ("{it.0}", "{it.1}"))
-  expect name_routines([[:hop], [:clap], [:twirl]], chosen) == ["a b", "a  b 2", "Whirlwind"]
+  expect name_routines([[:hop], [:clap], [:twirl]], chosen, [none, none, none])
+    == ["a b", "a  b 2", "Whirlwind"]
 }

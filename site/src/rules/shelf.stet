@@ -1,8 +1,10 @@
 // The dances that a child can switch between. Each keeps its own edits.
 import json { Json }
+import ./badges { Badge }
 import ./dance { Dance }
 import ./link { from_link, to_link }
 import ./moves { Move, spell }
+import ./names { as_read }
 
 pub table Starter | label: Str {
   showtime        | "Showtime"
@@ -63,8 +65,12 @@ pub type Shelf {
   dances: Map<Text, Dance> = Map(),
   last_open: Text = "",
 
+  // The names and colors that each dance's routines were last shown with.
+  badges: Map<Text, List<Badge>> = Map(),
+
   // Each dance as it was when it was last started over.
   set_aside: Map<Text, Dance> = Map(),
+  badges_set_aside: Map<Text, List<Badge>> = Map(),
 
   // The names that routines have been given, by the letters of their moves.
   pub readonly routine_names: Map<Text, Text> = Map(),
@@ -78,7 +84,17 @@ pub fn Shelf.dance(self, title: Title) -> Dance { @dances.get(title.key()) else 
 
 pub fn Shelf.last_title(self) -> Title { Title.from_key(@last_open) else :starter(:showtime) }
 
-pub fn Shelf.keep(edit self, title: Title, dance: Dance) { @dances[title.key()] = dance }
+pub fn Shelf.keep(edit self, title: Title, dance: Dance, badges: [Badge]) {
+  @dances[title.key()] = dance
+  @badges[title.key()] = badges.list()
+}
+
+pub fn Shelf.badges_of(self, title: Title) -> List<Badge> { @badges.get(title.key()) else [] }
+
+// They're left out if another tab has changed the dance that they were for.
+pub fn Shelf.keep_badges(edit self, title: Title, dance: Dance, badges: [Badge]) {
+  if @dance(title) == dance { @badges[title.key()] = badges.list() }
+}
 
 pub fn Shelf.start_over(edit self, title: Title) {
   claim @dance(title) == original(title)
@@ -86,12 +102,17 @@ pub fn Shelf.start_over(edit self, title: Title) {
 
   if @dance(title) == original(title) { return }
   @set_aside[title.key()] = @dance(title)
-  @keep(title, original(title))
+  @badges_set_aside[title.key()] = @badges_of(title)
+  @keep(title, original(title), [])
 }
 
 // It's none once new moves have been made, since going back would then lose those.
 pub fn Shelf.before_start_over(self, title: Title) -> Dance? {
   if @dance(title) == original(title) { @set_aside.get(title.key()) } else { none }
+}
+
+pub fn Shelf.badges_before_start_over(self, title: Title) -> List<Badge> {
+  @badges_set_aside.get(title.key()) else []
 }
 
 // Makes a place for a friend's dance, unless it has one already.
@@ -105,12 +126,21 @@ pub fn Shelf.receive(edit self, sent: Dance) {
 
 pub fn Shelf.note_open(edit self, title: Title) { @last_open = title.key() }
 
-// An empty name goes back to having one picked.
-pub fn Shelf.name_routine(edit self, phrase: [Move], name: Str) {
-  if name.is_empty() {
-    _ = @routine_names.swap_remove(spell(phrase))
-  } else {
-    @routine_names[spell(phrase)] = name
+// A blank name goes back to having one picked.
+pub fn Shelf.name_routine(edit self, title: Title, phrase: [Move], name: Str) {
+  moves = spell(phrase)
+  if as_read(name).is_empty() {
+    _ = @routine_names.swap_remove(moves)
+    return
+  }
+
+  @routine_names[moves] = name
+
+  // In this dance it's a new name even if it was given before, and has had to take a number.
+  if edit @badges.get(title.key()) is some(badges) {
+    for edit badge in badges {
+      if badge.moves == moves { badge.given = none }
+    }
   }
 }
 

@@ -1,11 +1,12 @@
 // The dance that's open, its history, and the program that it folds into.
 import storage
 import extra/undo
+import ../rules/badges { Badge, Tint, badges_for }
 import ../rules/dance { Dance, Stretch }
 import ../rules/draft { Draft }
 import ../rules/fold { fold }
 import ../rules/moves { Move }
-import ../rules/names { as_read, name_routines }
+import ../rules/names { as_read }
 import ../rules/shelf { Shelf, Title, original }
 
 // The area :unsent outlasts a browser that's killed. The first version saved to the usual area, so
@@ -15,6 +16,10 @@ live first_shelf = storage.slot("dances", Shelf())
 live shelf =
   storage.slot("dances", @first_shelf.value, area: :unsent, on.outside_change: catch_up())
 
+// What Undo and Redo go between. Versions on two sides of a Start over differ in `start`.
+pub data Version { draft: Draft, badges: List<Badge> = [], start: Int }
+
+var start = 0
 pub var title = @shelf.value.last_title()
 pub var draft = Draft(@shelf.value.dance(@title))
 pub var history = first_history(@shelf.value, @title)
@@ -23,9 +28,13 @@ pub live from_friends = @shelf.value.from_friends()
 pub live dance = @draft.dance
 pub live selection = @draft.selection
 pub live program = fold(@dance)
-live routine_names = name_routines(@program.phrases, @shelf.value.routine_names)
+live given_names = @shelf.value.routine_names
+live saved_badges = @shelf.value.badges_of(@title)
+live badges = badges_for(@program.phrases, @given_names, staying: @saved_badges)
 
-pub fn name_of(routine: Size) -> Text { @routine_names[routine] }
+pub fn name_of(routine: Size) -> Text { @badges[routine].name }
+
+pub fn tint_of(routine: Size) -> Tint { @badges[routine].tint }
 
 pub fn name_of_phrase(phrase: [Move]) -> Text? {
   name_of(try @program.phrases.find_where(other => other == phrase))
@@ -37,40 +46,50 @@ pub fn is_name_taken(name: Str, phrase: [Move]) -> Bool {
   }
 }
 
-pub fn rename(phrase: [Move], name: Str) { @shelf.change(it => it.name_routine(phrase, name)) }
+pub fn rename(phrase: [Move], name: Str) {
+  save_badges()
+  open_title = copy @title
+  @shelf.change(it => it.name_routine(open_title, phrase, name))
+  save_badges()
+}
 
 pub fn select(stretch: Stretch) { @draft.select(stretch) }
 
 // An edit that leaves the dance as it was isn't a step to undo.
 pub fn accept(edited: Draft) {
-  if edited.dance != @draft.dance { @history.record(@draft) }
-  @draft = edited
-  save()
+  if edited.dance != @draft.dance { @history.record(this_version()) }
+  go_to(Version { draft: edited, start: @start })
 }
 
 pub fn start_over() {
-  open_title = copy @title
+  save_badges()
+  (open_title, was) = (copy @title, this_version())
   @shelf.change(it => it.start_over(open_title))
-  accept(Draft(original(open_title)))
+  @history.record(was)
+  go_to(Version { draft: Draft(original(open_title)), start: @start + 1 })
 }
 
 pub fn undo_edit() -> Bool {
-  if not @history.undo(edit @draft) { return false }
-  save()
+  var version = this_version()
+  if not @history.undo(edit version) { return false }
+  go_to(version)
   true
 }
 
 pub fn redo_edit() -> Bool {
-  if not @history.redo(edit @draft) { return false }
-  save()
+  var version = this_version()
+  if not @history.redo(edit version) { return false }
+  go_to(version)
   true
 }
 
 pub fn open(chosen: Title) {
   if chosen == @title { return }
+  save_badges()
   @title = chosen
   load()
   @shelf.change(it => it.note_open(chosen))
+  save_badges()
 }
 
 pub fn receive(sent: Dance) {
@@ -78,24 +97,48 @@ pub fn receive(sent: Dance) {
   open(:shared(sent))
 }
 
-fn save() {
-  (open_title, edited) = (copy @title, copy @draft.dance)
-  @shelf.change(it => it.keep(open_title, edited))
+fn this_version() -> Version { Version { draft: @draft, badges: @badges, start: @start } }
+
+// A routine that stays keeps its badge, unless this step makes or takes back a Start over.
+fn go_to(version: Version) {
+  staying = if version.start == @start { copy @badges } else { [] }
+  @draft = version.draft
+  @start = version.start
+  next = badges_for(@program.phrases, @given_names, staying: staying, returning: version.badges)
+  (open_title, edited) = (copy @title, copy @dance)
+  @shelf.change(it => it.keep(open_title, edited, next))
+}
+
+// Badges that aren't saved are worked out afresh whenever a name is given, in any dance or tab, so
+// they could change. A page doesn't save as it loads, since what a crash took may yet come back.
+fn save_badges() {
+  if @badges == @saved_badges { return }
+  (open_title, shown, worn) = (copy @title, copy @dance, copy @badges)
+  @shelf.change(it => it.keep_badges(open_title, shown, worn))
 }
 
 fn load() {
   @draft = Draft(@shelf.value.dance(@title))
+  @start = 0
   @history = first_history(@shelf.value, @title)
 }
 
 // Start over takes a whole dance in one tap, so that step outlasts the rest of the history.
-fn first_history(saved: Shelf, opened: Title) -> undo.History<Draft> {
-  var steps = undo.History<Draft>.new(max_steps: 200)
-  if saved.before_start_over(opened) is some(before) { steps.record(Draft(before)) }
+fn first_history(saved: Shelf, opened: Title) -> undo.History<Version> {
+  var steps = undo.History<Version>.new(max_steps: 200)
+  if saved.before_start_over(opened) is some(before) {
+    steps.record(Version {
+      draft: Draft(before),
+      badges: saved.badges_before_start_over(opened),
+      start: -1,
+    })
+  }
+
   steps
 }
 
 // If another tab has edited this dance, the history has to go, or Undo would erase that work.
 fn catch_up() {
   if @shelf.value.dance(@title) != @draft.dance { load() }
+  save_badges()
 }

@@ -22,7 +22,8 @@ view Band(span: Span) {
   stretch = span.stretch
   (text, meaning, look) = match span.cause {
     :round(count, times) => ("{count}", "time {count} of {times} round a loop", none)
-    :call(routine) => (studio.name_of(routine), studio.name_of(routine), some(routine % 4))
+    :call(routine) =>
+      (studio.name_of(routine), studio.name_of(routine), some(studio.tint_of(routine)))
   }
 
   <button

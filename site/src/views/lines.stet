@@ -34,7 +34,11 @@ view Instruction(block: Block, marks: [Mark], on.pick) {
         <MoveIcon move={move}/><span class="words">{move.label}</span>
       </button>
     } else if block is :call(routine) {
-      <button class="plain line call tint-{routine % 4}" aria-current={is_lit} on.click={on.pick()}>
+      <button
+        class="plain line call tint-{studio.tint_of(routine)}"
+        aria-current={is_lit}
+        on.click={on.pick()}
+      >
         <Icon name={icons.sparkles}/><span class="words">"do {studio.name_of(routine)}"</span>
       </button>
     }

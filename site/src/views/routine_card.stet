@@ -19,7 +19,7 @@ pub view RoutineCard(routine: Size, on.rename: List<Move>) {
 
   <section
     id="routine-{routine}"
-    class="routine tint-{routine % 4}"
+    class="routine tint-{studio.tint_of(routine)}"
     aria-label="The routine {name}"
   >
     <header>

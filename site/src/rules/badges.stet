@@ -1,0 +1,97 @@
+// A routine's name and color. It keeps them while it's in the program, so they depend on the order
+// that the routines came in, and not just on the dance.
+import json { Json }
+import ./moves { Move, spell }
+import ./names { as_read, given_name, is_free, name_routines }
+
+// style.css has a class for each.
+const tint_count = 8
+
+pub type Tint = Int where 0 <= it < tint_count
+
+pub data Badge {
+  // The letters of the routine's moves.
+  moves: Text,
+  name: Text,
+  tint: Tint,
+
+  // The child's name that `name` came from. It has a number added if another routine was given it
+  // too.
+  given: Text? = none,
+}
+
+pub Badge is Json
+
+// A badge for each phrase. `chosen` has the names that children gave. `staying` has the badges of
+// the program just before, and `returning` those of the one that Undo or Redo is bringing back.
+pub fn badges_for(
+  phrases: [List<Move>],
+  chosen: Map<Text, Text>,
+  staying: [Badge] = [],
+  returning: [Badge] = [],
+) -> List<Badge> {
+  var kept = List<Text?>()
+  kept.grow_by(phrases.size, none)
+  keep_names(edit kept, phrases.map(phrase => earlier_name(phrase, phrases, chosen, staying)))
+  keep_names(edit kept, phrases.map(phrase => earlier_name(phrase, phrases, chosen, returning)))
+  names = name_routines(phrases, chosen, kept)
+  tints = tint_routines(phrases.map(phrase => {
+    (badge_of(phrase, staying) else try badge_of(phrase, returning)).tint
+  }))
+
+  List.filled_by(phrases.size, routine => Badge {
+    moves: spell(phrases[routine]),
+    name: names[routine],
+    tint: tints[routine],
+    given: given_name(phrases[routine], chosen),
+  })
+}
+
+fn badge_of(phrase: [Move], badges: [Badge]) -> Badge? {
+  badges.first_where(badge => badge.moves == spell(phrase))
+}
+
+// The name that a routine had, unless it has been renamed since, or that was a picked name which a
+// child has given to another routine in this program.
+fn earlier_name(
+  phrase: [Move],
+  phrases: [List<Move>],
+  chosen: Map<Text, Text>,
+  earlier: [Badge],
+) -> Text? {
+  badge = try badge_of(phrase, earlier)
+  if badge.given != given_name(phrase, chosen) { return none }
+  reserved = phrases.map(other => given_name(other, chosen))
+  if badge.given is none and not is_free(badge.name, reserved) { return none }
+  badge.name
+}
+
+// Each routine that has no name yet gets the one that it had, if that's free.
+fn keep_names(edit names: List<Text?>, earlier: [Text?]) {
+  require earlier.size == names.size
+
+  for routine, it in earlier {
+    if names[routine] is none and it is some(name) and is_free(name, names) {
+      names[routine] = name
+    }
+  }
+}
+
+// Each routine that has no color yet gets the first of those that are used least.
+fn tint_routines(kept: [Tint?]) -> List<Tint> {
+  var tints = kept.list()
+  for routine in 0..tints.size {
+    if tints[routine] is none { tints[routine] = least_used(tints) }
+  }
+
+  tints.map(tint => tint else panic("a routine has no color"))
+}
+
+fn least_used(tints: [Tint?]) -> Tint {
+  var least: Tint = 0
+  for tint in 1..tint_count {
+    if tints.count(it => it == tint) < tints.count(it => it == least) { least = tint }
+  }
+
+  least
+}

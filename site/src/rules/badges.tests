@@ -1,0 +1,21 @@
+import ./moves { spelled }
+
+fn hops(sizes: [Int]) -> List<List<Move>> { sizes.map(size => List.filled(size, Move.hop)) }
+
+test "a color is used again only when all eight are in use, and one that's freed goes first" {
+  ten = badges_for(hops([1, 2, 3, 4, 5, 6, 7, 8, 9, 10]), Map())
+  expect ten.map(it => it.tint) == [0, 1, 2, 3, 4, 5, 6, 7, 0, 1]
+  next = badges_for(hops([11, 1, 2, 3, 4, 5, 7, 8, 9]), Map(), staying: ten)
+  expect next.map(it => it.tint) == [5, 0, 1, 2, 3, 4, 6, 7, 0]
+}
+
+test "a routine that Undo brings back gets another name if one that stayed has taken it" {
+  (first, second) = (spelled("hshc"), spelled("hwbl"))
+  back = badges_for(
+    [copy first, copy second],
+    Map(),
+    staying: badges_for([second], Map()),
+    returning: badges_for([first], Map()),
+  )
+  expect back.map(it => it.name) == ["Popcorn", "Boing"]
+}
