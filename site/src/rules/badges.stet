@@ -2,7 +2,7 @@
 // that the routines came in, and not just on the dance.
 import json { Json }
 import ./moves { Move, spell }
-import ./names { as_read, given_name, is_free, name_routines }
+import ./names { are_distinct, as_read, given_name, is_free, name_routines }
 
 // style.css has a class for each.
 const tint_count = 8
@@ -30,6 +30,37 @@ pub fn badges_for(
   staying: [Badge] = [],
   returning: [Badge] = [],
 ) -> List<Badge> {
+  claim result.size == phrases.size
+  claim every routine, badge in result {
+    badge.moves == spell(phrases[routine]) and badge.given == given_name(phrases[routine], chosen)
+  }
+
+  // Each name can be read, and no two routines share one.
+  claim are_distinct(result.map(badge => some(badge.name)))
+
+  // A routine that stays keeps its color, and one that comes back has the color that it had.
+  claim every routine, phrase in phrases {
+    match (badge_of(phrase, staying), badge_of(phrase, returning)) {
+      (some(was), _) | (none, some(was)) => result[routine].tint == was.tint
+
+      // A newcomer shares a color only if all are in use.
+      (none, none) => has_own_tint(result.map(badge => some(badge.tint)), routine)
+    }
+  }
+
+  // A routine that stays keeps its name, unless a child has renamed it or given that name to
+  // another.
+  spec had = phrases.map(phrase => badge_of(phrase, staying)?.name)
+  claim every routine, phrase in phrases {
+    if are_distinct(had) and badge_of(phrase, staying) is some(was) {
+      result[routine].name == was.name
+        or was.given != given_name(phrase, chosen)
+        or was.given is none and any other in phrases {
+          given_name(other, chosen) is some(given) and as_read(given) == as_read(was.name)
+        }
+    }
+  }
+
   var kept = List<Text?>()
   kept.grow_by(phrases.size, none)
   keep_names(edit kept, phrases.map(phrase => earlier_name(phrase, phrases, chosen, staying)))
@@ -69,6 +100,10 @@ fn earlier_name(
 // Each routine that has no name yet gets the one that it had, if that's free.
 fn keep_names(edit names: List<Text?>, earlier: [Text?]) {
   require earlier.size == names.size
+  proved require are_distinct(names)
+  claim are_distinct(names) and names.size == earlier.size
+  claim every routine, it in old names { it is none or names[routine] == it }
+  claim if are_distinct(earlier) and (old names).all(it => it is none) { names == earlier }
 
   for routine, it in earlier {
     if names[routine] is none and it is some(name) and is_free(name, names) {
@@ -79,15 +114,44 @@ fn keep_names(edit names: List<Text?>, earlier: [Text?]) {
 
 // Each routine that has no color yet gets the first of those that are used least.
 fn tint_routines(kept: [Tint?]) -> List<Tint> {
+  claim result.size == kept.size
+  claim every routine, it in kept {
+    if it is some(tint) {
+      result[routine] == tint
+    } else {
+      has_own_tint(result.map(tint => some(tint)), routine)
+    }
+  }
+
   var tints = kept.list()
   for routine in 0..tints.size {
+    invariant tints.size == kept.size
+    invariant every other, it in kept {
+      if it is none and other < routine {
+        tints[other] is not none and has_own_tint(tints, other)
+      } else {
+        tints[other] == it
+      }
+    }
+
     if tints[routine] is none { tints[routine] = least_used(tints) }
   }
 
   tints.map(tint => tint else panic("a routine has no color"))
 }
 
+spec fn has_own_tint(tints: [Tint?], routine: Int) -> Bool {
+  require 0 <= routine < tints.size
+
+  (every other, tint in tints { other == routine or tint != tints[routine] })
+    or every tint: Tint { tints.has(tint) }
+}
+
 fn least_used(tints: [Tint?]) -> Tint {
+  claim if tints.has(result) {
+    every tint: Tint { tints.has(tint) }
+  }
+
   var least: Tint = 0
   for tint in 1..tint_count {
     if tints.count(it => it == tint) < tints.count(it => it == least) { least = tint }

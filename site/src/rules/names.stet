@@ -20,7 +20,9 @@ table ideas_for(move: Move) -> List<Text> {
 // letters, and `kept` has the name of each routine that has one already.
 pub fn name_routines(phrases: [List<Move>], chosen: Map<Text, Text>, kept: [Text?]) -> List<Text> {
   require kept.size == phrases.size
+  proved require are_distinct(kept)
   claim result.size == phrases.size
+  claim every routine, it in kept { it is none or result[routine] == it }
 
   // Each name can be read, and can be told from the others.
   claim every name in result { not as_read(name).is_empty() }
@@ -31,6 +33,10 @@ pub fn name_routines(phrases: [List<Move>], chosen: Map<Text, Text>, kept: [Text
   reserved = phrases.map(phrase => given_name(phrase, chosen))
   var names = kept.list()
   for routine, phrase in phrases {
+    invariant names.size == kept.size and are_distinct(names)
+    invariant every other in 0..routine { names[other] is not none }
+    invariant every other, it in kept { it is none or names[other] == it }
+
     if names[routine] is not none { continue }
     names[routine] = match reserved[routine] {
       some(name) => unused([copy name], names)
@@ -39,6 +45,17 @@ pub fn name_routines(phrases: [List<Move>], chosen: Map<Text, Text>, kept: [Text
   }
 
   names.map(name => name else panic("a routine has no name"))
+}
+
+// Each name that there is can be read, and can be told from the others.
+pub spec fn are_distinct(names: [Text?]) -> Bool {
+  every one, it in names {
+    if it is some(name) {
+      not as_read(name).is_empty() and every other, that in names {
+        if other != one and that is some(other_name) { as_read(other_name) != as_read(name) }
+      }
+    }
+  }
 }
 
 // A name that draws nothing doesn't count.
