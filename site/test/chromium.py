@@ -1,4 +1,4 @@
-"""Drives the built site in Chromium, for what a page test can't do: kill it, or read its colors."""
+"""Drives the built site in Chromium, to do what a page test can't: kill it, see colors and hear."""
 import fcntl
 import functools
 import http.server
@@ -88,3 +88,15 @@ class Browser:
     def click(self, label):
         self.value_of(f"""[...document.querySelectorAll("button")]
             .find(it => (it.ariaLabel ?? it.textContent) == {json.dumps(label)}).click()""")
+
+    def mouse(self, kind, selector):
+        """Sends a real event, which a browser tells apart from `click`'s, to an element's middle."""
+        element = f"document.querySelector({json.dumps(selector)})"
+        self.wait_for(element)
+        box = self.value_of(f"{element}.getBoundingClientRect().toJSON()")
+        self.call("Input.dispatchMouseEvent", type=kind, button="left", clickCount=1,
+                  x=box["x"] + box["width"] / 2, y=box["y"] + box["height"] / 2)
+
+    def tap(self, selector):
+        self.mouse("mousePressed", selector)
+        self.mouse("mouseReleased", selector)

@@ -1,0 +1,82 @@
+#!/usr/bin/env -S python3 -B
+"""What comes out of the page's audio, which the page tests replace with a fake."""
+import tempfile
+import time
+
+from chromium import Browser, serve_site
+
+# Notes the event that each start or waking of the audio came in, and listens to its output.
+EAVESDROPPER = """
+window.heard = { wakings: [], notes: 0, loudest: 0 };
+window.AudioContext = class extends AudioContext {
+  constructor(...options) {
+    super(...options);
+    heard.wakings.push(window.event?.type);
+    window.audio = this;
+    this.ear = new AnalyserNode(this, { fftSize: 16384 });
+  }
+
+  resume() {
+    heard.wakings.push(window.event?.type);
+    return super.resume();
+  }
+};
+
+const { connect } = AudioNode.prototype, { start } = AudioScheduledSourceNode.prototype;
+AudioNode.prototype.connect = function (target, ...rest) {
+  if (target instanceof AudioDestinationNode) connect.call(this, this.context.ear);
+  return connect.call(this, target, ...rest);
+};
+
+AudioScheduledSourceNode.prototype.start = function (...times) {
+  heard.notes += 1;
+  return start.apply(this, times);
+};
+
+const samples = new Float32Array(16384);
+setInterval(() => {
+  if (window.audio?.state != "running") return;
+  audio.ear.getFloatTimeDomainData(samples);
+  heard.loudest = Math.max(heard.loudest, ...samples);
+}, 50);
+"""
+PLAY, SOUND = "button.play", "[aria-label=Sound]"
+
+
+def forget():
+    browser.value_of("window.heard = { wakings: [], notes: 0, loudest: 0 }")
+
+
+def suspend():
+    browser.value_of("audio.suspend()")
+    browser.wait_for("audio.state == 'suspended'")
+    forget()
+
+
+def wait_for_beat(number):
+    browser.wait_for(f"document.querySelector('#beat').textContent.match(/\\d+/)?.[0] >= {number}")
+
+
+site = serve_site()
+with tempfile.TemporaryDirectory(ignore_cleanup_errors=True) as profile, Browser(profile) as browser:
+    browser.call("Page.enable")
+    browser.call("Page.addScriptToEvaluateOnNewDocument", source=EAVESDROPPER)
+    browser.call("Emulation.setDeviceMetricsOverride",
+                 width=1400, height=900, deviceScaleFactor=1, mobile=False)
+
+    # Play wakes audio that the browser has suspended.
+    browser.visit(site)
+    browser.tap(PLAY)
+    wait_for_beat(2)
+    browser.tap(PLAY)
+    suspend()
+    browser.tap(PLAY)
+    browser.wait_for("audio.state == 'running' && heard.notes > 0")
+
+    # With Sound off, no note is played.
+    browser.tap(SOUND)
+    browser.tap("[aria-label='Back to the start']")
+    forget()
+    browser.tap(PLAY)
+    wait_for_beat(3)
+    assert browser.value_of("heard.notes") == 0
