@@ -100,3 +100,13 @@ class Browser:
     def tap(self, selector):
         self.mouse("mousePressed", selector)
         self.mouse("mouseReleased", selector)
+
+    def drag(self, selector, to):
+        self.mouse("mousePressed", selector)
+        for kind in ["mouseMoved", "mouseMoved", "mouseReleased"]:
+            self.mouse(kind, to)
+
+    def press(self, key):
+        for kind in ["keyDown", "keyUp"]:
+            text = "\r" if key == "Enter" else ""
+            self.call("Input.dispatchKeyEvent", type=kind, key=key, text=text)

@@ -57,6 +57,15 @@ def wait_for_beat(number):
     browser.wait_for(f"document.querySelector('#beat').textContent.match(/\\d+/)?.[0] >= {number}")
 
 
+def check_wakes(what, *steps):
+    """A browser may allow sound only while it's handling the tap or the key press itself."""
+    for step, *arguments in steps:
+        step(*arguments)
+    wakings = browser.value_of("heard.wakings")
+    assert wakings and wakings[0] in ["click", "keydown", "pointerup"], (what, wakings)
+    browser.wait_for("audio.state == 'running'")
+
+
 site = serve_site()
 with tempfile.TemporaryDirectory(ignore_cleanup_errors=True) as profile, Browser(profile) as browser:
     browser.call("Page.enable")
@@ -80,3 +89,33 @@ with tempfile.TemporaryDirectory(ignore_cleanup_errors=True) as profile, Browser
     browser.tap(PLAY)
     wait_for_beat(3)
     assert browser.value_of("heard.notes") == 0
+
+    # So does whatever else sets the dancers moving, and it starts the audio if there's none yet.
+    tap, press, drag = browser.tap, browser.press, browser.drag
+    check_wakes("Sound", (suspend,), (tap, SOUND))
+    for what, *steps in [
+        ("Play", (tap, PLAY)),
+        ("its key", (press, "p")),
+        ("a move", (tap, ".piece.move-hop")),
+        ("its key", (press, "c")),
+    ]:
+        browser.visit(site)
+        check_wakes(what, *steps)
+
+    for what, *steps in [
+        ("Undo", (press, "t"), (suspend,), (tap, ".tool:nth-last-child(2)")),
+        ("Redo", (tap, ".tool:last-child")),
+        ("a tile", (tap, "#tile-bo-2")),
+        ("an arrow", (press, "ArrowRight")),
+        ("Again", (tap, ".tool:first-child")),
+        ("Swap", (tap, ".tool[aria-haspopup]"), (tap, "[aria-label='Swap for clap']")),
+        ("Swap by key", (tap, ".tool[aria-haspopup]"), (press, "ArrowDown"), (press, "Enter")),
+        ("a line", (tap, "#script-pip .call")),
+        ("a band", (tap, "#lane-pip .band")),
+        ("a routine's +", (tap, ".use")),
+        ("a drag from the palette", (drag, ".piece.move-step", "#tile-bo-0")),
+        ("a drag of a tile", (drag, "#tile-bo-4", "#tile-bo-8")),
+        ("Show me", (tap, "#hint .small")),
+        ("Change it", (tap, "#hint .mend")),
+    ]:
+        check_wakes(what, (suspend,), *steps)
