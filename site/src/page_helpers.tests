@@ -16,6 +16,7 @@ pub NoScrolling is Scrolling {
 pub data Silence {}
 
 pub Silence is Speaker {
+  fn wake(self) {}
   fn play(self, sound: Sound) {}
 }
 

@@ -20,6 +20,7 @@ BlankTape is Tape {
 data Recorder {}
 
 Recorder is Speaker {
+  fn wake(self) {}
   fn play(self, sound: Sound) { Tape.record(sound) }
 }
 

@@ -18,7 +18,7 @@ window.AudioContext = class extends AudioContext {
 
   resume() {
     heard.wakings.push(window.event?.type);
-    return super.resume();
+    return window.refuses ? new Promise(() => {}) : super.resume();
   }
 };
 
@@ -103,7 +103,8 @@ with tempfile.TemporaryDirectory(ignore_cleanup_errors=True) as profile, Browser
         check_wakes(what, *steps)
 
     for what, *steps in [
-        ("Undo", (press, "t"), (suspend,), (tap, ".tool:nth-last-child(2)")),
+        ("a move's key", (press, "t")),
+        ("Undo", (tap, ".tool:nth-last-child(2)")),
         ("Redo", (tap, ".tool:last-child")),
         ("a tile", (tap, "#tile-bo-2")),
         ("an arrow", (press, "ArrowRight")),
@@ -119,3 +120,15 @@ with tempfile.TemporaryDirectory(ignore_cleanup_errors=True) as profile, Browser
         ("Change it", (tap, "#hint .mend")),
     ]:
         check_wakes(what, (suspend,), *steps)
+
+    # If the browser won't wake it, notes don't pile up to sound all at once, and Play asks again.
+    browser.value_of("window.refuses = true")
+    suspend()
+    tap("[aria-label='Back to the start']")
+    tap(PLAY)
+    wait_for_beat(5)
+    forget()
+    wait_for_beat(7)
+    assert browser.value_of("heard.notes") == 0
+    browser.value_of("window.refuses = false")
+    check_wakes("Play, after a refusal", (tap, PLAY), (tap, PLAY))

@@ -37,12 +37,15 @@ pub live is_moving = @motion != :paused
 
 pub fn set_tempo(chosen: Tempo) { @tempo = chosen }
 
-pub fn toggle_sound() { @sound.set(not @has_sound) }
+pub fn toggle_sound() {
+  @sound.set(not @has_sound)
+  wake_the_sound()
+}
 
 pub fn play_or_pause() {
   if @is_playing { return scrub(@time) }
   @wanted_time = if @time >= @end - 1.0 + pose.settled { 0.0 } else { @time }
-  @motion = :playing
+  set_moving(:playing)
 }
 
 pub fn scrub(to: F64) {
@@ -55,7 +58,17 @@ pub fn scrub(to: F64) {
 pub fn show(stretch: Stretch) {
   if @is_playing { return }
   scrub(F64(stretch.from))
-  if stretch.size() > 0 { @motion = :showing(F64(stretch.to) - 1.0 + pose.settled) }
+  if stretch.size() > 0 { set_moving(:showing(F64(stretch.to) - 1.0 + pose.settled)) }
+}
+
+// The first note comes in a later frame, which is too late to wake the sound.
+fn set_moving(how: Motion) {
+  @motion = how
+  wake_the_sound()
+}
+
+fn wake_the_sound() {
+  if @has_sound { Speaker.wake() }
 }
 
 task advance {

@@ -3,21 +3,39 @@ import browser
 import ../rules/tune { Sound, hertz }
 
 pub port Speaker {
+  // A browser may allow this only while it's handling a tap or a key press.
+  wake()
   play(sound: Sound)
 }
 
 pub data BrowserSpeaker {}
 
 pub BrowserSpeaker is Speaker {
+  fn wake(self) { wake_audio() }
   fn play(self, sound: Sound) { make(sound) }
 }
 
-// A browser allows sound only after a click or a key press, so this is made for the first note.
 var audio: AudioContext? = none
+var woken_at = Clock.monotonic()
+
+const time_to_wake = 1s
+
+// A browser that won't wake the audio may never answer, so the next tap has to ask again.
+action wake_audio() {
+  restart if running
+
+  if not window.supports("AudioContext") { return }
+  if @audio is none or @audio?.state == :closed { @audio = AudioContext() }
+  context = @audio else return
+  @woken_at = Clock.monotonic()
+  await context.resume() catch e { Log.line("The audio didn't wake: {e}") }
+}
 
 fn make(sound: Sound) {
-  if @audio is none and window.supports("AudioContext") { @audio = AudioContext() }
   context = @audio else return
+
+  // The audio's clock stops while it sleeps, so notes would pile up and all sound when it woke.
+  if context.state != :running and Clock.monotonic() - @woken_at > time_to_wake { return }
   match sound {
     :tone(from, to) => ring(context, :triangle, hertz(from), hertz(to), 0.16, 0.4)
 
