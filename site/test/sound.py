@@ -7,7 +7,7 @@ from chromium import Browser, serve_site
 
 # Notes the event that each start or waking of the audio came in, and listens to its output.
 EAVESDROPPER = """
-window.heard = { wakings: [], notes: 0, loudest: 0 };
+window.heard = { wakings: [], notes: 0 };
 window.AudioContext = class extends AudioContext {
   constructor(...options) {
     super(...options);
@@ -34,17 +34,17 @@ AudioScheduledSourceNode.prototype.start = function (...times) {
 };
 
 const samples = new Float32Array(16384);
-setInterval(() => {
-  if (window.audio?.state != "running") return;
-  audio.ear.getFloatTimeDomainData(samples);
-  heard.loudest = Math.max(heard.loudest, ...samples);
-}, 50);
+window.loudness = () => {
+  window.audio?.ear.getFloatTimeDomainData(samples);
+  return Math.max(...samples);
+};
 """
+IS_AUDIBLE = "loudness() > 0.02"
 PLAY, SOUND = "button.play", "[aria-label=Sound]"
 
 
 def forget():
-    browser.value_of("window.heard = { wakings: [], notes: 0, loudest: 0 }")
+    browser.value_of("window.heard = { wakings: [], notes: 0 }")
 
 
 def suspend():
@@ -73,14 +73,22 @@ with tempfile.TemporaryDirectory(ignore_cleanup_errors=True) as profile, Browser
     browser.call("Emulation.setDeviceMetricsOverride",
                  width=1400, height=900, deviceScaleFactor=1, mobile=False)
 
-    # Play wakes audio that the browser has suspended.
+    # Each move but a wait reaches the output.
+    for move in "sblrhtc":
+        browser.visit(f"{site}?dance={move * 48}---end")
+        browser.tap(PLAY)
+        browser.wait_for(IS_AUDIBLE)
+
+    # So does Showtime, and again after the browser has suspended the audio.
+    browser.click("Showtime")
     browser.visit(site)
     browser.tap(PLAY)
-    wait_for_beat(2)
+    browser.wait_for(IS_AUDIBLE)
     browser.tap(PLAY)
+    browser.wait_for("loudness() < 0.001")
     suspend()
     browser.tap(PLAY)
-    browser.wait_for("audio.state == 'running' && heard.notes > 0")
+    browser.wait_for(f"audio.state == 'running' && {IS_AUDIBLE}")
 
     # With Sound off, no note is played.
     browser.tap(SOUND)
