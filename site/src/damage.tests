@@ -33,3 +33,74 @@ test "one damaged dance doesn't hide the others" {
   expect [track(tab, :pip), track(tab, :bo), track(tab, :luna)] == ["hshc", "hshc", "w"]
   expect notices(tab) == 0 and tab.stored(:unsent, "dances.unread") == saved
 }
+
+// The parts of a save that has a little of everything.
+table Part  | whole: Str {
+  mine      | `{"tracks":[["clap"],[],[]]}`
+  friends   | `{"tracks":[["hop","wait"],[],[]]}`
+  set_aside | `{"leader":{"tracks":[["twirl"],[],[]]}}`
+  name      | `"Jelly"`
+  badge     | `{"moves":"hhhsctb","name":"Popcorn","tint":3}`
+  last_open | `"t---end"`
+}
+
+fn save_with(junk: Str, damaged: Part) -> Text {
+  var saved =
+    `{"dances":{"h---end":<friends>,"mine":<mine>,"t---end":{"tracks":[["twirl","wait"],[],[]]}},`
+      + `"set_aside":<set_aside>,"routine_names":{"hhhct":<name>,"hshc":"Wobble"},`
+      + `"badges":{"leader":[<badge>]},"last_open":<last_open>}`
+  for part in Part.all {
+    saved = saved.replace("<{part.name}>", if part == damaged { junk } else { part.whole })
+  }
+
+  saved
+}
+
+test "damage to any part of a save takes only that part, and is told of once" {
+  set_time_limit(120s)
+  damaged = Part.all[each(0..Part.all.size)]
+  saved = save_with(each("7", `{"tracks":[["hop"],["fly"],[]]}`, "[[]]"), damaged)
+  tab = open_with(saved)
+  expect notices(tab) == 1
+  tab.reload()
+  expect notices(tab) == 0
+  expect track(tab, :pip) == if damaged == :last_open { "hhhctscbscbscbscbhhhct" } else { "tw" }
+  tab.click("Showtime")
+  expect tab.texts(css(".routine h3")) == [if damaged == :name { "Boing" } else { "Jelly" }]
+  tab.click("Follow the leader")
+  expect tab.texts(css(".routine h3")) == [if damaged == :badge { "Boing" } else { "Popcorn" }]
+  expect tab.is_enabled("Undo") == (damaged != :set_aside)
+  tab.click("From friends")
+  tab.click("Friend's dance 1")
+  expect track(tab, :pip) == if damaged == :friends { "h" } else { "hw" }
+  tab.click("My dance")
+  expect track(tab, :pip) == if damaged == :mine { "" } else { "c" }
+  tap_in(tab, :bo, "hshc w hshc")
+  expect tab.texts(css(".routine h3")) == ["Wobble"]
+  expect notices(tab) == 0 and tab.stored(:unsent, "dances.unread") == saved
+}
+
+test "a save that can't be read at all is told of once, and its text is kept" {
+  saved = each("", "junk", "[]", `{"dances":{"mine":{"tra`, `{"dances":3}`)
+  tab = open_with(saved, area: each(TabStorageArea.unsent, TabStorageArea.local))
+  expect notices(tab) == 1 and tab.attribute("Showtime", "aria-pressed") == "true"
+  tab.reload()
+  expect notices(tab) == 0
+  tap_in(tab, :pip, "w")
+  tab.reload()
+  expect notices(tab) == 0 and track(tab, :pip).ends_with("hhhctw")
+  expect tab.stored(:unsent, "dances.unread") == saved
+}
+
+test "so is damage that's done while the page is open, or found as a link opens" {
+  saved = save_with("7", :mine)
+  tab = open_tab("/")
+  expect notices(tab) == 0
+  way = each("heard", "unheard", "link")
+  tab.store(:unsent, "dances", saved, is_heard: way == "heard")
+  if way == "link" { tab.visit("/?dance=c---end") }
+  tap_in(tab, :pip, "w")
+  expect notices(tab) == 1 and tab.stored(:unsent, "dances.unread") == saved
+  tab.visit("/?dance=t---end")
+  expect track(tab, :pip) == "tw" and notices(tab) == 0
+}
