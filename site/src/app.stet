@@ -5,6 +5,7 @@ import ./state/carrying
 import ./state/keys
 import ./state/sharing
 import ./state/speaker { BrowserSpeaker, Speaker }
+import ./state/studio
 import ./views/ghost { Ghost }
 import ./views/hint_card { HintCard }
 import ./views/palette { Palette, Tools }
@@ -21,7 +22,11 @@ const config = site.Config { base: "./" }
 with Scrolling = BrowserScrolling {}, Speaker = BrowserSpeaker {}
 
 view Page() {
-  task open_any_link { sharing.open_link() }
+  // Opening a link saves, so any damage has to be seen to first.
+  task start {
+    studio.report_damage()
+    sharing.open_link()
+  }
 
   <div
     class="studio"

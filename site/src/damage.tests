@@ -40,7 +40,7 @@ table Part  | whole: Str {
   friends   | `{"tracks":[["hop","wait"],[],[]]}`
   set_aside | `{"leader":{"tracks":[["twirl"],[],[]]}}`
   name      | `"Jelly"`
-  badge     | `{"moves":"hhhsctb","name":"Popcorn","tint":3}`
+  badge     | `{"moves":"hhhsctbhhhsctbhhhsctb","name":"Popcorn","tint":3}`
   last_open | `"t---end"`
 }
 

@@ -74,12 +74,12 @@ test "two tabs share their edits, and Undo in one can't erase the other's" {
   expect track(first, :pip) == "h" and track(second, :pip).ends_with("hhhctw")
 }
 
-test "a saved dance that's damaged is passed over" {
+test "a saved dance that's damaged goes back to how it came" {
   tab = open_blank_tab()
   tab.visit("/")
   tab.store(:unsent, "dances", `{"dances":{"mine":{"tracks":[["hop"]]}},"last_open":"mine"}`)
   tab.reload()
-  expect track(tab, :bo).starts_with("sssr")
+  expect tab.attribute("My dance", "aria-pressed") == "true" and score(tab) == "0 moves in 0 lines"
 }
 
 test "a redone edit is saved" {
@@ -102,7 +102,7 @@ test "a saved track may have 48 moves, but not 49" {
     `{"dances":{"mine":{"tracks":[[` + hops + `],[],[]]}},"last_open":"mine"}`,
   )
   tab.reload()
-  expect track(tab, :pip) == if size == 48 { "h".repeat(48) } else { "hhhctscbscbscbscbhhhct" }
+  expect track(tab, :pip) == if size == 48 { "h".repeat(48) } else { "" }
 }
 
 test "with no room to save, a dance can still be edited, and is there after a look at another" {

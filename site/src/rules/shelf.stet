@@ -1,5 +1,5 @@
 // The dances that a child can switch between. Each keeps its own edits.
-import json { Json }
+import json { Json, Node }
 import ./badges { Badge }
 import ./dance { Dance }
 import ./link { from_link, to_link }
@@ -79,6 +79,47 @@ pub type Shelf {
 pub Shelf is Json
 
 pub fn Shelf.new() -> Shelf { Shelf {} }
+
+pub fn is_undamaged(saved: Str) -> Bool { json.try_decode<Shelf>(saved) is not none }
+
+// Keeps all that can be read of a save. It's none if that isn't JSON.
+pub fn Shelf.read(saved: Str) -> Shelf? {
+  if json.try_decode<Shelf>(saved) is some(whole) { return whole }
+  parts = json.parse_with(saved, json.Options { allow_duplicates: true }) catch _ { return none }
+  var shelf = Shelf {
+    last_open: read_part<Text>(parts.at("last_open")) else "",
+    badges: read_entries(parts.at("badges"), read_badges),
+    set_aside: read_entries(parts.at("set_aside"), read_part<Dance>),
+    badges_set_aside: read_entries(parts.at("badges_set_aside"), read_badges),
+    routine_names: read_entries(parts.at("routine_names"), read_part<Text>),
+  }
+
+  // A damaged dance goes back to how it came, so a friend's keeps its place.
+  for entry in parts.at("dances").as_object() else json.no_members {
+    if read_part<Dance>(entry.value) is some(dance) {
+      shelf.dances[entry.name] = dance
+    } else if not shelf.dances.has(entry.name) and Title.from_key(entry.name) is some(title) {
+      shelf.keep(title, original(title), [])
+    }
+  }
+
+  shelf
+}
+
+fn read_part<T: Json + Owned>(part: Node) -> T? { json.try_decode<T>(part.json()) }
+
+fn read_entries<T: Owned>(part: Node, read_one: fn(Node) -> T?) -> Map<Text, T> {
+  var entries = Map<Text, T>()
+  for entry in part.as_object() else json.no_members {
+    if read_one(entry.value) is some(value) { entries[entry.name] = value }
+  }
+
+  entries
+}
+
+fn read_badges(part: Node) -> List<Badge>? {
+  (try part.as_list()).list().filter_map(read_part<Badge>)
+}
 
 pub fn Shelf.dance(self, title: Title) -> Dance { @dances.get(title.key()) else original(title) }
 

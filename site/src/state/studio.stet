@@ -1,20 +1,21 @@
 // The dance that's open, its history, and the program that it folds into.
 import storage
 import extra/undo
+import widgets/toasts
 import ../rules/badges { Badge, Tint, badges_for }
 import ../rules/dance { Dance, Stretch }
 import ../rules/draft { Draft }
 import ../rules/fold { fold }
 import ../rules/moves { Move }
 import ../rules/names { as_read }
-import ../rules/shelf { Shelf, Title, original }
+import ../rules/shelf { Shelf, Title, is_undamaged, original }
 
 // The area :unsent outlasts a browser that's killed. The first version saved to the usual area, so
 // that's where the dances come from until the next save.
-live first_shelf = storage.slot("dances", Shelf())
+live first_shelf = storage.slot("dances", Shelf(), from_text: Shelf.read)
 
 live shelf =
-  storage.slot("dances", @first_shelf.value, area: :unsent, on.outside_change: catch_up())
+  storage.slot("dances", @first_shelf.value, from_text: Shelf.read, area: :unsent, on.outside_change: catch_up())
 
 // What Undo and Redo go between. Versions on two sides of a Start over differ in `start`.
 pub data Version { draft: Draft, badges: List<Badge> = [], start: Int }
@@ -97,6 +98,14 @@ pub fn receive(sent: Dance) {
   open(:shared(sent))
 }
 
+// Keeps the text of a damaged save, which the next save would replace, and tells the child once.
+pub fn report_damage() {
+  saved = Storage.get(:unsent, "dances") else Storage.get(:local, "dances") else return
+  if is_undamaged(saved) or Storage.get(:unsent, "dances.unread") == saved { return }
+  _ = Storage.set(:unsent, "dances.unread", saved)
+  toasts.show("Some saved work couldn't be read.", kind: :warning, duration: 0s)
+}
+
 fn this_version() -> Version { Version { draft: @draft, badges: @badges, start: @start } }
 
 // A routine that stays keeps its badge, unless this step makes or takes back a Start over.
@@ -139,6 +148,7 @@ fn first_history(saved: Shelf, opened: Title) -> undo.History<Version> {
 
 // If another tab has edited this dance, the history has to go, or Undo would erase that work.
 fn catch_up() {
+  report_damage()
   if @shelf.value.dance(@title) != @draft.dance { load() }
   save_badges()
 }
