@@ -1,4 +1,5 @@
 import site
+import widgets/dialog
 import widgets/toasts
 import widgets/tooltips
 import ./state/carrying
@@ -20,6 +21,8 @@ import ./views/transport { Transport }
 const config = site.Config { base: "./" }
 
 with Scrolling = BrowserScrolling {}, Speaker = BrowserSpeaker {}
+
+claim before studio.remove(_) { dialog.confirm returned true }
 
 view Page() {
   // Opening a link saves, so any damage has to be seen to first.
@@ -43,6 +46,7 @@ view Page() {
       </section>
     </main>
     if carrying.cargo is not none { <Ghost/> }
+    <dialog.ConfirmDialog/>
     <toasts.ToastList/>
     <tooltips.Tooltips/>
   </div>

@@ -1,5 +1,5 @@
 // Damage to one part of a save leaves the rest, and the child is told of it.
-import test_tabs { BrowserTab, TabStorageArea, css, open_tab }
+import test_tabs { BrowserTab, TabStorageArea, css, open_tab, role }
 import ./page_helpers { NoScrolling, Silence, lines_of, tap_in, track }
 import ./state/speaker { Speaker }
 import ./views/scrolling { Scrolling }
@@ -42,13 +42,14 @@ table Part  | whole: Str {
   name      | `"Jelly"`
   badge     | `{"moves":"hhhsctbhhhsctbhhhsctb","name":"Popcorn","tint":3}`
   last_open | `"t---end"`
+  number    | `"t---end"`
 }
 
 fn save_with(junk: Str, damaged: Part) -> Text {
   var saved =
     `{"dances":{"h---end":<friends>,"mine":<mine>,"t---end":{"tracks":[["twirl","wait"],[],[]]}},`
       + `"set_aside":<set_aside>,"routine_names":{"hhhct":<name>,"hshc":"Wobble"},`
-      + `"badges":{"leader":[<badge>]},"last_open":<last_open>}`
+      + `"badges":{"leader":[<badge>]},"last_open":<last_open>,"numbered":[null,"h---end",<number>]}`
   for part in Part.all {
     saved = saved.replace("<{part.name}>", if part == damaged { junk } else { part.whole })
   }
@@ -71,7 +72,8 @@ test "damage to any part of a save takes only that part, and is told of once" {
   expect tab.texts(css(".routine h3")) == [if damaged == :badge { "Boing" } else { "Popcorn" }]
   expect tab.is_enabled("Undo") == (damaged != :set_aside)
   tab.click("From friends")
-  tab.click("Friend's dance 1")
+  expect tab.texts(role(:menuitemradio)) == ["Friend's dance 2", "Friend's dance 3"]
+  tab.click("Friend's dance 2")
   expect track(tab, :pip) == if damaged == :friends { "h" } else { "hw" }
   tab.click("My dance")
   expect track(tab, :pip) == if damaged == :mine { "" } else { "c" }

@@ -65,6 +65,9 @@ pub type Shelf {
   dances: Map<Text, Dance> = Map(),
   last_open: Text = "",
 
+  // Friends' dances by their numbers, as of the last removal, with a gap where one was removed.
+  numbered: List<Text?> = [],
+
   // The names and colors that each dance's routines were last shown with.
   badges: Map<Text, List<Badge>> = Map(),
 
@@ -88,6 +91,7 @@ pub fn Shelf.read(saved: Str) -> Shelf? {
   parts = json.parse_with(saved, json.Options { allow_duplicates: true }) catch _ { return none }
   var shelf = Shelf {
     last_open: read_part<Text>(parts.at("last_open")) else "",
+    numbered: (parts.at("numbered").as_list() else json.no_items).list().map(read_part<Text>),
     badges: read_entries(parts.at("badges"), read_badges),
     set_aside: read_entries(parts.at("set_aside"), read_part<Dance>),
     badges_set_aside: read_entries(parts.at("badges_set_aside"), read_badges),
@@ -99,7 +103,8 @@ pub fn Shelf.read(saved: Str) -> Shelf? {
     if read_part<Dance>(entry.value) is some(dance) {
       shelf.dances[entry.name] = dance
     } else if not shelf.dances.has(entry.name) and Title.from_key(entry.name) is some(title) {
-      shelf.keep(title, original(title), [])
+      shelf.dances[entry.name] = original(title)
+      _ = shelf.badges.swap_remove(entry.name)
     }
   }
 
@@ -123,9 +128,21 @@ fn read_badges(part: Node) -> List<Badge>? {
 
 pub fn Shelf.dance(self, title: Title) -> Dance { @dances.get(title.key()) else original(title) }
 
-pub fn Shelf.last_title(self) -> Title { Title.from_key(@last_open) else :starter(:showtime) }
+pub fn Shelf.has(self, title: Title) -> Bool {
+  title is :starter(_) or @dances.has(title.key()) or @numbered.has(title.key())
+}
 
+pub fn Shelf.last_title(self) -> Title {
+  if Title.from_key(@last_open) is some(title) and @has(title) {
+    title
+  } else {
+    :starter(:showtime)
+  }
+}
+
+// A tab that hasn't yet heard of a dance's removal mustn't bring it back.
 pub fn Shelf.keep(edit self, title: Title, dance: Dance, badges: [Badge]) {
+  if not @has(title) { return }
   @dances[title.key()] = dance
   @badges[title.key()] = badges.list()
 }
@@ -134,7 +151,7 @@ pub fn Shelf.badges_of(self, title: Title) -> List<Badge> { @badges.get(title.ke
 
 // They're left out if another tab has changed the dance that they were for.
 pub fn Shelf.keep_badges(edit self, title: Title, dance: Dance, badges: [Badge]) {
-  if @dance(title) == dance { @badges[title.key()] = badges.list() }
+  if @has(title) and @dance(title) == dance { @badges[title.key()] = badges.list() }
 }
 
 pub fn Shelf.start_over(edit self, title: Title) {
@@ -185,7 +202,53 @@ pub fn Shelf.name_routine(edit self, title: Title, phrase: [Move], name: Str) {
   }
 }
 
-// The dances that came in links, in the order that they came.
-pub fn Shelf.from_friends(self) -> List<Title> {
-  @dances.keys().filter_map(key => Title.from_key(key)).filter(title => title is :shared(_))
+// Only a friend's dance can be removed.
+pub fn Shelf.remove(edit self, sent: Dance) {
+  spec gone = Title.shared(sent)
+  claim not @has(gone) and @dance(gone) == sent and @before_start_over(gone) is none
+
+  // Every other dance keeps its moves, its routines' names and what Start over took from it.
+  claim every other: Text {
+    other == gone.key()
+      or @dances.get(other) == (old @dances).get(other)
+        and @badges.get(other) == (old @badges).get(other)
+        and @set_aside.get(other) == (old @set_aside).get(other)
+        and @badges_set_aside.get(other) == (old @badges_set_aside).get(other)
+  }
+
+  claim @routine_names == old @routine_names
+
+  key = Title.shared(sent).key()
+  @numbered = @places().map(place => if place == key { none } else { copy place })
+  @dances.retain((other, _) => other != key)
+  _ = @badges.swap_remove(key)
+  _ = @set_aside.swap_remove(key)
+  _ = @badges_set_aside.swap_remove(key)
+  if @last_open == key { @note_open(:starter(:mine)) }
+}
+
+// The dances that came in links, each with its number.
+pub fn Shelf.from_friends(self) -> List<(Int, Title)> {
+  var found = List<(Int, Title)>()
+  for index, place in @places() {
+    if place is some(key) and friends_title(key) is some(title) { found.push((index + 1, title)) }
+  }
+
+  found
+}
+
+// Those that have come since the last removal follow the highest number that it left in use.
+fn Shelf.places(self) -> List<Text?> {
+  var places =
+    @numbered[..(@numbered.find_last_where(place => place is not none) else -1) + 1].list()
+  for key, _ in @dances {
+    if friends_title(key) is not none and not @numbered.has(key) { places.push(copy key) }
+  }
+
+  places
+}
+
+fn friends_title(key: Str) -> Title? {
+  title = try Title.from_key(key)
+  if title is :shared(_) { title } else { none }
 }

@@ -49,6 +49,13 @@ pub fn open(title: Title) {
   playback.scrub(0.0)
 }
 
+// It may have been removed here, or in another tab.
+task leave_a_removed_dance {
+  run while studio.is_removed
+
+  open(:starter(:mine))
+}
+
 pub fn start_over() {
   studio.start_over()
   playback.scrub(0.0)

@@ -14,8 +14,13 @@ import ../rules/shelf { Shelf, Title, is_undamaged, original }
 // that's where the dances come from until the next save.
 live first_shelf = storage.slot("dances", Shelf(), from_text: Shelf.read)
 
-live shelf =
-  storage.slot("dances", @first_shelf.value, from_text: Shelf.read, area: :unsent, on.outside_change: catch_up())
+live shelf = storage.slot(
+  "dances",
+  @first_shelf.value,
+  from_text: Shelf.read,
+  area: :unsent,
+  on.outside_change: catch_up(),
+)
 
 // What Undo and Redo go between. Versions on two sides of a Start over differ in `start`.
 pub data Version { draft: Draft, badges: List<Badge> = [], start: Int }
@@ -26,6 +31,7 @@ pub var draft = Draft(@shelf.value.dance(@title))
 pub var history = first_history(@shelf.value, @title)
 
 pub live from_friends = @shelf.value.from_friends()
+pub live is_removed = not @shelf.value.has(@title)
 pub live dance = @draft.dance
 pub live selection = @draft.selection
 pub live program = fold(@dance)
@@ -97,6 +103,8 @@ pub fn receive(sent: Dance) {
   @shelf.change(it => it.receive(sent))
   open(:shared(sent))
 }
+
+pub fn remove(sent: Dance) { @shelf.change(it => it.remove(sent)) }
 
 // Keeps the text of a damaged save, which the next save would replace, and tells the child once.
 pub fn report_damage() {

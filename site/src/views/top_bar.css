@@ -8,6 +8,11 @@ h1 :global(svg) { width: 20px; height: 20px; stroke-width: 3 }
 
 .extras { display: flex }
 .extras button { padding-inline: 10px; font-weight: 700 }
+.extras .remove { color: light-dark(#b3202c, #ff8f98) }
+
+@media (max-width: 1499px) {
+  .remove span { display: none }
+}
 
 @media (max-width: 1300px) {
   .words-if-room { display: none }

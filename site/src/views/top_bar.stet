@@ -1,5 +1,7 @@
 import icons { Icon }
+import widgets/dialog
 import widgets/menus
+import ../rules/dance { Dance }
 import ../rules/shelf { Starter, Title, original }
 import ../state/editing
 import ../state/sharing
@@ -20,11 +22,12 @@ pub view TopBar() {
       }
       match studio.from_friends {
         [] => {}
-        [only] => <Choice title={only}>"From a friend"</Choice>
+        [(_, only)] => <Choice title={only}>"From a friend"</Choice>
         else => <FromFriends/>
       }
     </div>
     <div class="extras">
+      if studio.title is :shared(sent) { <Remove key={sent} sent={sent}/> }
       <button
         class="ghost"
         aria-label="Start over"
@@ -58,10 +61,37 @@ view Choice(title: Title, children: view()) {
 view FromFriends() {
   <menus.Menu class="choice" aria-pressed={studio.title is :shared(_)}>
     view label() { "From friends" <Icon name={icons.chevron_down}/> }
-    for index, title in studio.from_friends key index {
+    for (number, title) in studio.from_friends key number {
       <menus.RadioItem checked={title == studio.title} on.click={editing.open(title)}>
-        "Friend's dance {index + 1}"
+        "Friend's dance {number}"
       </menus.RadioItem>
     }
   </menus.Menu>
+}
+
+// The question goes when this does, so an answer is never taken to be about another dance.
+view Remove(sent: Dance) {
+  var is_asking = false
+
+  task ask {
+    run while @is_asking
+
+    is_sure = await dialog.confirm(
+      "Remove this dance?",
+      detail: "Your edits to it will go too.",
+      accept: "Remove it",
+      is_destructive: true,
+    )
+    if is_sure { studio.remove(sent) }
+    @is_asking = false
+  }
+
+  <button
+    class="ghost remove"
+    aria-label="Remove this dance"
+    data-tip="Remove this dance"
+    on.click={@is_asking = true}
+  >
+    <Icon name={icons.trash}/><span>"Remove this dance"</span>
+  </button>
 }
