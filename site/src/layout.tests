@@ -1,5 +1,5 @@
 // These run in a real browser, since they're about where things are on the screen.
-import test_tabs { BrowserTab, css, open_tab, wait }
+import test_tabs { BoundingBox, BrowserTab, css, open_tab, wait }
 import ./page_helpers { blank_page, scrub_to, tap_in }
 import ./rules/moves { Dancer }
 
@@ -188,4 +188,39 @@ test "the lit line and all of its counts show at every beat, and none covers ano
       expect not shown[..index].any(other => other.overlaps(it))
     }
   }
+}
+
+// What can be seen of each word of the program that's in a scrolling box.
+fn words_in_sight(tab: BrowserTab, box: Str) -> List<BoundingBox> {
+  outer = tab.bounding_box(css(box))
+  tab.bounding_boxes(css("{box} .words")).filter(it => it.overlaps(outer))
+}
+
+fn long_loop_at_beat_30() -> BrowserTab {
+  tab = open_tab("/?dance={"hhhsctblrwsbhcltrwcs".repeat(2)}---end")
+  tab.resize(1366, 650)
+  scrub_to(tab, 29.5)
+  wait(1s)
+  tab
+}
+
+test "a long loop's count hides no part of a word" {
+  tab = long_loop_at_beat_30()
+  expect tab.texts(css(".lit .words")) == ["wait"] and is_inside(tab, ".lit", "#script-pip")
+  expect tab.texts(css(".count")) == ["2 of 2"] and is_inside(tab, ".count", "#script-pip")
+  count = tab.bounding_box(css(".count"))
+  expect not words_in_sight(tab, "#script-pip").any(word => word.overlaps(count))
+}
+
+// The dancers' names stay put, and hide whatever scrolls under them.
+fn is_whole(tab: BrowserTab, dancer: Dancer) -> Bool {
+  note = "#lane-{dancer.name} .invitation"
+  is_inside(tab, note, "#timeline")
+    and not tab.bounding_box(css(note))
+      .overlaps(tab.bounding_box(css("#track-{dancer.name} .name-cell")))
+}
+
+test "an empty track's note stays whole as the timeline scrolls" {
+  tab = long_loop_at_beat_30()
+  expect tab.is_visible("Bo has no moves yet.") and is_whole(tab, :bo)
 }
