@@ -224,3 +224,46 @@ test "an empty track's note stays whole as the timeline scrolls" {
   tab = long_loop_at_beat_30()
   expect tab.is_visible("Bo has no moves yet.") and is_whole(tab, :bo)
 }
+
+test "no count covers a word or another count, wherever a box is scrolled to" {
+  set_time_limit(120s)
+  nested = ("sblrhtcwsr".repeat(2) + "h").repeat(2)
+  (box, link) = each(
+    ("#script-pip", "{deepest_track}---end"),
+    ("#script-pip", "w{nested}t---end"),
+
+    // All three dancers are in the same loops, so their counts may need two rows.
+    ("#routines", "{nested}twlc-{nested}hbtr-{nested}-end"),
+    ("#routines", "{deepest_track}-{deepest_track}-{deepest_track}-end"),
+  )
+  tab = open_tab("/?dance={link}")
+  for (width, height) in [(360, 740), (640, 900), (1024, 768), (1366, 650), (1920, 900)] {
+    tab.resize(width, height)
+    scrub_to(tab, 1.5)
+    wait(1s)
+    for _ in 0..6 {
+      counts = tab.bounding_boxes(css("{box} .count"))
+      words = words_in_sight(tab, box)
+      for index, count in counts {
+        expect not words.any(word => word.overlaps(count))
+        expect not counts[..index].any(other => other.overlaps(count))
+      }
+
+      tab.scroll_by(css(box), 0.0, 11.0)
+      wait(100ms)
+    }
+  }
+}
+
+test "each empty track's note is whole in any window, however far the timeline is scrolled" {
+  set_time_limit(120s)
+  tab = blank_page()
+  for width in [320, 360, 768, 1366] {
+    tab.resize(width, 900)
+    for distance in [-3000.0, 30.0, 500.0, 3000.0] {
+      tab.scroll_by(css("#timeline"), distance, 0.0)
+      wait(1s)
+      expect Dancer.all.all(dancer => is_whole(tab, dancer))
+    }
+  }
+}
