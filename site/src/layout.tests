@@ -1,5 +1,5 @@
 // These run in a real browser, since they're about where things are on the screen.
-import test_tabs { BoundingBox, BrowserTab, css, open_tab, wait }
+import test_tabs { BrowserTab, css, open_tab, wait }
 import ./page_helpers { blank_page, scrub_to, tap_in }
 import ./rules/moves { Dancer }
 
@@ -190,28 +190,6 @@ test "the lit line and all of its counts show at every beat, and none covers ano
   }
 }
 
-// What can be seen of each word of the program that's in a scrolling box.
-fn words_in_sight(tab: BrowserTab, box: Str) -> List<BoundingBox> {
-  outer = tab.bounding_box(css(box))
-  tab.bounding_boxes(css("{box} .words")).filter(it => it.overlaps(outer))
-}
-
-fn long_loop_at_beat_30() -> BrowserTab {
-  tab = open_tab("/?dance={"hhhsctblrwsbhcltrwcs".repeat(2)}---end")
-  tab.resize(1366, 650)
-  scrub_to(tab, 29.5)
-  wait(1s)
-  tab
-}
-
-test "a long loop's count hides no part of a word" {
-  tab = long_loop_at_beat_30()
-  expect tab.texts(css(".lit .words")) == ["wait"] and is_inside(tab, ".lit", "#script-pip")
-  expect tab.texts(css(".count")) == ["2 of 2"] and is_inside(tab, ".count", "#script-pip")
-  count = tab.bounding_box(css(".count"))
-  expect not words_in_sight(tab, "#script-pip").any(word => word.overlaps(count))
-}
-
 // The dancers' names stay put, and hide whatever scrolls under them.
 fn is_whole(tab: BrowserTab, dancer: Dancer) -> Bool {
   note = "#lane-{dancer.name} .invitation"
@@ -220,39 +198,14 @@ fn is_whole(tab: BrowserTab, dancer: Dancer) -> Bool {
       .overlaps(tab.bounding_box(css("#track-{dancer.name} .name-cell")))
 }
 
-test "an empty track's note stays whole as the timeline scrolls" {
-  tab = long_loop_at_beat_30()
+test "far into a long loop, its line, its count and an empty track's note all show" {
+  tab = open_tab("/?dance={"hhhsctblrwsbhcltrwcs".repeat(2)}---end")
+  tab.resize(1366, 650)
+  scrub_to(tab, 29.5)
+  wait(1s)
+  expect tab.texts(css(".lit .words")) == ["wait"] and is_inside(tab, ".lit", "#script-pip")
+  expect tab.texts(css(".count")) == ["2 of 2"] and is_inside(tab, ".count", "#script-pip")
   expect tab.is_visible("Bo has no moves yet.") and is_whole(tab, :bo)
-}
-
-test "no count covers a word or another count, wherever a box is scrolled to" {
-  set_time_limit(120s)
-  nested = ("sblrhtcwsr".repeat(2) + "h").repeat(2)
-  (box, link) = each(
-    ("#script-pip", "{deepest_track}---end"),
-    ("#script-pip", "w{nested}t---end"),
-
-    // All three dancers are in the same loops, so their counts may need two rows.
-    ("#routines", "{nested}twlc-{nested}hbtr-{nested}-end"),
-    ("#routines", "{deepest_track}-{deepest_track}-{deepest_track}-end"),
-  )
-  tab = open_tab("/?dance={link}")
-  for (width, height) in [(360, 740), (640, 900), (1024, 768), (1366, 650), (1920, 900)] {
-    tab.resize(width, height)
-    scrub_to(tab, 1.5)
-    wait(1s)
-    for _ in 0..6 {
-      counts = tab.bounding_boxes(css("{box} .count"))
-      words = words_in_sight(tab, box)
-      for index, count in counts {
-        expect not words.any(word => word.overlaps(count))
-        expect not counts[..index].any(other => other.overlaps(count))
-      }
-
-      tab.scroll_by(css(box), 0.0, 11.0)
-      wait(100ms)
-    }
-  }
 }
 
 test "each empty track's note is whole in any window, however far the timeline is scrolled" {

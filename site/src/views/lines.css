@@ -19,6 +19,7 @@ li { margin: 0; animation: appear 0.25s ease-out }
   font-size: 0.82rem;
   font-weight: 700;
   line-height: 1.1;
+  scroll-margin-bottom: var(--taken, 0px);
   text-align: start;
   white-space: normal;
 }
@@ -30,16 +31,9 @@ li { margin: 0; animation: appear 0.25s ease-out }
 .top { border-bottom-left-radius: 0; background: var(--loop); color: white }
 .loop > ol { padding: 3px 0 3px 3px; border-left: 8px solid var(--loop) }
 
-.loop { position: relative; --foot: 20px }
-
-.loop::before {
-  content: "";
-  position: absolute;
-  inset: auto 0 0;
-  height: var(--foot);
-  border-radius: 0 7px 7px 7px;
-  background: var(--loop);
-}
+/* --taken is the height of the feet that have counts, for this loop and those round it. */
+.loop { container-type: inline-size; --foot: 20px; --below: var(--taken, 0px) }
+.loop:has(> .foot > .count) > * { --taken: calc(var(--below) + var(--foot)) }
 
 .foot {
   display: flex;
@@ -48,17 +42,29 @@ li { margin: 0; animation: appear 0.25s ease-out }
   gap: 2px;
   min-height: var(--foot);
   padding: 2px 2px 2px 6px;
-  border-bottom-left-radius: 7px;
-  background: linear-gradient(90deg, var(--loop) 8px, transparent 0);
-  pointer-events: none;
+  border-radius: 0 7px 7px 7px;
+  background: var(--loop);
+  font-size: 0.68rem;
+  --counts: 1;
 }
 
-/* A count stays in sight while its loop does, above those of the loops round it. It leaves the
-   loop's bar behind, which would make the loop seem to end there. */
-.foot:has(.count) { position: sticky; z-index: 2; bottom: 0 }
-.loop .loop > .foot { bottom: var(--foot) }
-.loop .loop .loop > .foot { bottom: calc(2 * var(--foot)) }
-.loop .loop .loop .loop > .foot { bottom: calc(3 * var(--foot)) }
+.foot:has(> :nth-child(2)) { --counts: 2 }
+.foot:has(> :nth-child(3)) { --counts: 3 }
+
+/* A loop's foot stays in sight while it has counts, above the feet of the loops round it. */
+.foot:has(.count) { position: sticky; z-index: 2; bottom: var(--below) }
+
+/* A line's words go all at once as they slide under a foot, so that no part of a word is left.
+   Nothing moves, so it outranks the rule for reduced motion. */
+@supports (animation-timeline: view()) {
+  .loop:has(> .foot > .count) .words {
+    animation: under-a-foot linear !important;
+    animation-timeline: view(0px var(--taken)) !important;
+    animation-range: entry calc(-1 * var(--taken)) entry 100% !important;
+  }
+}
+
+@keyframes under-a-foot { from, to { scale: 0 } }
 
 .instruction { position: relative }
 .lit .line { box-shadow: 0 0 0 2px var(--card), 0 0 0 4.5px var(--playhead); z-index: 1 }
@@ -66,13 +72,14 @@ li { margin: 0; animation: appear 0.25s ease-out }
 .riders { position: absolute; z-index: 2; top: -3px; right: 0; display: flex; pointer-events: none; --portrait: 25px }
 .rider { display: flex; margin-left: -6px }
 
+/* Counts squeeze up to share one row. "2 of 3" is about 3.3em wide. */
 .count {
-  padding: 0 5px;
+  --room: calc((100cqw - 8px) / var(--counts) - 2px);
+  padding: 0 clamp(1px, (var(--room) - 3.3em) / 2, 0.48em);
   border-radius: 8px;
   background: color-mix(in srgb, var(--coat) 75%, white);
   color: var(--ink);
-  box-shadow: 0 0 0 2px var(--loop);
-  font-size: 0.68rem;
+  font-size: min(1em, (var(--room) - 2px) / 3.3);
   font-weight: 800;
   line-height: 15px;
   white-space: nowrap;
@@ -87,5 +94,6 @@ li { margin: 0; animation: appear 0.25s ease-out }
   .line > :global(svg) { width: 19px; height: 19px }
   .riders { --portrait: 31px }
   .loop { --foot: 25px }
-  .count { padding: 0 7px; font-size: 0.85rem; line-height: 19px }
+  .foot { font-size: 0.85rem }
+  .count { line-height: 19px }
 }

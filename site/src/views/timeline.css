@@ -1,4 +1,4 @@
-.timeline { overflow-x: auto; scroll-padding-inline: var(--name-width) var(--cell); scrollbar-width: thin }
+.timeline { container-type: inline-size; overflow-x: auto; scroll-padding-inline: var(--name-width) var(--cell); scrollbar-width: thin }
 .sheet { position: relative; width: calc(var(--name-width) + var(--beats) * var(--cell) + 20px); user-select: none }
 .ruler-row { display: flex; height: 28px }
 .corner { position: sticky; left: 0; z-index: 5; flex: none; width: calc(var(--name-width) - 12px); margin-right: 12px; background: var(--card) }

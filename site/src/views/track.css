@@ -85,14 +85,20 @@
 
 @keyframes blink { 50% { opacity: 0.25 } }
 
+/* It stays beside the dancer's name as the timeline scrolls. */
 .invitation {
-  align-self: start;
+  position: sticky;
+  left: calc(var(--name-width) + 8px);
+  display: flex;
+  align-items: center;
   margin: 0 0 0 8px;
   width: calc(8 * var(--cell) - 8px);
+  max-width: calc(100cqw - var(--name-width) - 28px);
+  height: 36px;
   padding-left: 6px;
   background: var(--card);
   color: var(--muted-foreground);
-  line-height: 36px;
+  line-height: 18px;
   pointer-events: none;
 }
 
