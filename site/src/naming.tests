@@ -1,6 +1,6 @@
 // A routine's name and color stand for its moves, so they stay with them.
 import random { Rng }
-import test_tabs { BrowserTab, css, open_blank_tab, open_tab }
+import test_tabs { BrowserTab, css, open_blank_tab, open_tab, wait }
 import ./page_helpers { NoScrolling, Silence, blank_page, lines_of, score, tap_in }
 import ./rules/fold { fold }
 import ./rules/link { from_link }
@@ -86,6 +86,7 @@ test "a name that was outranked from another dance changes just once" {
   rename(other, "Boing", "Boing")
   tab.click("Showtime")
   check_showtime(tab, "Popcorn", "Boing")
+  wait(1s)
   other.click("My dance")
   rename(other, "Boing", "Jelly")
   tab.click("Showtime")

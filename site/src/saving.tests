@@ -138,3 +138,14 @@ test "what the first version saved is still there once another dance has been ed
   tab.click("My dance")
   expect track(tab, :bo) == "hshc" and lines_of(tab, "script-bo") == "do Jelly"
 }
+
+// It may be working through old changes, and would then save an old copy over newer work.
+test "a tab doesn't save the moment that it hears of another's change" {
+  tab = open_tab("/?dance=h---end")
+  saved = each(
+    `{"dances":{"h---end":{"tracks":[["hop","step","hop","clap"],["hop","step","hop","clap"],[]]}}}`,
+    `{"dances":{"mine":{"tracks":[["hop","step","hop","clap"],["hop","step","hop","clap"],[]]}}}`,
+  )
+  tab.store(:unsent, "dances", saved)
+  expect lines_of(tab, "script-pip") == "do Boing" and tab.stored(:unsent, "dances") == saved
+}

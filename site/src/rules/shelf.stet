@@ -224,7 +224,7 @@ pub fn Shelf.remove(edit self, sent: Dance) {
   _ = @badges.swap_remove(key)
   _ = @set_aside.swap_remove(key)
   _ = @badges_set_aside.swap_remove(key)
-  if @last_open == key { @note_open(:starter(:mine)) }
+  @note_open(:starter(:mine))
 }
 
 // The dances that came in links, each with its number.

@@ -53,7 +53,8 @@ pub fn open(title: Title) {
 task leave_a_removed_dance {
   run while studio.is_removed
 
-  open(:starter(:mine))
+  studio.leave_for_my_dance()
+  playback.scrub(0.0)
 }
 
 pub fn start_over() {

@@ -106,6 +106,12 @@ pub fn receive(sent: Dance) {
 
 pub fn remove(sent: Dance) { @shelf.change(it => it.remove(sent)) }
 
+pub fn leave_for_my_dance() {
+  @title = :starter(:mine)
+  load()
+  save_badges_soon()
+}
+
 // Keeps the text of a damaged save, which the next save would replace, and tells the child once.
 pub fn report_damage() {
   saved = Storage.get(:unsent, "dances") else Storage.get(:local, "dances") else return
@@ -158,5 +164,13 @@ fn first_history(saved: Shelf, opened: Title) -> undo.History<Version> {
 fn catch_up() {
   report_damage()
   if @shelf.value.dance(@title) != @draft.dance { load() }
+  save_badges_soon()
+}
+
+// More of another tab's changes may be on their way, and a save made before then would undo them.
+action save_badges_soon() {
+  restart if running
+
+  await sleep(500ms)
   save_badges()
 }
