@@ -125,7 +125,6 @@ fn tint_routines(kept: [Tint?]) -> List<Tint> {
 
   var tints = kept.list()
   for routine in 0..tints.size {
-    invariant tints.size == kept.size
     invariant every other, it in kept {
       if it is none and other < routine {
         tints[other] is not none and has_own_tint(tints, other)

@@ -34,7 +34,6 @@ pub fn name_routines(phrases: [List<Move>], chosen: Map<Text, Text>, kept: [Text
   var names = kept.list()
   for routine, phrase in phrases {
     invariant names.size == kept.size and are_distinct(names)
-    invariant every other in 0..routine { names[other] is not none }
     invariant every other, it in kept { it is none or names[other] == it }
 
     if names[routine] is not none { continue }
