@@ -1,7 +1,9 @@
 // Plain versions of the rules, for tests to compare with.
 import random { Rng }
-import ./dance { Dance }
-import ./moves { Move, spell }
+import ./dance { Dance, Stretch }
+import ./line { Line }
+import ./moves { Dancer, Move, spell }
+import ./program { Program }
 import ./blocks { Block }
 
 // Writes blocks briefly, as in "3(s 2(h A))", where A is the first routine.
@@ -73,3 +75,41 @@ fn slip(edit track: List<Move>, palette: [Move], edit rng: Rng) {
     else => _ = track.remove(at)
   }
 }
+
+// Does the program a move at a time, and notes each line that's done, with the beats that it took.
+pub fn walk(program: Program) -> List<(Line, Stretch)> {
+  var visits = List<(Line, Stretch)>()
+  for dancer in Dancer.all {
+    var done = Stretch.gap(dancer, 0)
+    first = Line { home: :script(dancer) }
+    walk_blocks(program, program.script(dancer), first, edit done, edit visits)
+  }
+
+  visits
+}
+
+fn walk_blocks(
+  program: Program,
+  blocks: [Block],
+  first: Line,
+  edit done: Stretch,
+  edit visits: List<(Line, Stretch)>,
+) {
+  for at, block in blocks {
+    (line, from) = (Line { ..first, at }, done.to)
+    match block {
+      :move(_) => done.to += 1
+      :repeat(times, body) => for _ in 0..times {
+        walk_blocks(program, body, line.inside(), edit done, edit visits)
+      }
+      :call(routine) => {
+        top = Line { home: :routine(routine) }
+        walk_blocks(program, program.routines[routine], top, edit done, edit visits)
+      }
+    }
+
+    visits.push((line, Stretch { ..done, from }))
+  }
+}
+
+pub fn every_line(program: Program) -> List<Line> { Set.of(walk(program).map(it => it.0)).keys() }
