@@ -57,6 +57,20 @@ body { background: var(--paper) }
 
 .swatch svg { color: inherit }
 
+/* The chosen line and its tiles have one border, which shows on dark colors and on light ones. */
+.line.chosen::before, .tile.marked::before {
+  content: "";
+  position: absolute;
+  z-index: 1;
+  inset: -1px;
+  border: 3px solid white;
+  border-radius: inherit;
+  outline: 3px dashed var(--ink);
+  outline-offset: -3px;
+  forced-color-adjust: none;
+  pointer-events: none;
+}
+
 .panel {
   min-width: 0;
   border-radius: 18px;

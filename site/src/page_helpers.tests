@@ -55,7 +55,22 @@ pub fn beat(tab: BrowserTab) -> Text { tab.texts(css("#beat")).join("") }
 
 // The beats of the selected tiles, which count from 1 as the ruler does.
 pub fn selected(tab: BrowserTab, dancer: Dancer) -> List<Int> {
+  beats_with(tab, dancer, "[aria-pressed=true]")
+}
+
+// The beats of the tiles that the chosen line stands for.
+pub fn marked(tab: BrowserTab, dancer: Dancer) -> List<Int> { beats_with(tab, dancer, ".marked") }
+
+fn beats_with(tab: BrowserTab, dancer: Dancer, selector: Str) -> List<Int> {
   tiles = "#lane-{dancer.name} .tile"
   beats = List.filled_by(tab.count(css(tiles)), at => at + 1)
-  beats.filter(beat => tab.count(css("{tiles}:nth-child({beat})[aria-pressed=true]")) == 1)
+  beats.filter(beat => tab.count(css("{tiles}:nth-child({beat}){selector}")) == 1)
 }
+
+// Taps a line of a script or a routine.
+pub fn choose(tab: BrowserTab, id: Str, words: Str) { tab.click(css("#{id} .line", text: words)) }
+
+// The words of the chosen line, which are empty if there's none.
+pub fn chosen(tab: BrowserTab) -> Text { tab.texts(css(".chosen[aria-pressed=true]")).join(", ") }
+
+pub fn places(tab: BrowserTab) -> Text { tab.texts(css("#places")).join("") }

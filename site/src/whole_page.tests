@@ -1,6 +1,6 @@
 // Holds the page to its rules for any dance, going only by what's on the screen.
 import test_tabs { BrowserTab, css, open_tab, wait }
-import ./page_helpers { NoScrolling, Silence, score, scrub_to, selected, track }
+import ./page_helpers { NoScrolling, Silence, marked, places, score, scrub_to, selected, track }
 import ./rules/helpers { Recipe }
 import ./rules/link { to_link }
 import ./rules/moves { Dancer, Move, spell }
@@ -185,6 +185,30 @@ test "tapping any line selects the tiles where the chosen dancer first does it" 
         reached[from..end_of_go(reached, from, depth)].count(other => other.path[depth].0 == line)
       expect selected(tab, dancer) == List.filled_by(size, at => from + at + 1)
     }
+  }
+}
+
+test "and it marks each tile that a reader comes to through that line, and counts the times" {
+  set_time_limit(120s)
+  tab = open_tab(nested_dance)
+  followed = Dancer.all.map(dancer => (dancer, follow(tab, "#script-{dancer.name}")))
+  lines = Set.of(followed.flat_map(it => it.1.flat_map(move => move.path.map(step => step.0))))
+  for line in lines {
+    tab.click(css("{line} > .line"))
+    expect tab.count(css(".chosen")) == 1 and tab.count(css("{line} > .chosen")) == 1
+    var times = Set<(Dancer, List<(Text, Text)>)>()
+    for (dancer, reached) in followed {
+      var beats = List<Int>()
+      for beat, it in reached {
+        depth = it.path.find_where(step => step.0 == line) else continue
+        beats.push(beat + 1)
+        times.add((dancer, it.path[..depth].list()))
+      }
+
+      expect marked(tab, dancer) == beats
+    }
+
+    expect places(tab) == if times.size > 1 { "in {times.size} places" } else { "" }
   }
 }
 

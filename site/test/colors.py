@@ -17,9 +17,9 @@ LOOKS = {
 }
 
 
-def style_of(selector, name="backgroundColor"):
+def style_of(selector, name="backgroundColor", part=""):
     element = f"document.querySelector({json.dumps(selector)})"
-    return browser.value_of(f"getComputedStyle({element}).{name}")
+    return browser.value_of(f"getComputedStyle({element}, '{part}').{name}")
 
 
 def rgb(color):
@@ -46,6 +46,12 @@ with tempfile.TemporaryDirectory(ignore_cleanup_errors=True) as profile, Browser
         assert style_of(".count.dancer-bo") != style_of(".count.dancer-luna"), look
         assert style_of(".lit .line", "boxShadow") != "none", look
         assert style_of(".instruction:not(.lit) .line", "boxShadow") == "none", look
+
+        # The chosen line and its tiles have a dashed border, which a lit line lacks.
+        browser.click("hop")
+        browser.wait_for("document.querySelector('.chosen')")
+        for it, border in [(".chosen", "dashed"), (".marked", "dashed"), (".lit .line:not(.chosen)", "none")]:
+            assert style_of(it, "outlineStyle", part="::before") == border, (look, it)
 
         # In high contrast the moves go by their pictures.
         if look != "high contrast":

@@ -56,7 +56,11 @@ fn lift(cargo: Cargo) {
 
 pub fn aim() {
   (x, y) = (@drag.pointer.x, @drag.pointer.y)
-  if (x - @pressed_at.x).hypot(y - @pressed_at.y) >= longest_slip { @is_slipped_tap = false }
+  if (x - @pressed_at.x).hypot(y - @pressed_at.y) >= longest_slip {
+    @is_slipped_tap = false
+    studio.end_choice()
+  }
+
   @landing = match @cargo {
     _ if not @is_slipped_tap => gap_at(x, y)
     some(:placed(stretch)) => Stretch.gap(stretch.dancer, stretch.from)

@@ -3,6 +3,7 @@ import widgets/toasts
 import ../rules/change { Change }
 import ../rules/dance { Stretch, max_beats }
 import ../rules/draft { Draft }
+import ../rules/line { Line }
 import ../rules/moves { Dancer, Move }
 import ../rules/shelf { Title }
 import ./playback
@@ -66,6 +67,11 @@ pub fn start_over() {
 pub fn pick(stretch: Stretch) {
   studio.select(stretch)
   playback.show(stretch)
+}
+
+pub fn pick_line(line: Line, first_place: Stretch) {
+  pick(first_place)
+  studio.choose(line)
 }
 
 pub fn pick_end(dancer: Dancer) { pick(studio.dance.end_of(dancer)) }

@@ -17,7 +17,7 @@ pub type Order =
   | undo
   | redo
   | play
-  | cancel_drag
+  | let_go
 
 pub const commands: List<Command<Order>> = Move.all.list().map(move => {
   Command { id: Order.add(move), label: "Add “{move.label}”", keys: move.letter }
@@ -32,6 +32,7 @@ pub const commands: List<Command<Order>> = Move.all.list().map(move => {
     Command { id: Order.widen(1), label: "Take in the move after", keys: "shift+right" },
     Command { id: Order.across(-1), label: "Go up a track", keys: "up" },
     Command { id: Order.across(1), label: "Go down a track", keys: "down" },
+    Command { id: Order.let_go, label: "Let go of a chosen line, or a drag", keys: "escape" },
     Command { id: Order.undo, label: "Undo", keys: "mod+z" },
     Command { id: Order.redo, label: "Redo", keys: "mod+shift+z" },
   ]
@@ -40,7 +41,6 @@ pub const commands: List<Command<Order>> = Move.all.list().map(move => {
 const unlisted: List<Command<Order>> = [
   Command { id: Order.remove, label: "Remove the selection", keys: "delete" },
   Command { id: Order.redo, label: "Redo", keys: "mod+y" },
-  Command { id: Order.cancel_drag, label: "Give up a drag", keys: "escape" },
 ]
 
 var listener = shortcuts.Listener()
@@ -59,7 +59,10 @@ pub fn press(event: KeyEvent) {
     :undo => editing.undo()
     :redo => editing.redo()
     :play => playback.play_or_pause()
-    :cancel_drag => carrying.cancel()
+    :let_go => {
+      carrying.cancel()
+      studio.end_choice()
+    }
   }
 }
 

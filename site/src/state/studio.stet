@@ -6,6 +6,7 @@ import ../rules/badges { Badge, Tint, badges_for }
 import ../rules/dance { Dance, Stretch }
 import ../rules/draft { Draft }
 import ../rules/fold { fold }
+import ../rules/line { Line }
 import ../rules/moves { Move }
 import ../rules/names { as_read }
 import ../rules/shelf { Shelf, Title, is_undamaged, original }
@@ -30,11 +31,17 @@ pub var title = @shelf.value.last_title()
 pub var draft = Draft(@shelf.value.dance(@title))
 pub var history = first_history(@shelf.value, @title)
 
+// The line that the tools act on. The selection is then its first place on that track, so whatever
+// changes the selection or the dance ends the choice.
+pub var chosen_line: Line? = none
+
 pub live from_friends = @shelf.value.from_friends()
 pub live is_removed = not @shelf.value.has(@title)
 pub live dance = @draft.dance
 pub live selection = @draft.selection
 pub live program = fold(@dance)
+pub live chosen_block = @chosen_line?.block(@program)
+pub live places: List<Stretch> = @chosen_line?.places(@program) else []
 live given_names = @shelf.value.routine_names
 live saved_badges = @shelf.value.badges_of(@title)
 live badges = badges_for(@program.phrases, @given_names, staying: @saved_badges)
@@ -60,7 +67,14 @@ pub fn rename(phrase: [Move], name: Str) {
   save_badges()
 }
 
-pub fn select(stretch: Stretch) { @draft.select(stretch) }
+pub fn select(stretch: Stretch) {
+  end_choice()
+  @draft.select(stretch)
+}
+
+pub fn choose(line: Line) { @chosen_line = line }
+
+pub fn end_choice() { @chosen_line = none }
 
 // An edit that leaves the dance as it was isn't a step to undo.
 pub fn accept(edited: Draft) {
@@ -125,6 +139,7 @@ fn this_version() -> Version { Version { draft: @draft, badges: @badges, start: 
 // A routine that stays keeps its badge, unless this step makes or takes back a Start over.
 fn go_to(version: Version) {
   staying = if version.start == @start { copy @badges } else { [] }
+  end_choice()
   @draft = version.draft
   @start = version.start
   next = badges_for(@program.phrases, @given_names, staying: staying, returning: version.badges)
@@ -141,6 +156,7 @@ fn save_badges() {
 }
 
 fn load() {
+  end_choice()
   @draft = Draft(@shelf.value.dance(@title))
   @start = 0
   @history = first_history(@shelf.value, @title)

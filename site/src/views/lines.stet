@@ -1,8 +1,9 @@
 // Draws a list of blocks as instructions, with each loop wrapped round its body. The lines that the
-// dancers are on light up, and tapping a line selects its moves on the timeline.
+// dancers are on light up, and tapping a line chooses it and selects its moves on the timeline.
 import icons { Icon }
 import ../rules/blocks { Block }
 import ../rules/dance { Stretch }
+import ../rules/line { Line }
 import ../rules/marks { Mark, in_body, loop_counts, on_line }
 import ../rules/spans { stretch_of_line }
 import ../state/editing
@@ -10,32 +11,35 @@ import ../state/studio
 import ./critter { Portrait }
 import ./move_icon { MoveIcon }
 
-// `start` is where these blocks are first done on the timeline.
-pub view Lines(blocks: [Block], marks: [Mark], start: Stretch) {
+// `first` is the line of the first block, and `start` is where that's first done on the timeline.
+pub view Lines(blocks: [Block], first: Line, marks: [Mark], start: Stretch) {
   <ol>
-    for line, block in blocks key line {
-      here = on_line(marks, line)
-      stretch = stretch_of_line(studio.program, blocks, line, start)
+    for at, block in blocks key at {
+      line = Line { ..first, at }
+      here = on_line(marks, at)
+      stretch = stretch_of_line(studio.program, blocks, at, start)
       if block is :repeat(times, body) {
-        <Loop times={times} body={body} marks={here} stretch={stretch}/>
+        <Loop line={line} times={times} body={body} marks={here} stretch={stretch}/>
       } else {
-        <Instruction block={block} marks={here} on.pick={editing.pick(stretch)}/>
+        <Instruction block={block} marks={here} is_chosen={studio.chosen_line == line} on.pick={editing.pick_line(line, stretch)}/>
       }
     }
   </ol>
 }
 
-view Instruction(block: Block, marks: [Mark], on.pick) {
+view Instruction(block: Block, marks: [Mark], is_chosen: Bool, on.pick) {
   is_lit = not marks.is_empty()
 
   <li class="instruction" class.lit={is_lit}>
     if block is :move(move) {
-      <button class="plain line move-{move.name}" aria-current={is_lit} on.click={on.pick()}>
+      <button class="plain line move-{move.name}" class.chosen={is_chosen} aria-pressed={is_chosen} aria-current={is_lit} on.click={on.pick()}>
         <MoveIcon move={move}/><span class="words">{move.label}</span>
       </button>
     } else if block is :call(routine) {
       <button
         class="plain line call tint-{studio.tint_of(routine)}"
+        class.chosen={is_chosen}
+        aria-pressed={is_chosen}
         aria-current={is_lit}
         on.click={on.pick()}
       >
@@ -56,12 +60,14 @@ view Instruction(block: Block, marks: [Mark], on.pick) {
   </li>
 }
 
-view Loop(times: Size, body: [Block], marks: [Mark], stretch: Stretch) {
+view Loop(line: Line, times: Size, body: [Block], marks: [Mark], stretch: Stretch) {
+  is_chosen = studio.chosen_line == line
+
   <li class="loop">
-    <button class="plain line top" on.click={editing.pick(stretch)}>
+    <button class="plain line top" class.chosen={is_chosen} aria-pressed={is_chosen} on.click={editing.pick_line(line, stretch)}>
       <Icon name={icons.repeat}/><span class="words">"repeat {times}"</span>
     </button>
-    <Lines blocks={body} marks={in_body(marks)} start={stretch}/>
+    <Lines blocks={body} first={line.inside()} marks={in_body(marks)} start={stretch}/>
     <div class="foot">
       for (dancer, count) in loop_counts(marks) key dancer {
         <span

@@ -2,6 +2,8 @@
 .program > header { display: flex; flex-wrap: wrap; align-items: center; justify-content: space-between; gap: 0 12px; margin: 0 4px 8px }
 h2 { margin: 0; font-size: 1.05rem; font-weight: 800 }
 
+.places { flex: 1; margin: 0; font-size: 0.85rem; font-weight: 800; white-space: nowrap }
+
 .score { display: flex; align-items: center; gap: 10px; margin: 0 }
 .score strong { color: var(--primary-text); font-size: 1.05rem; font-weight: 800 }
 .gauge { width: 110px; height: 12px; overflow: hidden; border-radius: 6px; background: var(--border) }

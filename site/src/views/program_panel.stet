@@ -1,6 +1,7 @@
 // The program, with a column for each dancer and a card for each routine.
 import icons { Icon }
 import ../rules/dance { Stretch }
+import ../rules/line { Line }
 import ../rules/marks { in_script }
 import ../rules/moves { Dancer, Move }
 import ../state/playback
@@ -24,7 +25,7 @@ pub view ProgramPanel() {
   }
 
   <section class="panel program" aria-label="Program">
-    <header><h2>"The program"</h2><Score/></header>
+    <header><h2>"The program"</h2><Places/><Score/></header>
     <div class="pages">
       for dancer in Dancer.all { <Script dancer={dancer}/> }
       <div id="routines" class="routines">
@@ -44,6 +45,12 @@ pub view ProgramPanel() {
       <RenameDialog phrase={phrase} on.close={@renaming = none}/>
     }
   </section>
+}
+
+view Places() {
+  <p id="places" class="places" role="status">
+    if studio.places.size > 1 { "in {studio.places.size} places" }
+  </p>
 }
 
 view Score() {
@@ -70,7 +77,7 @@ view Script(dancer: Dancer) {
       if @blocks.is_empty() {
         <p class="note">"No moves yet"</p>
       } else {
-        <Lines blocks={@blocks} marks={@marks} start={Stretch.gap(dancer, 0)}/>
+        <Lines blocks={@blocks} first={Line { home: :script(dancer) }} marks={@marks} start={Stretch.gap(dancer, 0)}/>
       }
     </div>
   </section>

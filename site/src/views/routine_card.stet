@@ -1,6 +1,7 @@
 // A routine's lines, with buttons to rename it and to use it again.
 import icons { Icon }
 import widgets/dialog
+import ../rules/line { Line }
 import ../rules/marks { in_routine }
 import ../rules/moves { Move }
 import ../rules/names { longest_name }
@@ -43,7 +44,7 @@ pub view RoutineCard(routine: Size, on.rename: List<Move>) {
         <Icon name={icons.plus}/>
       </button>
     </header>
-    <Lines blocks={body} marks={in_routine(playback.marks, routine)} start={start}/>
+    <Lines blocks={body} first={Line { home: :routine(routine) }} marks={in_routine(playback.marks, routine)} start={start}/>
   </section>
 }
 

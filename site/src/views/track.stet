@@ -64,12 +64,16 @@ pub view Track(dancer: Dancer) {
 }
 
 view Tile(dancer: Dancer, beat: Size, move: Move) {
+  is_marked = studio.places.any(place => place.has(dancer, beat))
+
   <button
     id="tile-{dancer.name}-{beat}"
     class="plain tile move-{move.name}"
     tabindex={if studio.selection.has(dancer, beat) { 0 } else { -1 }}
     aria-label="{dancer.label}, beat {beat + 1}: {move.label}"
     aria-pressed={studio.selection.has(dancer, beat)}
+    aria-description={if is_marked { "Part of the chosen line" } else { none }}
+    class.marked={is_marked}
     class.lifted={carrying.is_lifted(dancer, beat)}
     class.making-room={carrying.landing is some(gap) and gap.dancer == dancer and gap.from <= beat}
     on.pointerdown={carrying.press_tile(dancer, beat, event)}
