@@ -23,6 +23,22 @@ pub spec fn repeated(moves: [Move], times: Int) -> [Move] {
   if times <= 0 { [] } else { repeated(moves, times - 1) + moves }
 }
 
+pub fn moves_of(blocks: [Block], phrases: [List<Move>]) -> List<Move> {
+  var moves = List<Move>()
+  for block in blocks {
+    match block {
+      :move(move) => moves.push(move)
+      :repeat(times, body) => {
+        round = moves_of(body, phrases)
+        for _ in 0..times { moves.extend(round) }
+      }
+      :call(routine) => moves.extend(phrases[routine])
+    }
+  }
+
+  moves
+}
+
 // A program's length is its number of lines. A move, a call and the top of a loop are one each.
 pub spec fn lines(blocks: [Block]) -> Int { blocks.sum(block => block_lines(block)) }
 
