@@ -1,6 +1,6 @@
 // These run in a real browser, since a drop goes by where the pointer is.
-import test_tabs { BrowserTab, css, open_blank_tab, wait }
-import ./page_helpers { blank_page, selected, tap_in, track }
+import test_tabs { BrowserTab, css, open_blank_tab, open_tab, wait }
+import ./page_helpers { blank_page, choose, chosen, selected, tap_in, track }
 import ./rules/moves { Dancer }
 
 with test_tabs
@@ -142,4 +142,22 @@ test "a routine's + drags all of its moves onto a track" {
   carry_to(tab, :bo, 1.0)
   tab.pointer_up()
   expect track(tab, :bo) == "thshct" and track(tab, :pip) == "hshcwhshc"
+}
+
+test "a slipped tap on a move or a + goes after the chosen line, but a drag ends the choice" {
+  tab = open_tab("/?dance=hshcwhshc-ttt--end")
+  choose(tab, "script-bo", "twirl")
+  for target in ["Add clap", "Add Boing"] {
+    tab.point_at(target, 5.0, 5.0)
+    tab.pointer_down()
+    tab.point_at(target, 15.0, 15.0)
+    tab.pointer_up()
+  }
+
+  expect track(tab, :bo) == "tchshc".repeat(3) and chosen(tab) == "do Boing"
+  pick_up(tab, "Add wait")
+  carry_to(tab, :luna, 0.0)
+  expect chosen(tab) == ""
+  tab.pointer_up()
+  expect track(tab, :bo) == "tchshc".repeat(3) and track(tab, :luna) == "w"
 }

@@ -74,3 +74,12 @@ pub fn choose(tab: BrowserTab, id: Str, words: Str) { tab.click(css("#{id} .line
 pub fn chosen(tab: BrowserTab) -> Text { tab.texts(css(".chosen[aria-pressed=true]")).join(", ") }
 
 pub fn places(tab: BrowserTab) -> Text { tab.texts(css("#places")).join("") }
+
+pub fn tracks(tab: BrowserTab) -> List<Text> { Dancer.all.list().map(dancer => track(tab, dancer)) }
+
+pub fn swap_for(tab: BrowserTab, move: Move) {
+  tab.click("Swap")
+  tab.click("Swap for {move.label}")
+}
+
+pub const rewritten = "Same moves, written another way."

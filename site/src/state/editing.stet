@@ -1,18 +1,26 @@
-// What the palette, the tools and the keys do to the timeline.
+// What the palette, the tools and the keys do to the timeline, or to the chosen line.
 import widgets/toasts
 import ../rules/change { Change }
 import ../rules/dance { Stretch, max_beats }
 import ../rules/draft { Draft }
 import ../rules/line { Line }
+import ../rules/line_edit { Edit, Refusal, edit_line }
 import ../rules/moves { Dancer, Move }
 import ../rules/shelf { Title }
 import ./playback
 import ./studio
 
 pub live has_selection = studio.selection.size() > 0
+pub live has_line = studio.chosen_line is not none
+pub live has_loop = studio.chosen_block is some(:repeat(_, _))
+pub live can_swap = @has_selection and studio.chosen_block is none | some(:move(_))
 pub live can_remove = studio.selection.to > 0
 
-pub fn add(moves: [Move]) { attempt(studio.draft.added(moves)) }
+// They're one move, or all of a routine's.
+pub fn add(moves: [Move]) {
+  if not @has_line { return attempt(studio.draft.added(moves)) }
+  change_line(if studio.program.phrases.find(moves.list()) is some(routine) { :call(routine) } else { :add(moves[0]) })
+}
 
 pub fn insert(gap: Stretch, moves: [Move]) { attempt(studio.draft.replaced(gap, moves)) }
 
@@ -25,16 +33,39 @@ pub fn make(change: Change) {
 }
 
 pub fn do_again() {
+  if @has_line { return change_line(:again) }
   if @has_selection { attempt(studio.draft.doubled()) }
 }
 
 // Each selected move becomes this one, so the moves after them keep their beats.
 pub fn swap_for(move: Move) {
+  if @has_line { return change_line(:swap(move)) }
   attempt(studio.draft.replaced(studio.selection, List.filled(studio.selection.size(), move)))
 }
 
 pub fn remove() {
+  if @has_line { return change_line(:remove) }
   if studio.draft.removed() is some(edited) { apply(edited) }
+}
+
+// Does nothing unless a line is chosen that the edit suits.
+pub fn change_line(change: Edit) {
+  (some(line), some(block)) = (copy studio.chosen_line, copy studio.chosen_block) else return
+  if not change.suits(block) { return }
+  edited = edit_line(studio.program, line, change) catch refusal { return refuse(excuse(refusal)) }
+  var draft = Draft(edited.dance)
+  draft.select(change.tiles_after(block, studio.selection, edited))
+  apply(draft)
+  order = edited.order_in(studio.program) else return toasts.show("Same moves, written another way.")
+  if change.line_after(line, block, order) is some(next) { studio.choose(next) }
+}
+
+fn excuse(refusal: Refusal) -> Text {
+  :no_room(dancers) = refusal else return "A routine can't do itself."
+  names = dancers.map(dancer => "{dancer.label}")
+  last = names.size - 1
+  who = if last == 0 { "{names[0]} has" } else { "{names[..last].join(", ")} and {names[last]} have" }
+  "{who} no room. A track holds {max_beats} moves."
 }
 
 pub fn undo() {
@@ -84,7 +115,7 @@ pub fn extend_to(dancer: Dancer, beat: Size) {
 }
 
 fn attempt(edited: Draft?) {
-  draft = edited else return say_full()
+  draft = edited else return refuse("That won't fit. A track has room for {max_beats} moves.")
   apply(draft)
 }
 
@@ -93,14 +124,15 @@ fn apply(edited: Draft) {
   playback.show(edited.selection)
 }
 
-// It's said once, however many times a child presses in the meantime.
-action say_full() {
-  skip if running
+var refusals_showing = Set<Text>()
 
-  toasts.show(
-    "That won't fit. A track has room for {max_beats} moves.",
-    kind: :warning,
-    duration: 4s,
-  )
+// Each reason is said once, however many times a child presses in the meantime.
+action refuse(reason: Text) {
+  overlap if running
+
+  if @refusals_showing.has(reason) { return }
+  @refusals_showing.add(reason)
+  toasts.show(reason, kind: :warning, duration: 4s)
   await sleep(4s)
+  _ = @refusals_showing.swap_remove(reason)
 }

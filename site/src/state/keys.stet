@@ -14,6 +14,8 @@ pub type Order =
   | widen(Int)
   | again
   | remove
+  | one_more
+  | one_less
   | undo
   | redo
   | play
@@ -24,8 +26,10 @@ pub const commands: List<Command<Order>> = Move.all.list().map(move => {
 })
   + [
     Command { id: Order.play, label: "Play or pause", keys: "p" },
-    Command { id: Order.again, label: "Do the selection again", keys: "a" },
-    Command { id: Order.remove, label: "Remove the selection", keys: "backspace" },
+    Command { id: Order.again, label: "Do the selection or the line again", keys: "a" },
+    Command { id: Order.remove, label: "Remove the selection or the line", keys: "backspace" },
+    Command { id: Order.one_more, label: "Do the chosen loop one more time", keys: "plus" },
+    Command { id: Order.one_less, label: "Do the chosen loop one less time", keys: "-" },
     Command { id: Order.along(-1), label: "Select the move before", keys: "left" },
     Command { id: Order.along(1), label: "Select the move after", keys: "right" },
     Command { id: Order.widen(-1), label: "Take in the move before", keys: "shift+left" },
@@ -40,6 +44,8 @@ pub const commands: List<Command<Order>> = Move.all.list().map(move => {
 // These work too, but would only clutter the help sheet.
 const unlisted: List<Command<Order>> = [
   Command { id: Order.remove, label: "Remove the selection", keys: "delete" },
+  Command { id: Order.one_more, label: "Do the chosen loop one more time", keys: "=" },
+  Command { id: Order.one_more, label: "Do the chosen loop one more time", keys: "shift+plus" },
   Command { id: Order.redo, label: "Redo", keys: "mod+y" },
 ]
 
@@ -56,6 +62,8 @@ pub fn press(event: KeyEvent) {
     :widen(step) => widen(step)
     :again => editing.do_again()
     :remove => editing.remove()
+    :one_more => editing.change_line(:one_more)
+    :one_less => editing.change_line(:one_less)
     :undo => editing.undo()
     :redo => editing.redo()
     :play => playback.play_or_pause()

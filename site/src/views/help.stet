@@ -38,6 +38,13 @@ pub view Help(on.close) {
           "Each move, “repeat”, “do” and routine name is one line. You only get a loop or a routine if it saves lines, so two hops aren't a loop, but three are."
         </p>
       </li>
+      <li>
+        <span class="swatch move-step"><Icon name={icons.pencil}/></span>
+        <p>
+          <strong>"Change a line. "</strong>
+          "Tap a line of the program to choose it. Swap it, remove it, do it again or tap a move to go after it, and it changes everywhere that it's done. A loop can go one more time, or one less. Tap a tile or a dancer to let go of the line."
+        </p>
+      </li>
     </ul>
     <details><summary>"Keys"</summary><shortcuts.Sheet commands={keys.commands}/></details>
   </dialog.Dialog>

@@ -1,4 +1,4 @@
-// The moves to choose from, and the tools that act on the selection.
+// The moves to choose from, and the tools that act on the selection or the chosen line.
 import icons { Icon }
 import widgets/menus
 import ../rules/moves { Move }
@@ -28,7 +28,7 @@ pub view Tools() {
     <button class="ghost tool" disabled={not editing.has_selection} on.click={editing.do_again()}>
       <Icon name={icons.copy_plus}/>"Again"
     </button>
-    <menus.Menu class="ghost tool" disabled={not editing.has_selection}>
+    <menus.Menu class="ghost tool" disabled={not editing.can_swap}>
       view label() { <Icon name={icons.replace}/>"Swap" }
       for move in Move.all {
         <menus.MenuItem aria-label="Swap for {move.label}" on.click={editing.swap_for(move)}>

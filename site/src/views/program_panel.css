@@ -1,8 +1,12 @@
 .program { display: flex; flex-direction: column; min-height: 0; padding: 10px 12px 12px }
-.program > header { display: flex; flex-wrap: wrap; align-items: center; justify-content: space-between; gap: 0 12px; margin: 0 4px 8px }
+.program > header { display: flex; align-items: center; gap: 12px; white-space: nowrap; margin: 0 4px 8px }
 h2 { margin: 0; font-size: 1.05rem; font-weight: 800 }
 
-.places { flex: 1; margin: 0; font-size: 0.85rem; font-weight: 800; white-space: nowrap }
+.places { flex: 1; margin: 0; font-size: 0.85rem; font-weight: 800 }
+
+/* The header keeps its height, so that choosing a loop doesn't move the lines from under a finger. */
+.times { display: flex; gap: 6px; margin-block: -6px }
+.times button { height: 34px; min-height: 0; padding: 0 10px; border-radius: 10px; background: var(--loop); color: white; font-size: 0.8rem; font-weight: 800 }
 
 .score { display: flex; align-items: center; gap: 10px; margin: 0 }
 .score strong { color: var(--primary-text); font-size: 1.05rem; font-weight: 800 }
@@ -60,6 +64,11 @@ h3 { display: flex; align-items: center; gap: 6px; margin: 0; font-size: 0.95rem
 /* A script has only one dancer, so in a narrow column their picture gives way to the words. */
 @media (max-width: 1499px) {
   .script :global(.riders) { opacity: 0 }
+  .times ~ .score .gauge { display: none }
+}
+
+@media (max-width: 1199px) {
+  header:has(.times) h2 { display: none }
 }
 
 @media (max-width: 999px) {

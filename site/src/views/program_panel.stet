@@ -4,6 +4,7 @@ import ../rules/dance { Stretch }
 import ../rules/line { Line }
 import ../rules/marks { in_script }
 import ../rules/moves { Dancer, Move }
+import ../state/editing
 import ../state/playback
 import ../state/studio
 import ./critter { Portrait }
@@ -25,7 +26,12 @@ pub view ProgramPanel() {
   }
 
   <section class="panel program" aria-label="Program">
-    <header><h2>"The program"</h2><Places/><Score/></header>
+    <header>
+      <h2>"The program"</h2>
+      <Places/>
+      if editing.has_loop { <Times/> }
+      <Score/>
+    </header>
     <div class="pages">
       for dancer in Dancer.all { <Script dancer={dancer}/> }
       <div id="routines" class="routines">
@@ -51,6 +57,13 @@ view Places() {
   <p id="places" class="places" role="status">
     if studio.places.size > 1 { "in {studio.places.size} places" }
   </p>
+}
+
+view Times() {
+  <div class="times" role="group" aria-label="The chosen loop">
+    <button class="plain" on.click={editing.change_line(:one_less)}>"One less time"</button>
+    <button class="plain" on.click={editing.change_line(:one_more)}>"One more time"</button>
+  </div>
 }
 
 view Score() {

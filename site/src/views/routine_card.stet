@@ -37,7 +37,7 @@ pub view RoutineCard(routine: Size, on.rename: List<Move>) {
       <button
         class="plain use"
         aria-label="Add {name}"
-        data-tip="Add it to {studio.selection.dancer.label}'s track"
+        data-tip={if editing.has_line { "Add it after the chosen line" } else { "Add it to {studio.selection.dancer.label}'s track" }}
         on.click={editing.add(phrase)}
         on.pointerdown={carrying.press_palette(phrase, event)}
       >
