@@ -1,7 +1,10 @@
 // A routine's name and color stand for its moves, so they stay with them.
 import random { Rng }
 import test_tabs { BrowserTab, css, open_blank_tab, open_tab, wait }
-import ./page_helpers { NoScrolling, Silence, blank_page, lines_of, score, tap_in }
+import ./page_helpers {
+  NoScrolling, Silence, blank_page, choose, lines_of, rewritten, score, swap_for, tap_in, track,
+  tracks,
+}
 import ./rules/fold { fold }
 import ./rules/link { from_link }
 import ./rules/moves { Dancer, spell }
@@ -251,5 +254,111 @@ test "Undo and Redo go back through the very names and colors that there were" {
       tab.press(key)
       expect look_at(tab) == it
     }
+  }
+}
+
+fn make_jelly_wait(tab: BrowserTab) {
+  tab.click("Showtime")
+  rename(tab, "Boing", "Jelly")
+  choose(tab, "routine-0", "clap")
+  swap_for(tab, :wait)
+}
+
+fn check_only_routine(tab: BrowserTab, moves: Str, name: Str, tint: Int = 0) {
+  seen = look_at(tab)
+  expect seen.size == 1 and seen.get(moves) == ("{name}", tint)
+}
+
+test "a child's name follows an edit to a line, in that dance alone" {
+  tab = open_tab("/")
+  make_jelly_wait(tab)
+  check_only_routine(tab, "hhhwt", "Jelly")
+  tab.click("Undo")
+  check_only_routine(tab, "hhhct", "Jelly")
+  tab.click("Redo")
+  check_only_routine(tab, "hhhwt", "Jelly")
+  tab.reload()
+  check_only_routine(tab, "hhhwt", "Jelly")
+  check_only_routine(open_tab("/"), "hhhwt", "Jelly")
+  for (moves, name) in [("hhhct", "Jelly"), ("hhhwt", "Boing")] {
+    tab.visit("/?dance={moves}-{moves}--end")
+    expect lines_of(tab, "script-pip") == "do {name}"
+  }
+
+  tab.click("Showtime")
+  check_only_routine(tab, "hhhwt", "Jelly")
+  tab.click("Start over")
+  tab.reload()
+  tab.click("Undo")
+  check_only_routine(tab, "hhhwt", "Jelly")
+}
+
+test "a name that has followed goes on following, and the old moves take a number if they return" {
+  tab = open_tab("/")
+  make_jelly_wait(tab)
+  tab.click("Again")
+  tab.reload()
+  tap_in(tab, :bo, "b hhhct l hhhct")
+  seen = look_at(tab)
+  expect seen["hhhwwt"] == ("Jelly", 0) and seen["hhhct"] == ("Jelly 2", 1)
+}
+
+test "it can be changed, or blanked to have one picked" {
+  tab = open_tab("/")
+  make_jelly_wait(tab)
+  (typed, shown) = each(("", "Boing"), ("Wobble", "Wobble"))
+  rename(tab, "Jelly", typed)
+  check_only_routine(tab, "hhhwt", shown)
+  tab.click("Undo")
+  check_only_routine(tab, "hhhct", "Jelly")
+  tab.click("Redo")
+  tab.reload()
+  check_only_routine(tab, "hhhwt", shown)
+}
+
+test "a name that a child has given to the new moves wins" {
+  tab = open_tab("/?dance=hhhwt-hhhwt--end")
+  rename(tab, "Boing", "Wobble")
+  make_jelly_wait(tab)
+  check_only_routine(tab, "hhhwt", "Wobble")
+  tab.click("Undo")
+  check_only_routine(tab, "hhhct", "Jelly")
+}
+
+test "the routines that call an edited one keep their names and colors too" {
+  tab = open_tab("/?dance=hctblhctbr-hctblhctbr-hctbw-end")
+  choose(tab, "routine-0", "hop")
+  swap_for(tab, :clap)
+  expect tracks(tab) == ["cctblcctbr", "cctblcctbr", "cctbw"] and score(tab).ends_with(" 14 lines")
+  seen = look_at(tab)
+  expect seen["cctb"] == ("Boing", 0) and seen["cctblcctbr"] == ("Popcorn", 1)
+}
+
+test "a routine that already had the new moves keeps its own name and color" {
+  tab = open_tab("/?dance=hsctwhsct-hlctbhlct--end")
+  before = look_at(tab)
+  expect score(tab) == "18 moves in 16 lines" and before["hsct"] == ("Boing", 0)
+  choose(tab, "routine-0", "step")
+  swap_for(tab, :left)
+  expect track(tab, :pip) == "hlctwhlct" and score(tab) == "18 moves in 11 lines"
+  expect tab.is_visible(rewritten)
+  check_only_routine(tab, "hlct", "Popcorn", tint: 1)
+  tab.click("Undo")
+  expect look_at(tab) == before
+}
+
+test "if the new moves were those of a routine that changes too, both follow, and Undo takes both back" {
+  tab = open_tab("/?dance=ssbssbblbssbssbb-ssbbbssbbbssbblb--end")
+  before = look_at(tab)
+  choose(tab, "routine-0", "step back")
+  tab.click("Again")
+  after = look_at(tab)
+  expect after["ssbb"] == before["ssb"] and after["ssbbb"] == before["ssbb"]
+
+  // A step that changes nothing mustn't make Undo forget what followed.
+  swap_for(tab, :back)
+  for (step, expected) in [("Undo", before), ("Redo", after), ("Undo", before)] {
+    tab.click(step)
+    expect look_at(tab) == expected
   }
 }

@@ -18,6 +18,10 @@ pub data Badge {
   // The child's name that `name` came from. It has a number added if another routine was given it
   // too.
   given: Text? = none,
+
+  // A child gave the name to other moves, and it has followed an edit here. It outranks a picked
+  // name, as a given one does, but no other dance knows of it.
+  is_inherited: Bool = false,
 }
 
 pub Badge is Json
@@ -55,7 +59,7 @@ pub fn badges_for(
     if are_distinct(had) and badge_of(phrase, staying) is some(was) {
       result[routine].name == was.name
         or was.given != given_name(phrase, chosen)
-        or was.given is none and any other in phrases {
+        or was.given is none and not was.is_inherited and any other in phrases {
           given_name(other, chosen) is some(given) and as_read(given) == as_read(was.name)
         }
     }
@@ -75,7 +79,42 @@ pub fn badges_for(
     name: names[routine],
     tint: tints[routine],
     given: given_name(phrases[routine], chosen),
+    is_inherited: given_name(phrases[routine], chosen) is none
+      and [badge_of(phrases[routine], staying), badge_of(phrases[routine], returning)].any(
+        it => it is some(was) and was.is_inherited and was.name == names[routine]
+      ),
   })
+}
+
+// Moves each routine's badge along with an edit to a line. `before` has each one's moves, `edited`
+// has what those became, and `after` has the routines of the program that's written next.
+pub fn follow_edit(
+  badges: [Badge],
+  before: [List<Move>],
+  edited: [List<Move>],
+  after: [List<Move>],
+) -> List<Badge> {
+  require badges.size == before.size and edited.size == before.size
+
+  List.filled_by(badges.size, routine => {
+    was = badges[routine]
+    if not follows(routine, before, edited, after) { return was }
+    is_inherited = was.is_inherited or was.given is not none
+    Badge { moves: spell(edited[routine]), name: was.name, tint: was.tint, is_inherited }
+  })
+}
+
+// A badge stays with its old moves if the new ones aren't a routine, or are another's. An edit
+// makes all the routines that it changes longer, or shorter, or fuller of one move, so this never
+// goes in a circle.
+fn follows(routine: Size, before: [List<Move>], edited: [List<Move>], after: [List<Move>]) -> Bool {
+  moves = edited[routine]
+  if moves == before[routine] or not after.has(moves) or edited[..routine].has(moves) {
+    return false
+  }
+
+  other = before.find(moves) else return true
+  follows(other, before, edited, after)
 }
 
 fn badge_of(phrase: [Move], badges: [Badge]) -> Badge? {
@@ -93,7 +132,8 @@ fn earlier_name(
   badge = try badge_of(phrase, earlier)
   if badge.given != given_name(phrase, chosen) { return none }
   reserved = phrases.map(other => given_name(other, chosen))
-  if badge.given is none and not is_free(badge.name, reserved) { return none }
+  is_picked = badge.given is none and not badge.is_inherited
+  if is_picked and not is_free(badge.name, reserved) { return none }
   badge.name
 }
 

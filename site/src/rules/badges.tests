@@ -19,3 +19,19 @@ test "a routine that Undo brings back gets another name if one that stayed has t
   )
   expect back.map(it => it.name) == ["Popcorn", "Boing"]
 }
+
+test "a badge stays with its old moves unless the new ones are a routine, and then they're a newcomer" {
+  (was, now) = (spelled("hshc"), spelled("hshcc"))
+  badges = badges_for([copy was], Map())
+  (after, expected): (List<List<Move>>, List<Text>) =
+    each(([copy was], ["Boing"]), ([copy was, copy now], ["Popcorn", "Boing"]))
+  staying = follow_edit(badges, [was], [now], after)
+  expect badges_for(after, Map(), staying: staying).map(it => it.name) == expected
+}
+
+test "of two routines that an edit makes the same, the first keeps its badge" {
+  before = ["hhhh", "hhhhsc", "shhhhc"].map(letters => spelled(letters))
+  edited = ["", "sc", "sc"].map(letters => spelled(letters))
+  staying = follow_edit(badges_for(before, Map()), before, edited, [spelled("sc")])
+  expect staying.map(it => it.moves) == ["hhhh", "sc", "shhhhc"]
+}

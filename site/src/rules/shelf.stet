@@ -187,17 +187,15 @@ pub fn Shelf.note_open(edit self, title: Title) { @last_open = title.key() }
 // A blank name goes back to having one picked.
 pub fn Shelf.name_routine(edit self, title: Title, phrase: [Move], name: Str) {
   moves = spell(phrase)
-  if as_read(name).is_empty() {
-    _ = @routine_names.swap_remove(moves)
-    return
-  }
+  is_blank = as_read(name).is_empty()
+  if is_blank { _ = @routine_names.swap_remove(moves) } else { @routine_names[moves] = name }
 
-  @routine_names[moves] = name
-
-  // In this dance it's a new name even if it was given before, and has had to take a number.
+  // A badge counts as renamed if its `given` isn't its moves' name. In this dance, that goes for a
+  // name that was given before and has had to take a number, and for blanking an inherited one.
   if edit @badges.get(title.key()) is some(badges) {
     for edit badge in badges {
-      if badge.moves == moves { badge.given = none }
+      if badge.moves != moves { continue }
+      if not is_blank { badge.given = none } else if badge.is_inherited { badge.given = badge.name }
     }
   }
 }

@@ -19,7 +19,13 @@ pub live can_remove = studio.selection.to > 0
 // They're one move, or all of a routine's.
 pub fn add(moves: [Move]) {
   if not @has_line { return attempt(studio.draft.added(moves)) }
-  change_line(if studio.program.phrases.find(moves.list()) is some(routine) { :call(routine) } else { :add(moves[0]) })
+  change_line(
+    if studio.program.phrases.find(moves.list()) is some(routine) {
+      :call(routine)
+    } else {
+      :add(moves[0])
+    }
+  )
 }
 
 pub fn insert(gap: Stretch, moves: [Move]) { attempt(studio.draft.replaced(gap, moves)) }
@@ -55,8 +61,10 @@ pub fn change_line(change: Edit) {
   edited = edit_line(studio.program, line, change) catch refusal { return refuse(excuse(refusal)) }
   var draft = Draft(edited.dance)
   draft.select(change.tiles_after(block, studio.selection, edited))
-  apply(draft)
-  order = edited.order_in(studio.program) else return toasts.show("Same moves, written another way.")
+  studio.accept(draft, edited.phrases)
+  playback.show(draft.selection)
+  order =
+    edited.order_in(studio.program) else return toasts.show("Same moves, written another way.")
   if change.line_after(line, block, order) is some(next) { studio.choose(next) }
 }
 
@@ -64,7 +72,12 @@ fn excuse(refusal: Refusal) -> Text {
   :no_room(dancers) = refusal else return "A routine can't do itself."
   names = dancers.map(dancer => "{dancer.label}")
   last = names.size - 1
-  who = if last == 0 { "{names[0]} has" } else { "{names[..last].join(", ")} and {names[last]} have" }
+  who = if last == 0 {
+    "{names[0]} has"
+  } else {
+    "{names[..last].join(", ")} and {names[last]} have"
+  }
+
   "{who} no room. A track holds {max_beats} moves."
 }
 
@@ -120,7 +133,7 @@ fn attempt(edited: Draft?) {
 }
 
 fn apply(edited: Draft) {
-  studio.accept(edited)
+  studio.accept(edited, copy studio.program.phrases)
   playback.show(edited.selection)
 }
 

@@ -2,7 +2,7 @@
 import storage
 import extra/undo
 import widgets/toasts
-import ../rules/badges { Badge, Tint, badges_for }
+import ../rules/badges { Badge, Tint, badges_for, follow_edit }
 import ../rules/dance { Dance, Stretch }
 import ../rules/draft { Draft }
 import ../rules/fold { fold }
@@ -24,9 +24,11 @@ live shelf = storage.slot(
 )
 
 // What Undo and Redo go between. Versions on two sides of a Start over differ in `start`.
-pub data Version { draft: Draft, badges: List<Badge> = [], start: Int }
+// `followed` has the old and new moves of each routine whose badge followed the step that made it.
+pub data Version { draft: Draft, badges: List<Badge> = [], start: Int, followed: List<Text> = [] }
 
 var start = 0
+var followed: List<Text> = []
 pub var title = @shelf.value.last_title()
 pub var draft = Draft(@shelf.value.dance(@title))
 pub var history = first_history(@shelf.value, @title)
@@ -76,10 +78,21 @@ pub fn choose(line: Line) { @chosen_line = line }
 
 pub fn end_choice() { @chosen_line = none }
 
-// An edit that leaves the dance as it was isn't a step to undo.
-pub fn accept(edited: Draft) {
-  if edited.dance != @draft.dance { @history.record(this_version()) }
-  go_to(Version { draft: edited, start: @start })
+// An edit that leaves the dance as it was isn't a step to undo. `phrases` has each routine's moves
+// as the edit left them, which only an edit to a line changes.
+pub fn accept(edited: Draft, phrases: [List<Move>]) {
+  (was, before) = (this_version(), copy @program.phrases)
+  @draft = edited
+  staying = follow_edit(was.badges, before, phrases, @program.phrases)
+  if edited.dance != was.draft.dance {
+    @history.record(was)
+    @followed = []
+    for routine, badge in was.badges {
+      if staying[routine] != badge { @followed += [badge.moves, staying[routine].moves] }
+    }
+  }
+
+  finish_step(staying, [])
 }
 
 pub fn start_over() {
@@ -87,20 +100,20 @@ pub fn start_over() {
   (open_title, was) = (copy @title, this_version())
   @shelf.change(it => it.start_over(open_title))
   @history.record(was)
-  go_to(Version { draft: Draft(original(open_title)), start: @start + 1 })
+  go_to(Version { draft: Draft(original(open_title)), start: @start + 1 }, [])
 }
 
 pub fn undo_edit() -> Bool {
   var version = this_version()
   if not @history.undo(edit version) { return false }
-  go_to(version)
+  go_to(version, copy @followed)
   true
 }
 
 pub fn redo_edit() -> Bool {
   var version = this_version()
   if not @history.redo(edit version) { return false }
-  go_to(version)
+  go_to(version, version.followed)
   true
 }
 
@@ -134,15 +147,23 @@ pub fn report_damage() {
   toasts.show("Some saved work couldn't be read.", kind: :warning, duration: 0s)
 }
 
-fn this_version() -> Version { Version { draft: @draft, badges: @badges, start: @start } }
+fn this_version() -> Version {
+  Version { draft: @draft, badges: @badges, start: @start, followed: @followed }
+}
 
-// A routine that stays keeps its badge, unless this step makes or takes back a Start over.
-fn go_to(version: Version) {
-  staying = if version.start == @start { copy @badges } else { [] }
-  end_choice()
+// A routine that stays keeps its badge, unless this step makes or takes back a Start over, or an
+// edit that passed a badge to or from its moves.
+fn go_to(version: Version, passed: [Text]) {
+  staying = @badges.filter(badge => version.start == @start and not passed.has(badge.moves))
   @draft = version.draft
   @start = version.start
-  next = badges_for(@program.phrases, @given_names, staying: staying, returning: version.badges)
+  @followed = version.followed
+  finish_step(staying, version.badges)
+}
+
+fn finish_step(staying: [Badge], returning: [Badge]) {
+  end_choice()
+  next = badges_for(@program.phrases, @given_names, staying: staying, returning: returning)
   (open_title, edited) = (copy @title, copy @dance)
   @shelf.change(it => it.keep(open_title, edited, next))
 }
@@ -159,6 +180,7 @@ fn load() {
   end_choice()
   @draft = Draft(@shelf.value.dance(@title))
   @start = 0
+  @followed = []
   @history = first_history(@shelf.value, @title)
 }
 

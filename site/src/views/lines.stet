@@ -21,7 +21,12 @@ pub view Lines(blocks: [Block], first: Line, marks: [Mark], start: Stretch) {
       if block is :repeat(times, body) {
         <Loop line={line} times={times} body={body} marks={here} stretch={stretch}/>
       } else {
-        <Instruction block={block} marks={here} is_chosen={studio.chosen_line == line} on.pick={editing.pick_line(line, stretch)}/>
+        <Instruction
+          block={block}
+          marks={here}
+          is_chosen={studio.chosen_line == line}
+          on.pick={editing.pick_line(line, stretch)}
+        />
       }
     }
   </ol>
@@ -32,7 +37,13 @@ view Instruction(block: Block, marks: [Mark], is_chosen: Bool, on.pick) {
 
   <li class="instruction" class.lit={is_lit}>
     if block is :move(move) {
-      <button class="plain line move-{move.name}" class.chosen={is_chosen} aria-pressed={is_chosen} aria-current={is_lit} on.click={on.pick()}>
+      <button
+        class="plain line move-{move.name}"
+        class.chosen={is_chosen}
+        aria-pressed={is_chosen}
+        aria-current={is_lit}
+        on.click={on.pick()}
+      >
         <MoveIcon move={move}/><span class="words">{move.label}</span>
       </button>
     } else if block is :call(routine) {
@@ -64,7 +75,12 @@ view Loop(line: Line, times: Size, body: [Block], marks: [Mark], stretch: Stretc
   is_chosen = studio.chosen_line == line
 
   <li class="loop">
-    <button class="plain line top" class.chosen={is_chosen} aria-pressed={is_chosen} on.click={editing.pick_line(line, stretch)}>
+    <button
+      class="plain line top"
+      class.chosen={is_chosen}
+      aria-pressed={is_chosen}
+      on.click={editing.pick_line(line, stretch)}
+    >
       <Icon name={icons.repeat}/><span class="words">"repeat {times}"</span>
     </button>
     <Lines blocks={body} first={line.inside()} marks={in_body(marks)} start={stretch}/>

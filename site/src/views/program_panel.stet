@@ -90,7 +90,12 @@ view Script(dancer: Dancer) {
       if @blocks.is_empty() {
         <p class="note">"No moves yet"</p>
       } else {
-        <Lines blocks={@blocks} first={Line { home: :script(dancer) }} marks={@marks} start={Stretch.gap(dancer, 0)}/>
+        <Lines
+          blocks={@blocks}
+          first={Line { home: :script(dancer) }}
+          marks={@marks}
+          start={Stretch.gap(dancer, 0)}
+        />
       }
     </div>
   </section>

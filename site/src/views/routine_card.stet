@@ -37,14 +37,25 @@ pub view RoutineCard(routine: Size, on.rename: List<Move>) {
       <button
         class="plain use"
         aria-label="Add {name}"
-        data-tip={if editing.has_line { "Add it after the chosen line" } else { "Add it to {studio.selection.dancer.label}'s track" }}
+        data-tip={
+          if editing.has_line {
+            "Add it after the chosen line"
+          } else {
+            "Add it to {studio.selection.dancer.label}'s track"
+          }
+        }
         on.click={editing.add(phrase)}
         on.pointerdown={carrying.press_palette(phrase, event)}
       >
         <Icon name={icons.plus}/>
       </button>
     </header>
-    <Lines blocks={body} first={Line { home: :routine(routine) }} marks={in_routine(playback.marks, routine)} start={start}/>
+    <Lines
+      blocks={body}
+      first={Line { home: :routine(routine) }}
+      marks={in_routine(playback.marks, routine)}
+      start={start}
+    />
   </section>
 }
 
