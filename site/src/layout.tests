@@ -220,3 +220,32 @@ test "each empty track's note is whole in any window, however far the timeline i
     }
   }
 }
+
+test "no face covers a line's words, however narrow the line" {
+  set_time_limit(120s)
+  carousel = "rrrhrrrhcrrrhrrrhc"
+  tab = open_tab("/?dance={carousel}wbsbtl-{carousel}tsbtl-{carousel}w-end")
+  expect tab.texts(css(".routine .lit .words")) == ["turn right"]
+  expect tab.count(css(".routine .rider")) == 3
+  if each(false, true) {
+    tab.click("Rename Carousel")
+    tab.type("Name this routine", "W".repeat(14))
+    tab.click("Save")
+  }
+
+  for (width, height) in [
+    (1600, 900), (360, 740), (390, 800), (640, 900), (1024, 768), (1500, 700), (1920, 1080),
+  ] {
+    tab.resize(width, height)
+    for time in [0.5, 3.5, 8.5, 20.5] {
+      scrub_to(tab, time)
+      wait(300ms)
+
+      // In a narrower window a script shows no faces.
+      box = if width < 1500 { "#routines" } else { ".program" }
+      words = tab.bounding_boxes(css("{box} .words"))
+      expect tab.bounding_boxes(css("{box} .rider"))
+        .all(face => not words.any(it => it.overlaps(face)))
+    }
+  }
+}

@@ -22,9 +22,10 @@ li { margin: 0; animation: appear 0.25s ease-out }
   scroll-margin-bottom: var(--taken, 0px);
   text-align: start;
   white-space: normal;
+  --icon: 15px;
 }
 
-.line > :global(svg) { flex: none; width: 15px; height: 15px }
+.line > :global(svg) { flex: none; width: var(--icon); height: var(--icon) }
 .words { overflow-wrap: anywhere }
 .call { background: var(--tint); color: white }
 
@@ -66,11 +67,16 @@ li { margin: 0; animation: appear 0.25s ease-out }
 
 @keyframes under-a-foot { from, to { scale: 0 } }
 
-.instruction { position: relative }
+.instruction { position: relative; --portrait: 25px }
 .lit .line { box-shadow: 0 0 0 2px var(--card), 0 0 0 4.5px var(--playhead); z-index: 1 }
 
-.riders { position: absolute; z-index: 2; top: -3px; right: 0; display: flex; pointer-events: none; --portrait: 25px }
+.riders { position: absolute; z-index: 2; bottom: 0; right: 0; display: flex; pointer-events: none }
 .rider { display: flex; margin-left: -6px }
+
+/* A lit line leaves room for the faces after its words, or under them if it's too narrow for that. */
+.lit .line { flex-wrap: wrap; row-gap: 6px }
+.lit .words { max-width: calc(100% - var(--icon) - 5px) }
+.lit .line::after { content: ""; width: calc(var(--faces) * (var(--portrait) - 6px) - 3px); height: calc(var(--portrait) - 4px) }
 
 /* Counts squeeze up to share one row. "2 of 3" is about 3.3em wide. */
 .count {
@@ -87,12 +93,12 @@ li { margin: 0; animation: appear 0.25s ease-out }
 
 @media (max-width: 1339px) {
   .call > :global(svg) { display: none }
+  .call { --icon: -5px }
 }
 
 @media (min-width: 1700px) and (min-height: 900px) {
-  .line { min-height: 32px; padding-left: 9px; font-size: 1rem }
-  .line > :global(svg) { width: 19px; height: 19px }
-  .riders { --portrait: 31px }
+  .line { min-height: 32px; padding-left: 9px; font-size: 1rem; --icon: 19px }
+  .instruction { --portrait: 31px }
   .loop { --foot: 25px }
   .foot { font-size: 0.85rem }
   .count { line-height: 19px }

@@ -35,7 +35,7 @@ pub view Lines(blocks: [Block], first: Line, marks: [Mark], start: Stretch) {
 view Instruction(block: Block, marks: [Mark], is_chosen: Bool, on.pick) {
   is_lit = not marks.is_empty()
 
-  <li class="instruction" class.lit={is_lit}>
+  <li class="instruction" class.lit={is_lit} style.--faces={marks.size}>
     if block is :move(move) {
       <button
         class="plain line move-{move.name}"

@@ -64,6 +64,7 @@ h3 { display: flex; align-items: center; gap: 6px; margin: 0; font-size: 0.95rem
 /* A script has only one dancer, so in a narrow column their picture gives way to the words. */
 @media (max-width: 1499px) {
   .script :global(.riders) { opacity: 0 }
+  .script :global(.line)::after { display: none }
   .times ~ .score .gauge { display: none }
 }
 
