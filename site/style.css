@@ -78,6 +78,11 @@ body { background: var(--paper) }
   box-shadow: 0 0 0 1px light-dark(#eadcbf, #332a55), 0 3px 0 light-dark(#eadcbf, #332a55);
 }
 
+/* On a phone, a toast at the bottom would cover the tools. */
+@media (max-width: 639px) {
+  .toasts { --toasts-inset: 4px 8px auto auto }
+}
+
 @media (prefers-reduced-motion: reduce) {
   *, ::before, ::after { animation: none !important; transition: none !important }
 }

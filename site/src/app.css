@@ -21,6 +21,11 @@
   .theater { height: min(58vw + 48px, max(245px, 100dvh - 780px)) }
 }
 
+@media (max-width: 639px) {
+  .rooms { gap: 8px }
+  .theater { height: min(58vw + 48px, max(220px, 100dvh - 600px)) }
+}
+
 @media (max-width: 599px) {
   .studio { --name-width: 60px }
   .editor { padding-inline: 8px }

@@ -249,3 +249,19 @@ test "no face covers a line's words, however narrow the line" {
     }
   }
 }
+
+test "choosing a line or a loop moves no line, and what it offers fits, in any window" {
+  set_time_limit(120s)
+  tab = open_tab("/")
+  tab.click("Follow the leader")
+  for width in [320, 360, 380, 639, 640, 1000, 1200, 1500, 1920] {
+    tab.resize(width, 900)
+    tab.press("escape")
+    before = tab.bounding_box(css(".pages"))
+    for line in [".loop .loop > .top", ".loop .loop .move-hop"] {
+      tab.click(css(line))
+      expect tab.bounding_box(css(".pages")) == before
+      expect not tab.overflows_horizontally(css(".program > header, .times button"))
+    }
+  }
+}

@@ -11,6 +11,7 @@ pub data NoScrolling {}
 pub NoScrolling is Scrolling {
   fn follow_down(self, box_id: Str, selector: Str) {}
   fn follow_across(self, box_id: Str, selector: Str) {}
+  fn center(self, box_id: Str, selector: Str) {}
 }
 
 pub data Silence {}

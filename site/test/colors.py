@@ -48,7 +48,7 @@ with tempfile.TemporaryDirectory(ignore_cleanup_errors=True) as profile, Browser
         assert style_of(".instruction:not(.lit) .line", "boxShadow") == "none", look
 
         # The chosen line and its tiles have a dashed border, which a lit line lacks.
-        browser.click("hop")
+        browser.click("step")
         browser.wait_for("document.querySelector('.chosen')")
         for it, border in [(".chosen", "dashed"), (".marked", "dashed"), (".lit .line:not(.chosen)", "none")]:
             assert style_of(it, "outlineStyle", part="::before") == border, (look, it)

@@ -33,6 +33,7 @@ pub live time = min(@wanted_time, @end)
 pub live beat: Size = @time.to_int_clamped(0, studio.dance.beats())
 pub live marks = marks_at(studio.program, @beat)
 pub live is_playing = @motion == :playing
+pub live is_showing = @motion is :showing(_)
 pub live is_moving = @motion != :paused
 
 pub fn set_tempo(chosen: Tempo) { @tempo = chosen }

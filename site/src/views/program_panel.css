@@ -1,12 +1,15 @@
 .program { display: flex; flex-direction: column; min-height: 0; padding: 10px 12px 12px }
-.program > header { display: flex; align-items: center; gap: 12px; white-space: nowrap; margin: 0 4px 8px }
+.program > header { display: flex; align-items: center; gap: 12px; margin: 0 4px 8px }
+.program > header > * { white-space: nowrap }
 h2 { margin: 0; font-size: 1.05rem; font-weight: 800 }
 
-.places { flex: 1; margin: 0; font-size: 0.85rem; font-weight: 800 }
+.places { flex: 1; margin: 0; font-size: 0.85rem; font-weight: 700 }
+.tag { padding: 3px 8px; border: 2px dashed var(--foreground); border-radius: 10px }
 
 /* The header keeps its height, so that choosing a loop doesn't move the lines from under a finger. */
 .times { display: flex; gap: 6px; margin-block: -6px }
 .times button { height: 34px; min-height: 0; padding: 0 10px; border-radius: 10px; background: var(--loop); color: white; font-size: 0.8rem; font-weight: 800 }
+.times ~ .score .gauge { display: none }
 
 .score { display: flex; align-items: center; gap: 10px; margin: 0 }
 .score strong { color: var(--primary-text); font-size: 1.05rem; font-weight: 800 }
@@ -20,6 +23,8 @@ h2 { margin: 0; font-size: 1.05rem; font-weight: 800 }
   gap: 8px;
   min-height: 0;
 }
+
+.scripts { display: contents }
 
 .script {
   display: flex;
@@ -65,20 +70,30 @@ h3 { display: flex; align-items: center; gap: 6px; margin: 0; font-size: 0.95rem
 @media (max-width: 1499px) {
   .script :global(.riders) { opacity: 0 }
   .script :global(.line)::after { display: none }
-  .times ~ .score .gauge { display: none }
-}
-
-@media (max-width: 1199px) {
-  header:has(.times) h2 { display: none }
+  header:has(.tag) .gauge, header:has(.times) :is(h2, .subject) { display: none }
 }
 
 @media (max-width: 999px) {
   .pages { flex: none; height: 210px }
 }
 
+/* On a phone the program is above the stage, which keeps its place by the tools and the timeline.
+   The next script shows its edge, to invite a swipe. */
 @media (max-width: 639px) {
-  .program { order: 1; padding-inline: 8px }
-  .pages { grid-template: none / repeat(2, minmax(0, 1fr)); height: auto }
-  .script, .routines { max-height: 320px }
-  .gauge { display: none }
+  .program { order: -1; padding: 8px 8px 6px }
+  .program > header { gap: 6px; height: 28px; margin: 0 2px 6px }
+  .pages { grid-template-columns: minmax(0, 1.15fr) minmax(0, 1fr); height: 208px }
+  .scripts { display: flex; gap: 4px; overflow-x: auto; scroll-snap-type: x mandatory; scrollbar-width: none }
+  .script { flex: 0 0 clamp(100% - 40px, 150px, 100% - 20px); min-width: 0; scroll-snap-align: center }
+  .routines .note { padding: 4px 8px }
+  .gauge, .subject, header:has(.tag) h2 { display: none }
+  .times { gap: 4px }
+  .times button { width: 76px; padding: 0 2px; font-size: 0.75rem; line-height: 1.1; text-align: center; white-space: normal }
+  header:has(.times) .tag { padding-inline: 4px; font-size: 0.75rem }
+  header:has(.times) .score { font-size: 0.75rem; line-height: 1.1; text-align: end }
+  header:has(.times) .score strong { display: block; font-size: 0.9rem }
+}
+
+@media (max-width: 379px) {
+  .times ~ .score { display: none }
 }

@@ -15,14 +15,31 @@ import ./lines { Lines }
 pub view ProgramPanel() {
   var renaming: List<Move>? = none
 
-  // The routines can't show everyone's line at once, so they follow the dancer who's being edited.
   // A new size of window can move a line out of sight while the dancer stays on it.
   task follow_the_dancers {
-    restart on playback.marks, studio.selection.dancer, Window.size()
+    restart on playback.marks, studio.selection.dancer, studio.chosen_line, Window.size()
+
+    is_showing = playback.is_showing
+    await next_draw()
+    bring_lines_into_sight(is_showing)
+  }
+
+  // New lines grow as they appear, so they aren't yet where they'll end up.
+  task follow_new_lines {
+    restart on studio.dance
+
+    is_showing = playback.is_showing
+    await sleep(300ms)
+    bring_lines_into_sight(is_showing)
+  }
+
+  // A phone has room for one script. A child can swipe to another, and it stays until they next
+  // act.
+  task show_the_chosen_dancer {
+    restart on studio.selection, playback.is_playing, playback.jumps, Window.size()
 
     await next_draw()
-    for dancer in Dancer.all { Scrolling.follow_down("script-{dancer.name}", ".lit") }
-    Scrolling.follow_down("routines", ".rider.dancer-{studio.selection.dancer.name}")
+    Scrolling.center("scripts", ".script.dancer-{studio.selection.dancer.name}")
   }
 
   <section class="panel program" aria-label="Program">
@@ -33,7 +50,9 @@ pub view ProgramPanel() {
       <Score/>
     </header>
     <div class="pages">
-      for dancer in Dancer.all { <Script dancer={dancer}/> }
+      <div id="scripts" class="scripts">
+        for dancer in Dancer.all { <Script dancer={dancer}/> }
+      </div>
       <div id="routines" class="routines">
         for routine in 0..studio.program.routines.size {
           <RoutineCard routine={routine} on.rename={@renaming = value}/>
@@ -53,9 +72,25 @@ pub view ProgramPanel() {
   </section>
 }
 
+// The routines can't show everyone's line at once, so they follow the dancer who's being edited.
+// While the dancers show a line that has just been chosen or edited, that line comes first.
+fn bring_lines_into_sight(is_showing: Bool) {
+  for dancer in Dancer.all { Scrolling.follow_down("script-{dancer.name}", ".lit") }
+  Scrolling.follow_down("routines", ".rider.dancer-{studio.selection.dancer.name}")
+  if studio.chosen_line is some(line) and is_showing {
+    box = if line.home is :script(dancer) { "script-{dancer.name}" } else { "routines" }
+    Scrolling.follow_down(box, ".chosen")
+  }
+}
+
 view Places() {
-  <p id="places" class="places" role="status">
-    if studio.places.size > 1 { "in {studio.places.size} places" }
+  <p class="places" role="status">
+    if studio.places.size > 1 {
+      <span class="tag">
+        <span class="subject">"This line is "</span>
+        <span id="places">"in {studio.places.size} places"</span>
+      </span>
+    }
   </p>
 }
 

@@ -5,6 +5,7 @@ import browser
 pub port Scrolling {
   follow_down(box_id: Str, selector: Str)
   follow_across(box_id: Str, selector: Str)
+  center(box_id: Str, selector: Str)
 }
 
 pub data BrowserScrolling {}
@@ -15,7 +16,8 @@ pub BrowserScrolling is Scrolling {
   fn follow_down(self, box_id: Str, selector: Str) {
     box = document.get_element_by_id(box_id) else return
     item = box.query_selector(selector) catch _ { return } else return
-    (outer, inner) = (box.get_bounding_client_rect(), item.get_bounding_client_rect())
+    line = item.closest(".line, .instruction") catch _ { return } else return
+    (outer, inner) = (box.get_bounding_client_rect(), line.get_bounding_client_rect())
     listing = item.closest(".routine, .scroller") catch _ { return } else return
     above = max(height_of(listing, "header"), 32.0) + 8.0
     below = max(height_of(listing, ".loop:has({selector}) > .foot"), 20.0) + 8.0
@@ -30,6 +32,13 @@ pub BrowserScrolling is Scrolling {
     names = box.query_selector(".corner") catch _ { return } else return
     left_edge = names.get_bounding_client_rect().right
     box.scroll_left += overhang(inner.left - 60.0, inner.right + 70.0, left_edge, outer.right)
+  }
+
+  fn center(self, box_id: Str, selector: Str) {
+    box = document.get_element_by_id(box_id) else return
+    item = box.query_selector(selector) catch _ { return } else return
+    (outer, inner) = (box.get_bounding_client_rect(), item.get_bounding_client_rect())
+    box.scroll_left += (inner.left + inner.right - outer.left - outer.right) / 2.0
   }
 }
 

@@ -54,6 +54,7 @@
 
 .tile :global(svg) { width: 21px; height: 21px }
 .tile[aria-pressed="true"] { outline: 2.5px solid var(--foreground); outline-offset: -1px }
+.tile.marked[aria-pressed="true"]::before { inset: 1.5px }
 
 .tile.lifted { opacity: 0.25 }
 .tile.making-room { translate: var(--cell) }

@@ -1,0 +1,112 @@
+// On a phone, the stage, the program and the tools show together. These run in a real browser.
+import test_tabs { BrowserTab, css, open_blank_tab, wait }
+import ./page_helpers { chosen, scrub_to, track }
+import ./rules/moves { Dancer }
+
+with test_tabs
+
+fn phone_at(address: Str) -> BrowserTab {
+  tab = open_blank_tab()
+  tab.add_touch_screen()
+  tab.resize(390, 800)
+  tab.visit(address)
+  wait(1s)
+  tab
+}
+
+// It's on the first screen, whole within each of these boxes, and nothing is over it.
+fn check_in_sight(tab: BrowserTab, item: Str, boxes: [Str] = []) {
+  it = tab.bounding_box(css(item))
+  expect tab.bounding_box(css(".top:has(h1)")).y == 0.0
+  expect 0.0 <= it.x and it.x + it.width <= 390.0 and 0.0 <= it.y and it.y + it.height <= 800.0
+  for box in boxes {
+    outer = tab.bounding_box(css(box))
+    expect outer.x <= it.x and it.x + it.width <= outer.x + outer.width
+    expect outer.y <= it.y and it.y + it.height <= outer.y + outer.height
+  }
+
+  within = boxes.first() else ".theater"
+  covers = css("[role=menu], .toast, {within} header, {within} .foot:has(.count)")
+  expect tab.count(covers) == 0 or not tab.bounding_boxes(covers).any(cover => cover.overlaps(it))
+}
+
+fn check_lit_lines(tab: BrowserTab, dancer: Dancer) {
+  check_in_sight(tab, ".stage")
+  check_in_sight(tab, "#script-{dancer.name} .lit", ["#script-{dancer.name}", "#scripts"])
+  in_routine = "#routines .lit:has(.dancer-{dancer.name})"
+  if tab.count(css(in_routine)) > 0 { check_in_sight(tab, in_routine, ["#routines"]) }
+}
+
+test "the stage and the chosen dancer's lit line show together, all through the dance" {
+  set_time_limit(120s)
+  tab = phone_at("/")
+  dancer = each(Dancer.pip, Dancer.bo, Dancer.luna)
+  for _ in 0..Int(dancer) { tab.press("down") }
+  tab.scroll_by(css("html"), 0.0, -2000.0)
+  tab.set_frame_rate(10)
+  tab.tap("Back to the start")
+  tab.tap("Play")
+  wait(250ms)
+  for _ in 0..22 {
+    check_lit_lines(tab, dancer)
+    wait(500ms)
+  }
+}
+
+test "so they do in the deepest loops" {
+  set_time_limit(120s)
+  deep = "hhhchhhcthhhchhhctw".repeat(2)
+  tab = phone_at(each("/?dance={deep}---end", "/?dance={deep}-{deep}-{deep}-end"))
+  tab.set_frame_rate(10)
+  tab.tap("Play")
+  wait(250ms)
+  for _ in 0..10 {
+    check_lit_lines(tab, :pip)
+    wait(500ms)
+  }
+}
+
+test "a line is edited by touch, and is in sight throughout" {
+  set_time_limit(120s)
+  tab = phone_at("/")
+  for step in [
+    css("#routine-0 .line", text: "clap"),
+    "Swap",
+    "Swap for wait",
+    "Add step",
+    "Add step back",
+    "Add turn left",
+    "Add turn right",
+    "Add step back",
+  ] {
+    tab.tap(step)
+    wait(1s)
+    check_in_sight(tab, ".chosen", ["#routines"])
+  }
+
+  for item in [".palette", ".tools"] { check_in_sight(tab, item) }
+  expect track(tab, :bo) == "sssr".repeat(4) + "whhhwsblrbt"
+}
+
+test "a chosen loop stays in sight as its moves are shown, and no message covers the tools" {
+  set_time_limit(120s)
+  tab = phone_at("/?dance={"sblrhtcwsr".repeat(2)}-hhh--end")
+  tab.set_frame_rate(10)
+  tab.tap(css("#script-pip .top"))
+  for _ in 0..3 {
+    tab.tap("One more time")
+    wait(4500ms)
+    check_in_sight(tab, ".chosen", ["#script-pip", "#scripts"])
+  }
+
+  expect chosen(tab) == "repeat 4"
+  tab.tap("One more time")
+  expect tab.is_visible("Pip has no room. A track holds 48 moves.")
+  for item in [".times", ".tools", ".palette", "#score"] { check_in_sight(tab, item) }
+
+  // Scrubbing goes back to following the dancer.
+  scrub_to(tab, 9.5)
+  wait(300ms)
+  (lit, box) = (tab.bounding_box(css("#script-pip .lit")), tab.bounding_box(css("#script-pip")))
+  expect lit.y + lit.height <= box.y + box.height and chosen(tab) == "repeat 4"
+}
