@@ -24,6 +24,8 @@ pub spec fn repeated(moves: [Move], times: Int) -> [Move] {
 }
 
 pub fn moves_of(blocks: [Block], phrases: [List<Move>]) -> List<Move> {
+  claim result == unfold(blocks, phrases)
+
   var moves = List<Move>()
   for block in blocks {
     match block {

@@ -191,7 +191,7 @@ spec fn is_body_span(
     and span.stretch.to == from + unfold(body, program.phrases).size
 }
 
-spec fn has_at(track: [Move], from: Int, moves: [Move]) -> Bool {
+pub spec fn has_at(track: [Move], from: Int, moves: [Move]) -> Bool {
   0 <= from and from + moves.size <= track.size and track[from..from + moves.size] == moves
 }
 

@@ -1,7 +1,7 @@
-// The lemmas behind the claims of spans.stet.
+// The lemmas behind the claims of spans.stet and line.stet.
 part of spans
 
-proof fn line_is_there(
+pub proof fn line_is_there(
   track: [Move],
   from: Int,
   blocks: [Block],
@@ -16,7 +16,7 @@ proof fn line_is_there(
   )
 }
 
-proof fn round_is_there(track: [Move], from: Int, moves: [Move], times: Int, done: Int) {
+pub proof fn round_is_there(track: [Move], from: Int, moves: [Move], times: Int, done: Int) {
   require 0 <= done < times and has_at(track, from, repeated(moves, times))
   claim has_at(track, from + done * moves.size, moves)
 
