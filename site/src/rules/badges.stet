@@ -95,6 +95,26 @@ pub fn follow_edit(
   after: [List<Move>],
 ) -> List<Badge> {
   require badges.size == before.size and edited.size == before.size
+  claim result.size == badges.size
+  claim every routine, badge in result {
+    badge.name == badges[routine].name and badge.tint == badges[routine].tint
+  }
+
+  // A badge goes to the new moves if they're a routine, and no other routine has or had them.
+  claim every routine, moves in edited {
+    if after.has(moves) and not before.has(moves) and not edited[..routine].has(moves) {
+      result[routine].moves == spell(moves)
+    }
+  }
+
+  // A routine that the edit didn't change keeps its badge, and no other badge comes to its moves.
+  claim every routine, moves in edited {
+    if moves == before[routine] and not before[..routine].has(moves) {
+      every other, its_moves in edited {
+        if its_moves == moves { result[other] == badges[other] }
+      }
+    }
+  }
 
   List.filled_by(badges.size, routine => {
     was = badges[routine]
@@ -108,6 +128,14 @@ pub fn follow_edit(
 // makes all the routines that it changes longer, or shorter, or fuller of one move, so this never
 // goes in a circle.
 fn follows(routine: Size, before: [List<Move>], edited: [List<Move>], after: [List<Move>]) -> Bool {
+  require routine < before.size and edited.size == before.size
+  claim if result { edited[routine] != before[routine] }
+  claim if not before.has(edited[routine]) {
+    result == (after.has(edited[routine]) and not edited[..routine].has(edited[routine]))
+  }
+
+  claim if result and before.find(edited[routine]) is some(other) { edited[other] != before[other] }
+
   moves = edited[routine]
   if moves == before[routine] or not after.has(moves) or edited[..routine].has(moves) {
     return false

@@ -1,10 +1,12 @@
 // An edit to one line of a program, and the dance that the program then unfolds to.
-import ./blocks { Block, moves_of }
+import ./blocks { Block, calls_exist, moves_of, unfold, unfold_block }
 import ./dance { Dance, Stretch, max_beats }
 import ./line { Line }
 import ./moves { Dancer, Move }
 import ./program { Program }
 import ./spot { beats_of }
+
+part lemmas/line_edit
 
 // `add` puts a move after the line, and `call` puts a "do" there.
 pub type Edit = swap(Move) | remove | again | add(Move) | call(routine: Size) | one_more | one_less
@@ -44,49 +46,91 @@ pub type Edited {
   pub readonly phrases: List<List<Move>>,
   pub readonly dance: Dance,
 }
+  claim @scripts.size == Dancer.all.size and @phrases.size == @routines.size
+
+  // The tracks are exactly what it unfolds to.
+  claim every routine, body in @routines { unfold(body, @phrases) == @phrases[routine] }
+  claim every dancer: Dancer {
+    unfold(@scripts[Int(dancer)], @phrases) == @dance.track(dancer)
+  }
 
 pub fn edit_line(program: Program, line: Line, change: Edit) -> Edited {
-  lines = change.in_place_of(line.block(program) else panic("the program has no such line"))
-  rewritten = with_lines(line.home.blocks(program), line.loops, line.at, lines)
+  // That one edit is made, and every other line is as it was.
+  claim if succeeds {
+    is_edited(result.routines, result.scripts, program, line, change)
+  }
+
+  (routines, scripts) = with_edit(program, line, change)
+  phrases = phrases_of(routines, program.phrases)
+
+  // A new "do" lengthens the routine that it's in, and each that does that one. So the routine
+  // that it calls has changed just if that would do itself.
+  if change is :call(called) and phrases[called] != program.phrases[called] {
+    fail Refusal.does_itself
+  }
+
+  prove every routine, body in routines { unfold(body, phrases) == phrases[routine] } by {
+    order_is_no_matter(program, line, change, routine, body, phrases)
+  }
+
+  dance = dance_of(scripts, phrases)
+  Edited { routines, scripts, phrases, dance }
+}
+
+// The routines and the scripts.
+fn with_edit(program: Program, line: Line, change: Edit) -> (List<List<Block>>, List<List<Block>>) {
+  claim is_edited(result.0, result.1, program, line, change)
+
+  rewritten = edit_within(line.home.blocks(program), line.loops, line.at, change)
   var routines = copy program.routines, scripts = copy program.scripts
   match line.home {
     :script(dancer) => scripts[Int(dancer)] = rewritten
     :routine(routine) => routines[routine] = rewritten
   }
 
-  // A new "do" lengthens the routine that it's in, and each that does that one. So the routine
-  // that it calls has changed just if that would do itself.
-  phrases = phrases_of(routines, program.phrases)
-  if change is :call(called) and phrases[called] != program.phrases[called] {
-    fail Refusal.does_itself
-  }
-
-  tracks = scripts.map(script => moves_of(script, phrases))
-  full = Dancer.all.filter(dancer => tracks[Int(dancer)].size > max_beats)
-  if not full.is_empty() { fail Refusal.no_room(full) }
-  Edited {
-    routines,
-    scripts,
-    phrases,
-    dance: Dance(pip: copy tracks[0], bo: copy tracks[1], luna: copy tracks[2]),
-  }
+  (routines, scripts)
 }
 
-// Puts some lines in place of the one at `at`, inside these loops.
-fn with_lines(blocks: [Block], loops: [Size], at: Size, lines: [Block]) -> List<Block> {
-  if loops.is_empty() { return blocks[..at] + lines + blocks[at + 1..] }
+fn edit_within(blocks: [Block], loops: [Size], at: Size, change: Edit) -> List<Block> {
+  claim has_edit(result, blocks, loops, at, change)
+
+  if loops.is_empty() {
+    return blocks[..at] + change.in_place_of(blocks[at]) + blocks[at + 1..]
+  }
+
   :repeat(times, body) = blocks[loops[0]] else panic("the line isn't in a loop")
   var changed = blocks.list()
-  changed[loops[0]] = :repeat(times, with_lines(body, loops[1..], at, lines))
+  changed[loops[0]] = :repeat(times, edit_within(body, loops[1..], at, change))
   changed
 }
 
 // Unfolds the routines in order. A call to one that's yet to come stands for the moves that it had.
 fn phrases_of(routines: [List<Block>], had: [List<Move>]) -> List<List<Move>> {
-  var phrases = had.list()
-  for routine, body in routines { phrases[routine] = moves_of(body, phrases) }
+  require routines.size == had.size
+  claim result.size == had.size
+  claim every routine, body in routines {
+    result[routine] == unfold(body, result[..routine] + had[routine..])
+  }
+
+  var phrases = List<List<Move>>()
+  for routine, body in routines { phrases.push(moves_of(body, copy phrases + had[routine..])) }
 
   phrases
+}
+
+fn dance_of(scripts: [List<Block>], phrases: [List<Move>]) -> Dance {
+  require scripts.size == Dancer.all.size
+  claim fails == any script in scripts { unfold(script, phrases).size > 48 }
+  claim if succeeds {
+    every dancer: Dancer {
+      result.track(dancer) == unfold(scripts[Int(dancer)], phrases)
+    }
+  }
+
+  tracks = scripts.map(script => moves_of(script, phrases))
+  full = Dancer.all.filter(dancer => tracks[Int(dancer)].size > max_beats)
+  if not full.is_empty() { fail Refusal.no_room(full) }
+  Dance(pip: copy tracks[0], bo: copy tracks[1], luna: copy tracks[2])
 }
 
 // If a program is just this one, apart from the order of its routines, gives each one's place in
@@ -128,3 +172,66 @@ pub fn Edit.tiles_after(self, block: Block, first_place: Stretch, edited: Edited
 }
 
 fn Edit.adds_a_line(self) -> Bool { self is :again | :add(_) | :call(_) }
+
+// What it means for an edit to be made. Only the line's own script or routine changes.
+spec fn is_edited(
+  routines: [List<Block>],
+  scripts: [List<Block>],
+  program: Program,
+  line: Line,
+  change: Edit,
+) -> Bool {
+  routines.size == program.routines.size
+    and scripts.size == program.scripts.size
+    and (every routine, now in routines {
+      if line.home == :routine(routine) {
+        has_edit(now, program.routines[routine], line.loops, line.at, change)
+      } else {
+        now == program.routines[routine]
+      }
+    })
+    and every dancer: Dancer {
+      if line.home == :script(dancer) {
+        has_edit(scripts[Int(dancer)], program.script(dancer), line.loops, line.at, change)
+      } else {
+        scripts[Int(dancer)] == program.script(dancer)
+      }
+    }
+}
+
+// The lines before it and after it stay, and so does each loop round it.
+spec fn has_edit(now: [Block], was: [Block], loops: [Size], at: Size, change: Edit) -> Bool {
+  decreases loops.size
+
+  line = loops.first() else at
+  end = line + 1 + now.size - was.size
+  if line >= was.size or end < line or now[..line] != was[..line] or now[end..] != was[line + 1..] {
+    return false
+  }
+
+  if loops.is_empty() { return is_outcome(now[line..end], was[line], change) }
+  end == line + 1
+    and (was[line], now[line]) is (:repeat(times, body), :repeat(new_times, new_body))
+    and new_times == times
+    and has_edit(new_body, body, loops[1..], at, change)
+}
+
+spec fn is_outcome(lines: [Block], was: Block, change: Edit) -> Bool {
+  match change {
+    :swap(move) => was is :move(_) and lines == [:move(move)]
+    :remove => lines.is_empty()
+    :again => lines == [was, was]
+    :add(move) => lines == [was, :move(move)]
+    :call(routine) => lines == [was, :call(routine)]
+    :one_more => was is :repeat(times, body) and is_loop(lines, times + 1, body)
+    :one_less => was is :repeat(times, body)
+      and if times == 2 { lines == body } else { is_loop(lines, times - 1, body) }
+  }
+}
+
+spec fn is_loop(lines: [Block], times: Int, body: [Block]) -> Bool {
+  lines.size == 1
+    and lines[0] is :repeat(its_times, its_body)
+    and its_times == times
+    and its_body == body
+}
