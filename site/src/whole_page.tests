@@ -1,6 +1,9 @@
 // Holds the page to its rules for any dance, going only by what's on the screen.
+import random
 import test_tabs { BrowserTab, css, open_tab, wait }
-import ./page_helpers { NoScrolling, Silence, marked, places, score, scrub_to, selected, track }
+import ./page_helpers {
+  NoScrolling, Silence, marked, places, score, scrub_to, selected, swap_for, track, tracks,
+}
 import ./rules/helpers { Recipe }
 import ./rules/link { to_link }
 import ./rules/moves { Dancer, Move, spell }
@@ -209,6 +212,43 @@ test "and it marks each tile that a reader comes to through that line, and count
     }
 
     expect places(tab) == if times.size > 1 { "in {times.size} places" } else { "" }
+  }
+}
+
+// The lines of the scripts and the routines, without the routines' names.
+fn shape(tab: BrowserTab) -> List<Text> {
+  names = tab.texts(css(".routine h3"))
+  tab.texts(css(".words")).map(words => match words.strip_prefix("do ") {
+    some(name) => "do {names.find_where(it => it == name) else panic("no such routine")}"
+    none => words
+  })
+}
+
+test "after any run of edits to lines, the program is the one that its tracks would get from a link" {
+  set_time_limit(120s)
+  var rng = random.new(each(0..3))
+  tab = open_tab(nested_dance)
+  var steps = List<(List<Text>, List<Text>)>()
+  for _ in 0..8 {
+    before = (tracks(tab), tab.texts(css(".words, .routine h3")))
+    reached = Dancer.all.flat_map(dancer => follow(tab, "#script-{dancer.name}"))
+    path = reached[rng.below(reached.size)].path
+    tab.click(css("{path[rng.below(path.size)].0} > .line"))
+    match rng.below(7) {
+      0 => tab.press_in(css("#routine-0 .use"), "enter")
+      1 if tab.is_enabled("Swap") => swap_for(tab, :wait)
+      else => tab.press(["a", "backspace", "+", "-", "c"][rng.below(5)])
+    }
+
+    if tracks(tab) != before.0 { steps.push(before) }
+  }
+
+  check_the_rules(tab, [3])
+  expect shape(tab) == shape(open_tab("/?dance={tracks(tab).join("-")}-end", browser: "friend"))
+  expect steps.size >= 3
+  for before in reverse steps {
+    tab.click("Undo")
+    expect (tracks(tab), tab.texts(css(".words, .routine h3"))) == before
   }
 }
 

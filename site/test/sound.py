@@ -120,6 +120,7 @@ with tempfile.TemporaryDirectory(ignore_cleanup_errors=True) as profile, Browser
         ("Swap", (tap, ".tool[aria-haspopup]"), (tap, "[aria-label='Swap for clap']")),
         ("Swap by key", (tap, ".tool[aria-haspopup]"), (press, "ArrowDown"), (press, "Enter")),
         ("a line", (tap, "#script-pip .call")),
+        ("One more time", (tap, "#script-bo .top"), (suspend,), (tap, ".times :last-child")),
         ("a band", (tap, "#lane-pip .band")),
         ("a routine's +", (tap, ".use")),
         ("a drag from the palette", (drag, ".piece.move-step", "#tile-bo-0")),
