@@ -63,7 +63,6 @@ proof fn edit_reads_alike(
   claim unfold(now, one) == unfold(now, other)
 
   line = loops.first() else at
-  end = line + 1 + now.size - was.size
   reads_alike(was, one, other, known)
   if was[line] is :repeat(_, body) {
     reads_alike(body, one, other, known)
@@ -72,7 +71,6 @@ proof fn edit_reads_alike(
     }
   }
 
-  prove every block in now[line..end] { unfold_block(block, one) == unfold_block(block, other) }
   alike_line_by_line(now, one, other)
 }
 
