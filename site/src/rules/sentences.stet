@@ -1,0 +1,54 @@
+// Says a program in sentences that can be read aloud.
+import unicode
+import ./blocks { Block }
+import ./moves { Dancer }
+import ./program { Program }
+
+// `names` has each routine's name.
+pub fn sentences(program: Program, names: [Text]) -> List<Text> {
+  require names.size == program.routines.size
+
+  spoken = names.map(name => unicode.words(name).list().join(" "))
+  var said = List<Text>()
+  for dancer in Dancer.all {
+    script = program.script(dancer)
+    if not script.is_empty() { said.push(sentence(dancer.label, script, spoken)) }
+  }
+
+  for routine, body in program.routines { said.push(sentence(spoken[routine], body, spoken)) }
+
+  said
+}
+
+fn sentence(name: Str, blocks: [Block], names: [Text]) -> Text {
+  "{name}: {say_all(blocks, ", ", names)}."
+}
+
+fn say_all(blocks: [Block], between: Str, names: [Text]) -> Text {
+  blocks.map(block => say(block, names)).join(between)
+}
+
+fn say(block: Block, names: [Text]) -> Text {
+  match block {
+    :move(move) => "{move.label}"
+    :call(routine) => "do {names[routine]}"
+    :repeat(times, body) => {
+      inside = loop_depth(body)
+      if inside == 0 { return "{say_all(body, " and ", names)} {times} times" }
+
+      // "Step 3 times and turn right 4 times" could be two loops in a row, so an outer loop says
+      // where it starts and ends.
+      round = if inside == 1 { "round" } else { "{"very ".repeat(inside - 2)}big round" }
+      "do this {round} {times} times: {say_all(body, " then ", names)} to end the {round}"
+    }
+  }
+}
+
+fn loop_depth(blocks: [Block]) -> Size {
+  var deepest: Size = 0
+  for block in blocks {
+    if block is :repeat(_, body) { deepest = max(deepest, 1 + loop_depth(body)) }
+  }
+
+  deepest
+}
