@@ -84,3 +84,6 @@ pub fn swap_for(tab: BrowserTab, move: Move) {
 }
 
 pub const rewritten = "Same moves, written another way."
+
+// The sentences on the sheet of words, which has to be open.
+pub fn said(tab: BrowserTab) -> List<Text> { tab.texts(css("dialog .sentence")) }

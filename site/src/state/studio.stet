@@ -47,6 +47,7 @@ pub live places: List<Stretch> = @chosen_line?.places(@program) else []
 live given_names = @shelf.value.routine_names
 live saved_badges = @shelf.value.badges_of(@title)
 live badges = badges_for(@program.phrases, @given_names, staying: @saved_badges)
+pub live names: List<Text> = @badges.map(badge => copy badge.name)
 
 pub fn name_of(routine: Size) -> Text { @badges[routine].name }
 

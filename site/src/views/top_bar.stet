@@ -7,9 +7,11 @@ import ../state/editing
 import ../state/sharing
 import ../state/studio
 import ./help { Help }
+import ./in_words { InWords }
 
 pub view TopBar() {
   var shows_help = false
+  var shows_words = false
 
   <header class="top">
     <h1>"From Timeline to "<span>"Loops"<Icon name={icons.repeat}/></span></h1>
@@ -36,6 +38,9 @@ pub view TopBar() {
       >
         <Icon name={icons.rotate_ccw}/><span class="words-if-room">"Start over"</span>
       </button>
+      <button class="ghost say" disabled={studio.dance.beats() == 0} on.click={@shows_words = true}>
+        <Icon name={icons.speech}/>"In words"
+      </button>
       <button
         class="ghost"
         aria-label="Share"
@@ -48,6 +53,7 @@ pub view TopBar() {
         <Icon name={icons.circle_question_mark}/><span class="words-if-room">"Help"</span>
       </button>
     </div>
+    if @shows_words { <InWords on.close={@shows_words = false}/> }
     if @shows_help { <Help on.close={@shows_help = false}/> }
   </header>
 }

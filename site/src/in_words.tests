@@ -1,0 +1,103 @@
+import test_tabs { BrowserTab, css, open_tab, role, wait }
+import ./page_helpers {
+  NoScrolling, Silence, blank_page, choose, chosen, places, said, swap_for, tap_in, tracks,
+}
+import ./state/speaker { Speaker }
+import ./views/scrolling { Scrolling }
+
+with test_tabs, Scrolling = NoScrolling {}, Speaker = Silence {}
+
+fn sheet_of(link: Str) -> BrowserTab {
+  tab = open_tab("/?dance={link}")
+  tab.click("In words")
+  tab
+}
+
+fn is_open(tab: BrowserTab) -> Bool { tab.is_visible(role(:dialog, "The program in words")) }
+
+fn rename(tab: BrowserTab, from: Str, to: Str) {
+  tab.click("Rename {from}")
+  tab.type("Name this routine", to)
+  tab.click("Save")
+}
+
+test "a dancer with no moves has no sentence" {
+  expect said(sheet_of("hct-ssss--end")) == ["Pip: hop, clap, twirl.", "Bo: step 4 times."]
+}
+
+test "the routines come after the dancers, in the order of their cards" {
+  tab = sheet_of("hctblhctbr-hctblhctbr-hctbw-end")
+  expect said(tab) == [
+    "Pip: do Popcorn.",
+    "Bo: do Popcorn.",
+    "Luna: do Boing, wait.",
+    "Boing: hop, clap, twirl, step back.",
+    "Popcorn: do Boing, turn left, do Boing, turn right.",
+  ]
+  expect tab.texts(css(".routine h3")) == ["Boing", "Popcorn"]
+}
+
+test "the button is off without moves, and the sheet isn't a step to undo" {
+  tab = blank_page()
+  expect tab.is_disabled("In words")
+  tap_in(tab, :pip, "h")
+  tab.click("In words")
+  expect said(tab) == ["Pip: hop."]
+  tab.click("Close")
+  tab.click("Undo")
+  expect tracks(tab) == ["", "", ""] and tab.is_disabled("In words")
+}
+
+test "Escape keeps the chosen line, and the open sheet follows a renaming in another tab" {
+  tab = open_tab("/?dance=hhhct-hhhctw-hhhcthhhcthhhct-end")
+  choose(tab, "routine-0", "clap")
+  tab.click("In words")
+  expect is_open(tab)
+  tab.press("escape")
+  expect not is_open(tab) and chosen(tab) == "clap"
+  swap_for(tab, :twirl)
+  tab.click("In words")
+  expect said(tab).last() == "Boing: hop 3 times, twirl, twirl."
+  rename(open_tab("/"), "Boing", "Jelly")
+  expect said(tab) == [
+    "Pip: do Jelly.",
+    "Bo: do Jelly, wait.",
+    "Luna: do Jelly 3 times.",
+    "Jelly: hop 3 times, twirl, twirl.",
+  ]
+}
+
+test "it follows another tab's edits as a routine comes and goes, and the dance's removal" {
+  tab = sheet_of("hshc---end")
+  other = open_tab("/")
+  tap_in(other, :luna, "hshc")
+  expect said(tab) == ["Pip: do Boing.", "Luna: do Boing.", "Boing: hop, step, hop, clap."]
+  other.click("Remove")
+  expect said(tab) == ["Pip: hop, step, hop, clap.", "Luna: hop, step, hop."]
+  other.click("Remove this dance")
+  other.click("Remove it")
+  expect said(tab) == [] and tab.has_text(css("dialog"), "No moves yet.")
+  tap_in(other, :bo, "w")
+  expect said(tab) == ["Bo: wait."] and not tab.has_text(css("dialog"), "No moves yet.")
+}
+
+test "no key in the sheet reaches the dance, and no way of shutting it changes anything" {
+  tab = open_tab("/?dance=hhhct-hhhctw--end")
+  tap_in(tab, :luna, "sb")
+  tab.click("Undo")
+  choose(tab, "routine-0", "repeat 3")
+  wait(2s)
+  saved = tab.stored(:unsent, "dances")
+  tab.press_in("In words", "enter")
+  expect tab.is_focused(css("#sentences"))
+  if each(false, true) { tab.click(css("dialog h2")) }
+  for key in ["h", "a", "+", "backspace", "down", "ctrl+z", "ctrl+y"] { tab.press(key) }
+  tab.press_in("Close", each("escape", "enter"))
+  expect not is_open(tab) and tab.is_focused("In words")
+  expect chosen(tab) == "repeat 3" and places(tab) == "in 2 places"
+  expect tracks(tab) == ["hhhct", "hhhctw", "s"] and tab.stored(:unsent, "dances") == saved
+  tab.click("Redo")
+  expect tracks(tab) == ["hhhct", "hhhctw", "sb"]
+  for _ in 0..2 { tab.click("Undo") }
+  expect tracks(tab) == ["hhhct", "hhhctw", ""] and tab.is_disabled("Undo")
+}
