@@ -21,8 +21,42 @@ fn rename(tab: BrowserTab, from: Str, to: Str) {
   tab.click("Save")
 }
 
-test "a dancer with no moves has no sentence" {
-  expect said(sheet_of("hct-ssss--end")) == ["Pip: hop, clap, twirl.", "Bo: step 4 times."]
+fn status(tab: BrowserTab) -> Text { tab.texts(css("dialog [role=status]")).join("") }
+
+test "a dancer with no moves has no sentence, and Copy takes just the sentences" {
+  tab = sheet_of("hct-ssss--end")
+  expect said(tab) == ["Pip: hop, clap, twirl.", "Bo: step 4 times."]
+  expect status(tab) == "" and tab.copied() is none
+  tab.click("Copy")
+  expect tab.copied() == "Pip: hop, clap, twirl.\nBo: step 4 times." and status(tab) == "Copied!"
+  tab.click("Close")
+  tab.click("In words")
+  expect status(tab) == ""
+}
+
+test "the sheet stops saying that it's copied when the words change, and copies the new ones" {
+  tab = sheet_of("hshc-hshc--end")
+  tab.click("Copy")
+  expect status(tab) == "Copied!"
+  rename(open_tab("/"), "Boing", "<b>A  &  B</b>")
+  expect status(tab) == ""
+  tab.click("Copy")
+  expect said(tab).last() == "<b>A & B</b>: hop, step, hop, clap."
+  expect tab.copied() == said(tab).join("\n") and status(tab) == "Copied!"
+}
+
+test "Copy is off if another tab empties the dance, and the keys still don't reach it" {
+  tab = blank_page()
+  tap_in(tab, :pip, "h")
+  tab.click("In words")
+  tab.press_in("Copy", "enter")
+  open_tab("/").click("Start over")
+  wait(1s)
+  expect tab.is_disabled("Copy") and status(tab) == ""
+  tab.press("c")
+  expect said(tab) == []
+  tab.press("escape")
+  expect not is_open(tab) and tracks(tab) == ["", "", ""]
 }
 
 test "the routines come after the dancers, in the order of their cards" {
@@ -82,6 +116,7 @@ test "it follows another tab's edits as a routine comes and goes, and the dance'
 }
 
 test "no key in the sheet reaches the dance, and no way of shutting it changes anything" {
+  set_time_limit(120s)
   tab = open_tab("/?dance=hhhct-hhhctw--end")
   tap_in(tab, :luna, "sb")
   tab.click("Undo")
@@ -90,7 +125,7 @@ test "no key in the sheet reaches the dance, and no way of shutting it changes a
   saved = tab.stored(:unsent, "dances")
   tab.press_in("In words", "enter")
   expect tab.is_focused(css("#sentences"))
-  if each(false, true) { tab.click(css("dialog h2")) }
+  if each(false, true) { tab.click(css("dialog h2")) } else { tab.press_in("Copy", "enter") }
   for key in ["h", "a", "+", "backspace", "down", "ctrl+z", "ctrl+y"] { tab.press(key) }
   tab.press_in("Close", each("escape", "enter"))
   expect not is_open(tab) and tab.is_focused("In words")

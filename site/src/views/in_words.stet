@@ -3,8 +3,21 @@ import widgets/dialog
 import ../rules/sentences { sentences }
 import ../state/studio
 
+data Copying { words: Text, was_allowed: Bool }
+
 pub view InWords(on.close) {
+  var last_copy: Copying? = none
   live said = sentences(studio.program, studio.names)
+  live plain_text = @said.join("\n")
+
+  action copy_words() {
+    restart if running
+
+    @last_copy = none
+    words = copy @plain_text
+    was_allowed = await Clipboard.write(words)
+    @last_copy = Copying { words, was_allowed }
+  }
 
   <dialog.Dialog class="in-words" aria-label="The program in words" on.close={on.close()}>
     <h2>"The program in words"</h2>
@@ -17,6 +30,13 @@ pub view InWords(on.close) {
       if @said.is_empty() { <p class="muted">"No moves yet."</p> }
     </div>
     <footer>
+      // "Copied!" is no longer true once another tab has changed the words.
+      <p role="status">
+        if @last_copy is some(last) and last.words == @plain_text {
+          if last.was_allowed { "Copied!" } else { "Select the words to copy them." }
+        }
+      </p>
+      <button class="primary" disabled={@said.is_empty()} on.click={copy_words()}>"Copy"</button>
       <button on.click={on.close()}>"Close"</button>
     </footer>
   </dialog.Dialog>
