@@ -1,6 +1,6 @@
 // On a phone, the stage, the program and the tools show together. These run in a real browser.
 import test_tabs { BrowserTab, css, open_blank_tab, wait }
-import ./page_helpers { chosen, scrub_to, track }
+import ./page_helpers { chosen, said, scrub_to, track }
 import ./rules/moves { Dancer }
 
 with test_tabs
@@ -109,4 +109,67 @@ test "a chosen loop stays in sight as its moves are shown, and no message covers
   wait(300ms)
   (lit, box) = (tab.bounding_box(css("#script-pip .lit")), tab.bounding_box(css("#script-pip")))
   expect lit.y + lit.height <= box.y + box.height and chosen(tab) == "repeat 4"
+}
+
+fn open_words(tab: BrowserTab) {
+  tab.tap("In words")
+  wait(1s)
+  expect not tab.overflows_horizontally(css("html, dialog, #sentences, .sentence"))
+  for item in ["#sentences", "dialog .primary", "dialog button:last-child"] {
+    check_in_sight(tab, item, ["dialog"])
+  }
+}
+
+fn swipe_up(tab: BrowserTab) {
+  tab.finger_down(css("#sentences"), 100.0, 30.0)
+  tab.finger_move(css("#sentences"), 100.0, -50.0)
+  tab.finger_up()
+}
+
+fn close_words(tab: BrowserTab) {
+  tab.tap("Close")
+  wait(1s)
+  check_lit_lines(tab, :pip)
+  for item in [".palette", ".tools"] { check_in_sight(tab, item) }
+}
+
+test "the sheet of words is read, copied and shut by touch" {
+  set_time_limit(120s)
+  tab = phone_at("/")
+  tab.tap("Spot the slips")
+  open_words(tab)
+  expect said(tab) == [
+    "Pip: do Parade and turn left 2 times, do Parade, turn right, do Parade and turn left 3 times.",
+    "Bo: do Moonwalk, wait, do Moonwalk.",
+    "Luna: do Boing, do Boing, hop 3 times, turn right, clap, do Boing.",
+    "Parade: step, step, hop.",
+    "Boing: hop 3 times, turn right, step, clap.",
+    "Moonwalk: step back and clap and step and twirl 3 times.",
+  ]
+  swipe_up(tab)
+  check_in_sight(tab, ".sentence:last-child", ["#sentences"])
+  tab.tap("Copy")
+  expect tab.copied() == said(tab).join("\n") and tab.is_visible("Copied!")
+  close_words(tab)
+}
+
+test "a long sheet scrolls to its end by touch or by keys, and no sheet scrolls the page" {
+  set_time_limit(120s)
+  long = "sblrhtcwslhcbrtwsrctlbhw-wcthrlbswtrbchls-hsrtbwlcthbsrwclsblrhtcw"
+  tab = phone_at("/?dance={each("h--", "{long}")}-end")
+  if tab.count(css(".routine")) > 0 {
+    tab.tap(css("#routine-0 .title"))
+    tab.type("Name this routine", "W".repeat(14))
+    tab.tap("Save")
+  }
+
+  open_words(tab)
+  is_by_touch = each(true, false)
+  for _ in 0..8 {
+    if is_by_touch { swipe_up(tab) } else { tab.press("pagedown") }
+    wait(500ms)
+  }
+
+  check_in_sight(tab, ".sentence:last-child", ["#sentences"])
+  close_words(tab)
 }
