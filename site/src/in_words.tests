@@ -136,3 +136,9 @@ test "no key in the sheet reaches the dance, and no way of shutting it changes a
   for _ in 0..2 { tab.click("Undo") }
   expect tracks(tab) == ["hhhct", "hhhctw", ""] and tab.is_disabled("Undo")
 }
+
+test "Help mentions it" {
+  tab = open_tab("/")
+  tab.click("Help")
+  expect tab.has_text(css("dialog"), "Tap “In words” to see the program as sentences.")
+}

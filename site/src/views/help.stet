@@ -45,6 +45,13 @@ pub view Help(on.close) {
           "Tap a line of the program to choose it. Swap it, remove it, do it again or tap a move to go after it, and it changes everywhere that it's done. A loop can go one more time, or one less. Tap a tile or a dancer to let go of the line."
         </p>
       </li>
+      <li>
+        <span class="swatch move-back"><Icon name={icons.speech}/></span>
+        <p>
+          <strong>"Say it. "</strong>
+          "Tap “In words” to see the program as sentences. Call them out while a friend dances, or copy them to send home."
+        </p>
+      </li>
     </ul>
     <details><summary>"Keys"</summary><shortcuts.Sheet commands={keys.commands}/></details>
   </dialog.Dialog>
