@@ -8,7 +8,13 @@ import ./program { Program }
 pub fn sentences(program: Program, names: [Text]) -> List<Text> {
   require names.size == program.routines.size
 
-  spoken = names.map(name => unicode.words(name).list().join(" "))
+  // Each dancer who has lines gets a sentence, in order, and then each routine does.
+  spec dancers = Dancer.all.filter(dancer => not program.script(dancer).is_empty())
+  claim result.size == dancers.size + names.size
+  claim every at, dancer in dancers { is_about(result[at], dancer.label) }
+  claim every routine, name in names { is_about(result[dancers.size + routine], on_one_line(name)) }
+
+  spoken = names.map(name => on_one_line(name))
   var said = List<Text>()
   for dancer in Dancer.all {
     script = program.script(dancer)
@@ -20,7 +26,13 @@ pub fn sentences(program: Program, names: [Text]) -> List<Text> {
   said
 }
 
+spec fn is_about(words: Str, name: Str) -> Bool { words.starts_with("{name}: ") and words.ends_with(".") }
+
+fn on_one_line(name: Str) -> Text { unicode.words(name).list().join(" ") }
+
 fn sentence(name: Str, blocks: [Block], names: [Text]) -> Text {
+  claim is_about(result, name)
+
   "{name}: {say_all(blocks, ", ", names)}."
 }
 
