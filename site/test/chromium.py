@@ -29,7 +29,7 @@ def serve_site():
 
 
 class Browser:
-    """One tab, in a browser that keeps its data in `profile`, and is killed at the end of `with`."""
+    """A browser with a tab open. It keeps its data in `profile`, and is killed at the end of `with`."""
 
     def __init__(self, profile):
         program = os.environ.get("CHROME_PATH") or shutil.which("chromium")
@@ -49,13 +49,19 @@ class Browser:
         self.unread, self.last_id, self.session = b"", 0, {}
 
     def __enter__(self):
-        target = self.call("Target.createTarget", url="about:blank")
-        self.session = self.call("Target.attachToTarget", flatten=True, **target)
+        self.new_tab()
         return self
 
     def __exit__(self, *_):
         os.killpg(self.process.pid, signal.SIGKILL)
         self.process.wait()
+
+    def new_tab(self):
+        """Later calls go to it, until `session` is set to another's."""
+        self.session = {}
+        target = self.call("Target.createTarget", url="about:blank")
+        self.session = self.call("Target.attachToTarget", flatten=True, **target)
+        return self.session
 
     def call(self, method, **params):
         self.last_id += 1
