@@ -26,7 +26,9 @@ pub fn sentences(program: Program, names: [Text]) -> List<Text> {
   said
 }
 
-spec fn is_about(words: Str, name: Str) -> Bool { words.starts_with("{name}: ") and words.ends_with(".") }
+spec fn is_about(words: Str, name: Str) -> Bool {
+  words.starts_with("{name}: ") and words.ends_with(".")
+}
 
 fn on_one_line(name: Str) -> Text { unicode.words(name).list().join(" ") }
 
