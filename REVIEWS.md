@@ -60,3 +60,67 @@ screen reader and the sound are untried.
   dance came back empty. They're told, but the page has no way to get the moves back.
 - **Should a rename say when it has missed?** If another tab edits a line of the routine while its
   dialog is open, Save shuts the dialog, and the card keeps its old name.
+
+## 2027-01-09, second review, at 89641e5
+I drove the released site in Chromium, and looked where the review above didn't. The code hasn't changed
+since, and I didn't try its four bugs again. Safari, a real touch screen, a screen reader and the sound
+are still untried.
+
+**Tried, with nothing wrong**
+- 5,640 random steps that mixed edits to tiles and lines, renaming, Start over, Undo, Redo, other dances
+  and reloads. A separate model checked the moves, names and colors that came back.
+- Killing the browser after a renaming, a removal and a second link. Each was kept.
+- Two tabs typing into different dances, blocked storage, no clipboard API, and 30 friends' dances.
+- Caps Lock, the browser's own shortcuts, keys in each dialog and menu, double clicks, two fingers, and
+  drags that are given up.
+- 2,017 single loops with a slip that costs three lines or more. Each got a hint. On eight full dances
+  that were made to be hard to fold, the page never stalled for 0.2 s.
+
+### Bugs, worst first
+**5. After a crash, Start over can't be undone, and the next move loses the dance.**
+- Input: in a fresh browser, open "My dance", wait 7 s, add hop, clap, twirl, and Start over. Kill the
+  browser 3 s later. Start it again, and open the page with no link.
+- Right: Undo brings back hop, clap, twirl, as it would have before the kill. README.md says that Start
+  over can be undone after a reload, and that no dance is lost when the browser is killed.
+- It did: showed an empty "My dance" with Undo off, and no message. A further reload turns Undo on, but
+  nothing says so. Add a step first, and a reload no longer does.
+- Seen in all 8 runs where the first move was 2 to 40 s before the kill. It was fine at 90 s.
+
+**6. A click that slips on a selected tile keeps the whole selection, so Remove or Swap takes it all.**
+- Input: open `?dance=srsrsrsr---end`, and click "repeat 4". Click Pip's fourth tile, and let the mouse
+  slide 6 pixels while it's down. Click Remove.
+- Right: that one tile goes, which leaves `srssrsr`, as it does after a slide of 4 pixels. "A press that
+  slides less than 24 pixels is a tap."
+- It did: kept all eight tiles selected, and emptied the track. Swap for hop makes all eight hops. Undo
+  brings them back. Seen for slides from 5 to 23 pixels, and in a stretch selected with Shift too.
+- Also: in `?dance=hctslbr---end`, click the second tile, and Shift-click the sixth with the same slip.
+  That should select five tiles, and selected only the sixth.
+
+**7. A quick tap with a finger does nothing if it slides 16 to 23 pixels.**
+- Input: at 390 by 800, open `?dance=hct---end`. Touch "hop", slide 17 pixels to the right, and lift at
+  once. I used `Input.dispatchTouchEvent`.
+- Right: a hop is added, by the same rule of 24 pixels. A slide of 15 adds one.
+- It did: added nothing, and scrolled nothing. The same tap on a tile doesn't select it.
+
+**8. If the clipboard is refused, Share's link for a long track runs off the screen, and so does its ×.**
+- Input: deny the clipboard, as site/test/clipboard.py does. Open a link in which Pip has `hcts` 12
+  times, and tap Share.
+- Right: the whole link shows, since the message says "Copy this link", and the message can be shut.
+- It did: cut off the link at the window's edge, with the × beyond it, at 1366 by 768 and at 390 by 800.
+  The message stays, and neither a tap on it nor Escape shuts it. On the phone it covers the top bar
+  until it's swiped away, and a track of 32 moves is enough. The three example dances fit.
+
+### For the owner to decide
+- **Should "on a phone" cover a short screen, or one that's on its side?** It's tested at 390 by 800. At
+  390 by 664 and 360 by 640, the tools start below the screen. At 375 by 553 and 844 by 390, no scrolling
+  can show the stage, the lit line and the tools together.
+- **Is it all right that a long dance can miss a large hint?** README.md's figures stop at 24 moves on a
+  track. Of 1,056 dances with up to 48, each with a slip that costs three lines or more, 25 got no hint.
+  The worst is below. A wait after Bo's beat 25 turns 50 lines into 43.
+
+      ?dance=tcsbsbtctctctcltrwrcltrwrcltrwrcltrwrccwhchtc-tbwtbwtbwtbwcwhchcwhchltrrcltrwrcltrwrcltrwrc-tbwcwhchcwhchcwhchcwhchtctctcltrwrcltrwrcltrwrc-end
+
+- **Should a held Escape only shut the sheet of words?** Once the key repeats, it ends the choice too,
+  though closing the sheet is meant to keep the chosen line.
+- **Should a reload keep each tab on its own dance?** With "My dance" in one tab, open a friend's link in
+  another, and reload the first. It shows the friend's dance. Nothing is lost.
