@@ -1,6 +1,8 @@
 // A press on a move, a tile or a routine's + is one tap. These run in a real browser.
+import random
 import test_tabs { BrowserTab, css, open_blank_tab, open_tab, wait }
-import ./page_helpers { track, tracks }
+import ./page_helpers { choose, chosen, selected, track, tracks }
+import ./rules/moves { Dancer }
 
 with test_tabs
 
@@ -81,4 +83,97 @@ test "a Shift-click that slips stretches the selection" {
   tab.key_up("shift")
   tab.click("Remove")
   expect track(tab, :pip) == "hr"
+}
+
+// It starts `x` and `y` pixels into its target, and is held both before and after it slides.
+data Press {
+  is_finger: Bool,
+  x: F64,
+  y: F64,
+  across: F64,
+  down: F64,
+  before: Duration,
+  after: Duration,
+}
+
+// Most start at an edge, where the smallest slip leaves the target.
+fn drawn_press(seed: Int, width: F64, height: F64) -> Press {
+  var rng = random.new(seed)
+  holds = [0s, 0s, 300ms, 800ms]
+  slide = [0.0, 3.0, 6.0, 12.0, 17.0, 23.0][rng.below(6)]
+  (across, down) = [(1.0, 0.0), (-1.0, 0.0), (0.0, 1.0), (0.0, -1.0), (0.6, -0.8)][rng.below(5)]
+  (x, y) = [(0.5, 0.5), (0.05, 0.5), (0.95, 0.5), (0.5, 0.05), (0.5, 0.95)][rng.below(5)]
+  Press {
+    is_finger: rng.below(2) == 0,
+    x: x * width,
+    y: y * height,
+    across: across * slide,
+    down: down * slide,
+    before: holds[rng.below(4)],
+    after: holds[rng.below(4)],
+  }
+}
+
+// A tile that's lifted moves aside, so the slide is measured on the page.
+fn make(tab: BrowserTab, target: Str, press: Press) {
+  (box, page) = (tab.bounding_box(target), css(".studio"))
+  (x, y) = (box.x + press.x, box.y + press.y)
+  if press.is_finger {
+    tab.finger_down(page, x, y)
+  } else {
+    tab.point_at(page, x, y)
+    tab.pointer_down()
+  }
+
+  wait(press.before)
+  (to_x, to_y) = (x + press.across, y + press.down)
+  if press.is_finger { tab.finger_move(page, to_x, to_y) } else { tab.point_at(page, to_x, to_y) }
+  wait(press.after)
+  if press.is_finger { tab.finger_up() } else { tab.pointer_up() }
+}
+
+type Setting = gap | stretch | line
+
+fn set_up(tab: BrowserTab, setting: Setting) {
+  match setting {
+    :gap => tab.click("Add moves to Bo")
+    :stretch => tab.click("Pip, beats 1 to 4: Boing")
+    :line => choose(tab, "script-bo", "wait")
+  }
+}
+
+// What a press did, after which one Undo has to put the dance back.
+fn outcome(tab: BrowserTab) -> (List<Text>, List<Int>, List<Int>, Text) {
+  seen = (tracks(tab), selected(tab, :pip), selected(tab, :bo), chosen(tab))
+  if tab.is_enabled("Undo") { tab.click("Undo") }
+  expect tab.is_disabled("Undo") and tab.count(css(".carried")) == 0
+  seen
+}
+
+test "any press that slides less than 24 pixels does just what Enter does, unless it scrolls" {
+  set_time_limit(120s)
+  tab = touch_screen_at("hshc-hshcw--end", 1440, 900)
+  setting = each(Setting.gap, Setting.stretch, Setting.line)
+  kind = each(0..4)
+  (target, is_shifted) = [
+    ("Add twirl", false), ("Add Boing", false),
+    ("Pip, beat 3: hop", false), ("Bo, beat 2: step", true),
+  ][kind]
+  set_up(tab, setting)
+  untouched = outcome(tab)
+  tab.press_in(target, if is_shifted { "shift+enter" } else { "enter" })
+  tapped = outcome(tab)
+  expect tapped != untouched
+  for round in 0..8 {
+    set_up(tab, setting)
+    wait(1s)
+    (box, lane) = (tab.bounding_box(target), tab.bounding_box(css("#lane-pip")))
+    press = drawn_press(100 * Int(setting) + 10 * kind + round, box.width, box.height)
+    if is_shifted { tab.key_down("shift") }
+    make(tab, target, press)
+    if is_shifted { tab.key_up("shift") }
+    has_scrolled = press.is_finger and tab.bounding_box(css("#lane-pip")).x < lane.x
+    expect (press, outcome(tab)) == (press, if has_scrolled { untouched } else { tapped })
+    if has_scrolled { tab.scroll_by(css("#timeline"), -100.0, 0.0) }
+  }
 }
