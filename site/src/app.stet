@@ -7,6 +7,7 @@ import ./state/keys
 import ./state/sharing
 import ./state/speaker { BrowserSpeaker, Speaker }
 import ./state/studio
+import ./state/tapping
 import ./views/ghost { Ghost }
 import ./views/hint_card { HintCard }
 import ./views/palette { Palette, Tools }
@@ -33,6 +34,7 @@ view Page() {
 
   <div
     class="studio"
+    on.mount={tapping.listen()}
     on.keydown={keys.press(event)}
     on.touchmove={if carrying.drag.is_lifted { event.prevent_default() }}
   >

@@ -2,7 +2,6 @@
 import random
 import test_tabs { BrowserTab, css, open_blank_tab, open_tab, wait }
 import ./page_helpers { choose, chosen, selected, track, tracks }
-import ./rules/moves { Dancer }
 
 with test_tabs
 
@@ -28,29 +27,26 @@ fn touch(tab: BrowserTab, target: Str, rest: Duration = 0s, slide: F64 = 0.0) {
   tab.finger_up()
 }
 
-const ways: List<(Duration, F64)> = [(0s, 0.0), (300ms, 0.0), (800ms, 0.0), (0s, 17.0), (0s, 23.0)]
+fn touch_in_each_way(tab: BrowserTab, target: Str) {
+  (rest, slide) = each((0s, 0.0), (300ms, 0.0), (800ms, 0.0), (0s, 17.0), (0s, 23.0))
+  touch(tab, target, rest: rest, slide: slide)
+}
 
 test "a slow or slipped touch on a move adds it once" {
   set_time_limit(120s)
   tab = each_touch_screen_at("hct---end")
-  for (rest, slide) in ways {
-    touch(tab, "Add hop", rest: rest, slide: slide)
-    expect track(tab, :pip) == "hcth"
-    tab.tap("Undo")
-    expect track(tab, :pip) == "hct" and tab.is_disabled("Undo")
-  }
+  touch_in_each_way(tab, "Add hop")
+  expect track(tab, :pip) == "hcth"
+  tab.tap("Undo")
+  expect track(tab, :pip) == "hct" and tab.is_disabled("Undo")
 }
 
 test "a slow or slipped touch on a tile selects it" {
   set_time_limit(120s)
   tab = each_touch_screen_at("hctsl---end")
-  for (rest, slide) in ways {
-    tab.tap("Add moves to Pip")
-    touch(tab, "Pip, beat 2: clap", rest: rest, slide: slide)
-    tab.tap("Remove")
-    expect track(tab, :pip) == "htsl"
-    tab.tap("Undo")
-  }
+  touch_in_each_way(tab, "Pip, beat 2: clap")
+  tab.tap("Remove")
+  expect track(tab, :pip) == "htsl"
 }
 
 test "a slow touch on a move goes after the chosen line once in each place" {
@@ -144,7 +140,7 @@ fn set_up(tab: BrowserTab, setting: Setting) {
 
 // What a press did, after which one Undo has to put the dance back.
 fn outcome(tab: BrowserTab) -> (List<Text>, List<Int>, List<Int>, Text) {
-  seen = (tracks(tab), selected(tab, :pip), selected(tab, :bo), chosen(tab))
+  seen = (tab.texts(css(".words")), selected(tab, :pip), selected(tab, :bo), chosen(tab))
   if tab.is_enabled("Undo") { tab.click("Undo") }
   expect tab.is_disabled("Undo") and tab.count(css(".carried")) == 0
   seen
@@ -168,12 +164,71 @@ test "any press that slides less than 24 pixels does just what Enter does, unles
     set_up(tab, setting)
     wait(1s)
     (box, lane) = (tab.bounding_box(target), tab.bounding_box(css("#lane-pip")))
-    press = drawn_press(100 * Int(setting) + 10 * kind + round, box.width, box.height)
-    if is_shifted { tab.key_down("shift") }
+    var press = drawn_press(100 * Int(setting) + 10 * kind + round, box.width, box.height)
+
+    // A test's finger doesn't carry the keys that are held.
+    if is_shifted {
+      press.is_finger = false
+      tab.key_down("shift")
+    }
+
     make(tab, target, press)
     if is_shifted { tab.key_up("shift") }
     has_scrolled = press.is_finger and tab.bounding_box(css("#lane-pip")).x < lane.x
     expect (press, outcome(tab)) == (press, if has_scrolled { untouched } else { tapped })
     if has_scrolled { tab.scroll_by(css("#timeline"), -100.0, 0.0) }
   }
+}
+
+test "a slide that scrolls isn't also a tap, and nor is one that goes far and comes back" {
+  tab = touch_screen_at("hctsl---end", 1440, 900)
+  lane = tab.bounding_box(css("#lane-pip"))
+  tab.finger_down("Pip, beat 2: clap", 25.0, 10.0)
+  tab.finger_move("Pip, beat 2: clap", 3.0, 10.0)
+  tab.finger_up()
+  expect tab.bounding_box(css("#lane-pip")).x < lane.x and selected(tab, :pip) == []
+
+  tab.finger_down("Add hop", 10.0, 10.0)
+  for x in [35.0, 10.0] { tab.finger_move("Add hop", x, 10.0) }
+  tab.finger_up()
+  tab.point_at("Add hop", 10.0, 40.0)
+  tab.pointer_down()
+  for y in [15.0, 40.0] { tab.point_at("Add hop", 10.0, y) }
+  tab.pointer_up()
+  expect track(tab, :pip) == "hctsl"
+}
+
+test "two fingers that overlap are two taps, but a second finger does nothing during a drag" {
+  tab = touch_screen_at("s---end", 1440, 900)
+  tab.finger_down("Add hop", 10.0, 10.0)
+  tab.finger_down("Add clap", 10.0, 10.0, finger: 2)
+  for finger in [1, 2] { tab.finger_up(finger: finger) }
+  expect track(tab, :pip) == "shc"
+
+  tab.finger_down("Add wait", 10.0, 10.0)
+  wait(1s)
+  tab.finger_move(css("#lane-bo"), 100.0, 20.0)
+  tab.finger_down("Add clap", 10.0, 10.0, finger: 2)
+  for finger in [2, 1] { tab.finger_up(finger: finger) }
+  expect tracks(tab) == ["shc", "w", ""]
+}
+
+test "a press that's given up isn't a tap, and no tap uses up the next key or click" {
+  tab = touch_screen_at("s---end", 1440, 900)
+  tab.finger_down("Add hop", 10.0, 10.0)
+  tab.cancel_touch()
+  tab.point_at("Add hop", 10.0, 10.0)
+  tab.pointer_down()
+  tab.point_at("Add hop", 20.0, 10.0)
+  tab.press("escape")
+  tab.pointer_up()
+  tab.right_click("Add hop")
+  expect track(tab, :pip) == "s"
+
+  touch(tab, "Add hop", slide: 20.0)
+  tab.press_in("Add clap", "enter")
+  expect track(tab, :pip) == "shc"
+  touch(tab, "Add hop", slide: 20.0)
+  tab.tap("Undo")
+  expect track(tab, :pip) == "shc"
 }

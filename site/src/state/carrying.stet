@@ -5,6 +5,7 @@ import ../rules/dance { Stretch, max_beats }
 import ../rules/moves { Dancer, Move }
 import ./editing
 import ./studio
+import ./tapping { Tap }
 
 pub type Cargo = fresh(List<Move>) | placed(Stretch)
 
@@ -12,11 +13,10 @@ pub type Cargo = fresh(List<Move>) | placed(Stretch)
 pub var cargo: Cargo? = none
 pub var landing: Stretch? = none
 
-// A child's tap often slides far enough to count as a drag. It's still taken as a tap until the
-// pointer has been this many pixels from where it was pressed.
-const longest_slip = 24.0
+// A tap that rests or slips lifts its cargo too. That drops nothing, since tapping.stet sees to it.
 var pressed_at = dragging.Point { x: 0.0, y: 0.0 }
 var is_slipped_tap = true
+pub live is_dragging = @cargo is not none and not @is_slipped_tap
 
 pub live drag =
   dragging.drag<Cargo>(on.lift: lift(value), on.follow: aim(), on.drop: drop(), on.cancel: let_go())
@@ -31,15 +31,19 @@ pub live moves: List<Move> = match @cargo {
 // Moves that are let go away from the timeline are taken off it.
 pub live would_remove = @cargo is some(:placed(_)) and @landing is none
 
-pub fn press_palette(moves: [Move], event: PointerEvent) { press(:fresh(moves.list()), event) }
-
-// Pressing a selected tile takes the whole selection with it.
-pub fn press_tile(dancer: Dancer, beat: Size, event: PointerEvent) {
-  is_selected = studio.selection.has(dancer, beat)
-  press(:placed(if is_selected { studio.selection } else { Stretch.beat(dancer, beat) }), event)
+pub fn press_palette(moves: [Move], event: PointerEvent) {
+  press(:fresh(moves.list()), :add(moves.list()), event)
 }
 
-fn press(cargo: Cargo, event: PointerEvent) {
+// Dragging a selected tile takes the whole selection with it.
+pub fn press_tile(dancer: Dancer, beat: Size, event: PointerEvent) {
+  is_selected = studio.selection.has(dancer, beat)
+  stretch = if is_selected { studio.selection } else { Stretch.beat(dancer, beat) }
+  press(:placed(stretch), :tile(dancer, beat, event.shift), event)
+}
+
+fn press(cargo: Cargo, tap: Tap, event: PointerEvent) {
+  if not @is_dragging { tapping.begin(tap, event.handle) }
   if not @drag.begin(cargo, event.handle) { return }
   @pressed_at = @drag.pointer
   @is_slipped_tap = true
@@ -55,14 +59,13 @@ fn lift(cargo: Cargo) {
 }
 
 pub fn aim() {
-  (x, y) = (@drag.pointer.x, @drag.pointer.y)
-  if (x - @pressed_at.x).hypot(y - @pressed_at.y) >= longest_slip {
+  if not tapping.is_slip(@pressed_at, @drag.pointer) {
     @is_slipped_tap = false
     studio.end_choice()
   }
 
   @landing = match @cargo {
-    _ if not @is_slipped_tap => gap_at(x, y)
+    _ if not @is_slipped_tap => gap_at(@drag.pointer.x, @drag.pointer.y)
     some(:placed(stretch)) => Stretch.gap(stretch.dancer, stretch.from)
     else => none
   }
@@ -82,8 +85,8 @@ fn gap_at(x: F64, y: F64) -> Stretch? {
 
 fn drop() {
   match (@cargo, @landing) {
+    _ if @is_slipped_tap => {}
     (some(:fresh(moves)), some(gap)) => editing.insert(gap, moves)
-    (some(:fresh(moves)), none) if @is_slipped_tap => editing.add(moves)
     (some(:placed(stretch)), some(gap)) => editing.relocate(stretch, gap)
     (some(:placed(stretch)), none) => editing.take_off(stretch)
     else => {}

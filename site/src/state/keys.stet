@@ -6,6 +6,7 @@ import ./carrying
 import ./editing
 import ./playback
 import ./studio
+import ./tapping
 
 pub type Order =
   | add(Move)
@@ -69,6 +70,7 @@ pub fn press(event: KeyEvent) {
     :play => playback.play_or_pause()
     :let_go => {
       carrying.cancel()
+      tapping.give_up()
       studio.end_choice()
     }
   }

@@ -15,7 +15,7 @@ pub view Ghost() {
     var last_frame = await Window.next_frame()
     loop {
       now = await Window.next_frame()
-      carrying.drag.scroll_near_edges(timeline, now - last_frame)
+      if carrying.is_dragging { carrying.drag.scroll_near_edges(timeline, now - last_frame) }
       carrying.aim()
       last_frame = now
     }

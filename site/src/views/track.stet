@@ -1,12 +1,12 @@
 // One dancer's row of the timeline.
 import icons { Icon }
 import ../rules/change { Change }
-import ../rules/dance { Stretch }
 import ../rules/moves { Dancer, Move }
 import ../state/advice
 import ../state/carrying
 import ../state/editing
 import ../state/studio
+import ../state/tapping
 import ./bands { Bands }
 import ./critter { Portrait }
 import ./move_icon { MoveIcon }
@@ -77,13 +77,7 @@ view Tile(dancer: Dancer, beat: Size, move: Move) {
     class.lifted={carrying.is_lifted(dancer, beat)}
     class.making-room={carrying.landing is some(gap) and gap.dancer == dancer and gap.from <= beat}
     on.pointerdown={carrying.press_tile(dancer, beat, event)}
-    on.click={
-      if event.shift {
-        editing.extend_to(dancer, beat)
-      } else {
-        editing.pick(Stretch.beat(dancer, beat))
-      }
-    }
+    on.click={tapping.perform(:tile(dancer, beat, event.shift))}
   >
     <MoveIcon move={move}/>
   </button>
