@@ -1,7 +1,7 @@
 // Whatever a child does in one dance, every dance stays as they left it.
 import random
 import test_tabs { BrowserTab, open_tab }
-import ./page_helpers { NoScrolling, Silence, tap_in, track }
+import ./page_helpers { NoScrolling, Silence, blank_page, tap_in, track }
 import ./rules/moves { Move }
 import ./state/speaker { Speaker }
 import ./views/scrolling { Scrolling }
@@ -68,4 +68,24 @@ test "Undo brings back any dance that was started over, wherever the child has b
 
   // Undo isn't offered where it would swap a dance that's being worked on for an old one.
   expect tab.is_disabled("Undo")
+}
+
+test "the Start over that Undo and Redo have come back to is the one that's taken back later" {
+  tab = blank_page()
+  for moves in ["hct", "w"] {
+    tap_in(tab, :pip, moves)
+    tab.click("Start over")
+  }
+
+  for _ in 0..2 { tab.click("Undo") }
+  if each(false, true) {
+    tab.click("Undo")
+    tab.click("Redo")
+  }
+
+  expect track(tab, :pip) == ""
+  if each(false, true) { tab.reload() } else { tab.click("Showtime") }
+  tab.click("My dance")
+  tab.click("Undo")
+  expect track(tab, :pip) == "hct"
 }
