@@ -13,14 +13,14 @@ fn shown(tab: BrowserTab) -> List<Text> { tab.texts(css(".words")) }
 // What was saved after a step. If Undo would take back a Start over then, `taken` is what it took.
 data Moment { saved: Text, taken: List<Text>? }
 
-// The last makes a routine that would be Boing if the names were picked afresh.
-const additions: List<Text> = ["w", "t", "hwbl c hwbl"]
+// A turn left for Luna makes a routine, which would be Boing if the names were picked afresh.
+const link = "/?dance=hhhct-hhhct-hwblchwb-end"
 
 // Goes back and forth through several Start overs, with a list of steps for a model of Undo.
 fn wander(seed: Int) -> List<Moment> {
   var rng = random.new(seed), moments = List<Moment>()
   var undone = List<List<Text>?>(), done = List<List<Text>?>()
-  tab = open_tab("/?dance=hhhct-hhhct--end")
+  tab = open_tab(link)
   while moments.size < 24 {
     button = ["Add", "Start over", "Start over", "Undo", "Undo", "Redo"][rng.below(6)]
     if button != "Add" and tab.is_disabled(button) { continue }
@@ -33,7 +33,11 @@ fn wander(seed: Int) -> List<Moment> {
       }
     }
 
-    if button == "Add" { tap_in(tab, :luna, additions[rng.below(3)]) } else { tab.click(button) }
+    if button == "Add" {
+      tap_in(tab, :luna, ["l", "w", "t"][rng.below(3)])
+    } else {
+      tab.click(button)
+    }
 
     saved = tab.stored(:unsent, "dances") else panic("nothing is saved")
     moments.push(Moment { saved, taken: done.last() else none })

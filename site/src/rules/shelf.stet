@@ -71,7 +71,7 @@ pub type Shelf {
   // The names and colors that each dance's routines were last shown with.
   badges: Map<Text, List<Badge>> = Map(),
 
-  // Each dance as it was when it was last started over.
+  // Each dance as it was before the Start over that it last came to, by that button, Undo or Redo.
   set_aside: Map<Text, Dance> = Map(),
   badges_set_aside: Map<Text, List<Badge>> = Map(),
 
@@ -154,13 +154,16 @@ pub fn Shelf.keep_badges(edit self, title: Title, dance: Dance, badges: [Badge])
   if @has(title) and @dance(title) == dance { @badges[title.key()] = badges.list() }
 }
 
-pub fn Shelf.start_over(edit self, title: Title) {
+// `taken` is the dance that Undo is to bring back, with its `badges`.
+pub fn Shelf.start_over(edit self, title: Title, taken: Dance, badges: [Badge]) {
   claim @dance(title) == original(title)
-  claim if old @dance(title) != original(title) { @before_start_over(title) == old @dance(title) }
+  claim if old @has(title) {
+    @before_start_over(title) == taken and @badges_before_start_over(title) == badges
+  }
 
-  if @dance(title) == original(title) { return }
-  @set_aside[title.key()] = @dance(title)
-  @badges_set_aside[title.key()] = @badges_of(title)
+  if not @has(title) { return }
+  @set_aside[title.key()] = taken
+  @badges_set_aside[title.key()] = badges.list()
   @keep(title, original(title), [])
 }
 

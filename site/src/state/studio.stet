@@ -97,11 +97,8 @@ pub fn accept(edited: Draft, phrases: [List<Move>]) {
 }
 
 pub fn start_over() {
-  save_badges()
-  (open_title, was) = (copy @title, this_version())
-  @shelf.change(it => it.start_over(open_title))
-  @history.record(was)
-  go_to(Version { draft: Draft(original(open_title)), start: @start + 1 }, [])
+  @history.record(this_version())
+  go_to(Version { draft: Draft(original(@title)), start: @start + 1 }, [])
 }
 
 pub fn undo_edit() -> Bool {
@@ -165,8 +162,18 @@ fn go_to(version: Version, passed: [Text]) {
 fn finish_step(staying: [Badge], returning: [Badge]) {
   end_choice()
   next = badges_for(@program.phrases, @given_names, staying: staying, returning: returning)
-  (open_title, edited) = (copy @title, copy @dance)
-  @shelf.change(it => it.keep(open_title, edited, next))
+  (open_title, edited, before) = (copy @title, copy @dance, before_start_over())
+  @shelf.change(it => {
+    if before is some(taken) { it.start_over(open_title, taken.draft.dance, taken.badges) }
+    it.keep(open_title, edited, next)
+  })
+}
+
+// What Undo would bring back, if it would take back a Start over.
+fn before_start_over() -> Version? {
+  if @dance != original(@title) { return none }
+  var steps = copy @history, version = this_version()
+  if steps.undo(edit version) and version.start != @start { version } else { none }
 }
 
 // Badges that aren't saved are worked out afresh whenever a name is given, in any dance or tab, so
