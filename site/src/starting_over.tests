@@ -65,3 +65,20 @@ test "a reload or a look at another dance keeps the Start over, after any run of
     expect shown(tab) == taken
   }
 }
+
+// The page opens on whichever save had reached the disk, and hears of the latest a moment later.
+test "so does a crash, whichever earlier save the page opens on" {
+  set_time_limit(120s)
+  tab = open_tab("/", browser: "later")
+  moments = wander(each(0..3))
+  for at, moment in moments {
+    taken = moment.taken else continue
+    reload_from(tab, moments[0])
+    for earlier in moments[..at] {
+      tab.store(:unsent, "dances", earlier.saved)
+      tab.store(:unsent, "dances", moment.saved)
+      tab.click("Undo")
+      expect shown(tab) == taken
+    }
+  }
+}
