@@ -82,3 +82,18 @@ test "so does a crash, whichever earlier save the page opens on" {
     }
   }
 }
+
+test "another tab's work on another dance leaves Undo and Redo as they were" {
+  (tab, other) = (open_tab(link), open_tab("/"))
+  other.click("My dance")
+  tap_in(tab, :luna, "l")
+  taken = shown(tab)
+  tab.click("Start over")
+  for button in ["Undo", "Undo", "Redo", "Redo"] {
+    tap_in(other, :pip, "h")
+    tab.click(button)
+  }
+
+  tab.click("Undo")
+  expect shown(tab) == taken
+}

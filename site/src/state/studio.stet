@@ -31,7 +31,10 @@ var start = 0
 var followed: List<Text> = []
 pub var title = @shelf.value.last_title()
 pub var draft = Draft(@shelf.value.dance(@title))
-pub var history = first_history(@shelf.value, @title)
+
+// The saved Start over, as of this tab's last load or step.
+var set_aside = saved_start_over()
+pub var history = first_history(@set_aside)
 
 // The line that the tools act on. The selection is then its first place on that track, so whatever
 // changes the selection or the dance ends the choice.
@@ -167,6 +170,8 @@ fn finish_step(staying: [Badge], returning: [Badge]) {
     if before is some(taken) { it.start_over(open_title, taken.draft.dance, taken.badges) }
     it.keep(open_title, edited, next)
   })
+
+  @set_aside = saved_start_over()
 }
 
 // What Undo would bring back, if it would take back a Start over.
@@ -189,27 +194,30 @@ fn load() {
   @draft = Draft(@shelf.value.dance(@title))
   @start = 0
   @followed = []
-  @history = first_history(@shelf.value, @title)
+  @set_aside = saved_start_over()
+  @history = first_history(@set_aside)
+}
+
+fn saved_start_over() -> Version? {
+  Version {
+    draft: Draft(try @shelf.value.before_start_over(@title)),
+    badges: @shelf.value.badges_before_start_over(@title),
+    start: -1,
+  }
 }
 
 // Start over takes a whole dance in one tap, so that step outlasts the rest of the history.
-fn first_history(saved: Shelf, opened: Title) -> undo.History<Version> {
+fn first_history(before: Version?) -> undo.History<Version> {
   var steps = undo.History<Version>.new(max_steps: 200)
-  if saved.before_start_over(opened) is some(before) {
-    steps.record(Version {
-      draft: Draft(before),
-      badges: saved.badges_before_start_over(opened),
-      start: -1,
-    })
-  }
-
+  if before is some(version) { steps.record(version) }
   steps
 }
 
 // If another tab has edited this dance, the history has to go, or Undo would erase that work.
+// The same goes for what comes back after a crash. A Start over can leave the moves as they were.
 fn catch_up() {
   report_damage()
-  if @shelf.value.dance(@title) != @draft.dance { load() }
+  if @shelf.value.dance(@title) != @draft.dance or saved_start_over() != @set_aside { load() }
   save_badges_soon()
 }
 
