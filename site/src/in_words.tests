@@ -1,6 +1,7 @@
 import test_tabs { BrowserTab, css, open_tab, role, wait }
 import ./page_helpers {
-  NoScrolling, Silence, blank_page, choose, chosen, places, said, swap_for, tap_in, tracks,
+  NoScrolling, Silence, blank_page, choose, chosen, lines_of, places, said, swap_for, tap_in,
+  tracks,
 }
 import ./state/speaker { Speaker }
 import ./views/scrolling { Scrolling }
@@ -69,6 +70,49 @@ test "the routines come after the dancers, in the order of their cards" {
     "Popcorn: do Boing, turn left, do Boing, turn right.",
   ]
   expect tab.texts(css(".routine h3")) == ["Boing", "Popcorn"]
+}
+
+test "a name that isn't one plain word is quoted, on the sheet and in Copy alone" {
+  name = each("Luna", "pip", "High Five")
+  tab = open_tab("/?dance=hshc-hshcw--end")
+  rename(tab, "Boing", name)
+  expect tab.texts(css(".routine h3")) == [name] and lines_of(tab, "script-pip") == "do {name}"
+  tab.click("In words")
+  expect said(tab) == [
+    "Pip: do the \"{name}\" routine.",
+    "Bo: do the \"{name}\" routine, wait.",
+    "The \"{name}\" routine: hop, step, hop, clap.",
+  ]
+  tab.click("Copy")
+  expect tab.copied() == said(tab).join("\n")
+  rename(open_tab("/"), name, "Jelly")
+  expect said(tab).first() == "Pip: do Jelly."
+}
+
+test "a picked name's number doesn't run into a loop's" {
+  expect said(sheet_of("hshlhthbhchrhwhwb-hchrwhthbchshl-hwhwbhwhwbhwhwb-end")) == [
+    `Pip: do Popcorn, do Boing, do Leapfrog, do the "Boing 2" routine.`,
+    `Bo: do Leapfrog, wait, do Boing, clap, do Popcorn.`,
+    `Luna: do the "Boing 2" routine 3 times.`,
+    `Boing: hop, twirl, hop, step back.`,
+    `Popcorn: hop, step, hop, turn left.`,
+    `Leapfrog: hop, clap, hop, turn right.`,
+    `The "Boing 2" routine: hop and wait 2 times, step back.`,
+  ]
+}
+
+test "a name doesn't read as a loop" {
+  tab = open_tab("/?dance=hshchshchshc-hshcwtbtl-tbtlstbtl-end")
+  rename(tab, "Whirlwind", "Jump")
+  rename(tab, "Boing", "Jump 3 times")
+  tab.click("In words")
+  expect said(tab) == [
+    `Pip: do the "Jump 3 times" routine 3 times.`,
+    `Bo: do the "Jump 3 times" routine, wait, do Jump.`,
+    `Luna: do Jump, step, do Jump.`,
+    `Jump: twirl, step back, twirl, turn left.`,
+    `The "Jump 3 times" routine: hop, step, hop, clap.`,
+  ]
 }
 
 test "the button is off without moves, and the sheet isn't a step to undo" {
