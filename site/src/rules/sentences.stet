@@ -14,6 +14,13 @@ pub fn sentences(program: Program, names: [Text]) -> List<Text> {
   claim every at, dancer in dancers { is_about(result[at], dancer.label) }
   claim every routine, name in names { is_about(result[dancers.size + routine], on_one_line(name)) }
 
+  // Whatever a routine is called, its sentence never gives moves to a dancer.
+  claim every routine in 0..names.size {
+    every dancer: Dancer {
+      not result[dancers.size + routine].starts_with("{dancer.label}: ")
+    }
+  }
+
   spoken = names.map(name => on_one_line(name))
   var said = List<Text>()
   for dancer in Dancer.all {
