@@ -42,7 +42,7 @@ test "the sheet stops saying that it's copied when the words change, and copies 
   rename(open_tab("/"), "Boing", "<b>A  &  B</b>")
   expect status(tab) == ""
   tab.click("Copy")
-  expect said(tab).last() == "<b>A & B</b>: hop, step, hop, clap."
+  expect said(tab).last() == `The "<b>A & B</b>" routine: hop, step, hop, clap.`
   expect tab.copied() == said(tab).join("\n") and status(tab) == "Copied!"
 }
 

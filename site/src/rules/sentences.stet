@@ -12,7 +12,9 @@ pub fn sentences(program: Program, names: [Text]) -> List<Text> {
   spec dancers = Dancer.all.filter(dancer => not program.script(dancer).is_empty())
   claim result.size == dancers.size + names.size
   claim every at, dancer in dancers { is_about(result[at], dancer.label) }
-  claim every routine, name in names { is_about(result[dancers.size + routine], on_one_line(name)) }
+  claim every routine, name in names {
+    is_about(result[dancers.size + routine], spoken(name, "The"))
+  }
 
   // Whatever a routine is called, its sentence never gives moves to a dancer.
   claim every routine in 0..names.size {
@@ -21,20 +23,35 @@ pub fn sentences(program: Program, names: [Text]) -> List<Text> {
     }
   }
 
-  spoken = names.map(name => on_one_line(name))
+  called = names.map(name => spoken(name, "the"))
   var said = List<Text>()
   for dancer in Dancer.all {
     script = program.script(dancer)
-    if not script.is_empty() { said.push(sentence(dancer.label, script, spoken)) }
+    if not script.is_empty() { said.push(sentence(dancer.label, script, called)) }
   }
 
-  for routine, body in program.routines { said.push(sentence(spoken[routine], body, spoken)) }
+  for routine, body in program.routines {
+    said.push(sentence(spoken(names[routine], "The"), body, called))
+  }
 
   said
 }
 
 spec fn is_about(words: Str, name: Str) -> Bool {
   words.starts_with("{name}: ") and words.ends_with(".")
+}
+
+// Any name but one plain word could be taken for a dancer, a count or more instructions.
+fn spoken(name: Str, the: Str) -> Text {
+  word = on_one_line(name)
+  is_dancer = Dancer.all.any(dancer => word.equals_no_case_ascii(dancer.label))
+  if word.bytes.all(byte => byte.is_letter()) and not is_dancer { return word }
+  "{the} \"{on_one_line(without_direction_marks(name))}\" routine"
+}
+
+// These draw nothing, but one that's left open turns the rest of its sentence round.
+fn without_direction_marks(name: Str) -> Text {
+  unicode.split_where(name, it => it is '\u{202a}'..='\u{202e}' | '\u{2066}'..='\u{2069}').join("")
 }
 
 fn on_one_line(name: Str) -> Text { unicode.words(name).list().join(" ") }
