@@ -1,4 +1,6 @@
 # Reviews
+Of the bugs below, 2 and 8 remain, and the others have been fixed. The owner has answered each question,
+by a rule or a limit in README.md.
 
 ## 2027-01-09, at e2d53f1
 I drove the released site in Chromium, by mouse, keys and emulated touch. Safari, a real touch screen, a
