@@ -1,7 +1,7 @@
 // Tapping a line chooses it, until the child turns to something else.
 import test_tabs { BrowserTab, css, open_tab, wait }
 import ./page_helpers {
-  NoScrolling, Silence, choose, chosen, marked, places, scrub_to, selected, tap_in,
+  NoScrolling, Silence, choose, chosen, marked, places, scrub_to, selected, tap_in, tracks,
 }
 import ./rules/moves { Dancer }
 import ./state/speaker { Speaker }
@@ -67,4 +67,16 @@ test "so does another tab's change to this dance, but not to another" {
   other.click("Showtime")
   tap_in(other, :bo, "h")
   expect chosen(tab) == "" and tab.count(css(".marked")) == 0
+}
+
+test "a click on the empty part of a track ends the choice, and moves then go at that track's end" {
+  tab = open_tab("/?dance=hct-sb--end")
+  choose(tab, "script-pip", "hop")
+  expect chosen(tab) == "hop"
+  tab.point_at(css("#lane-bo"), 400.0, 20.0)
+  tab.pointer_down()
+  tab.pointer_up()
+  expect chosen(tab) == ""
+  tab.click("Add wait")
+  expect tracks(tab) == ["hct", "sbw", ""]
 }

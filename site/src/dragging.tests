@@ -1,6 +1,6 @@
 // These run in a real browser, since a drop goes by where the pointer is.
 import test_tabs { BrowserTab, css, open_blank_tab, open_tab, wait }
-import ./page_helpers { blank_page, choose, chosen, selected, tap_in, track }
+import ./page_helpers { blank_page, choose, chosen, selected, tap_in, track, tracks }
 import ./rules/moves { Dancer }
 
 with test_tabs
@@ -52,6 +52,31 @@ test "tiles are carried along a track, to another, and off the timeline" {
   expect tab.has_text(css(".carried"), "Let go to remove")
   tab.pointer_up()
   expect track(tab, :pip) == "s"
+}
+
+test "a long stretch is carried as six pictures and a count, and a track with no room refuses it" {
+  waits = "w".repeat(41)
+  tab = open_tab("/?dance=srsrsrsr-{waits}--end")
+  choose(tab, "script-pip", "repeat 4")
+  pick_up(tab, "Pip, beat 2: turn right")
+  carry_to(tab, :bo, 3.0)
+  expect tab.count(css(".carried .swatch svg")) == 6 and tab.texts(css(".carried .tag")) == ["+2"]
+  tab.pointer_up()
+  expect tab.is_visible("That won't fit. A track has room for 48 moves.")
+  expect tracks(tab) == ["srsrsrsr", waits, ""] and tab.is_disabled("Undo")
+}
+
+test "a move that's held at the timeline's edge scrolls it, and can land at the far end" {
+  set_time_limit(120s)
+  tab = open_tab("/?dance={"h".repeat(47)}---end")
+  tab.resize(1024, 768)
+  (lane, timeline) = (tab.bounding_box(css("#lane-pip")), tab.bounding_box(css("#timeline")))
+  pick_up(tab, "Add clap")
+  tab.point_at(css("#timeline"), timeline.width - 5.0, lane.y + 20.0 - timeline.y)
+  wait(5s)
+  expect tab.bounding_box(css("#lane-pip")).x < lane.x
+  tab.pointer_up()
+  expect track(tab, :pip) == "h".repeat(47) + "c"
 }
 
 test "a drag that's given up changes nothing" {

@@ -72,6 +72,13 @@ test "the routines come after the dancers, in the order of their cards" {
   expect tab.texts(css(".routine h3")) == ["Boing", "Popcorn"]
 }
 
+test "a loop is a big round even if its deepest inner loop isn't the last" {
+  expect said(sheet_of("hhhchhhcsssthhhchhhcssst---end")) == [
+    "Pip: do this big round 2 times: do this round 2 times: hop 3 times then clap to end the round"
+      + " then step 3 times then twirl to end the big round.",
+  ]
+}
+
 test "a name that isn't one plain word is quoted, on the sheet and in Copy alone" {
   name = each("Luna", "pip", "High Five")
   tab = open_tab("/?dance=hshc-hshcw--end")

@@ -116,6 +116,15 @@ test "an edit that one dancer has no room for changes nothing, not even the choi
   expect score(tab) == "123 moves in 15 lines"
 }
 
+test "an edit that two dancers have no room for names them both" {
+  full = ["hsct".repeat(12), "w".repeat(44) + "hsct", "hsct"]
+  tab = open_tab("/?dance={full.join("-")}-end")
+  tab.click(css("[aria-label='The routine Boing'] .line", text: "step"))
+  tab.click("Again")
+  expect tab.is_visible("Pip and Bo have no room. A track holds 48 moves.")
+  expect tracks(tab) == full and chosen(tab) == "step" and tab.is_disabled("Undo")
+}
+
 test "a routine can't be put inside itself, even through another" {
   tab = open_tab("/?dance=hctblhctbr-hctblhctbr-hctbw-end")
   choose(tab, "routine-0", "hop")

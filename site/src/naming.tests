@@ -316,6 +316,27 @@ test "it can be changed, or blanked to have one picked" {
   check_only_routine(tab, "hhhwt", shown)
 }
 
+test "a name that had followed an edit comes back from a saved Start over, and can be blanked" {
+  tab = open_tab("/")
+  tab.store(
+    :unsent,
+    "dances",
+    `{"dances":{"mine":{"tracks":[[],[],[]]}},"last_open":"mine",`
+      + `"set_aside":{"mine":{"tracks":[["hop","step","hop","wait"],["hop","step","hop","wait"],[]]}},`
+      + `"badges_set_aside":{"mine":[{"moves":"hshw","name":"Jelly","tint":3,"is_inherited":true}]},`
+      + `"routine_names":{"hshc":"Jelly"}}`,
+    is_heard: false,
+  )
+  tab.reload()
+  expect tab.attribute("My dance", "aria-pressed") == "true" and tracks(tab) == ["", "", ""]
+  expect tab.count(css(".toast")) == 0
+  tab.click("Undo")
+  expect tracks(tab) == ["hshw", "hshw", ""]
+  check_only_routine(tab, "hshw", "Jelly", tint: 3)
+  rename(tab, "Jelly", "")
+  check_only_routine(tab, "hshw", "Boing", tint: 3)
+}
+
 test "a name that a child has given to the new moves wins" {
   tab = open_tab("/?dance=hhhwt-hhhwt--end")
   rename(tab, "Boing", "Wobble")

@@ -232,3 +232,13 @@ test "a press that's given up isn't a tap, and no tap uses up the next key or cl
   tab.tap("Undo")
   expect track(tab, :pip) == "shc"
 }
+
+test "an edit by the keys gives up a press on a tile" {
+  tab = open_tab("/?dance=hct---end")
+  tab.point_at("Pip, beat 2: clap", 10.0, 10.0)
+  tab.pointer_down()
+  tab.point_at("Pip, beat 2: clap", 18.0, 10.0)
+  tab.press("w")
+  tab.pointer_up()
+  expect track(tab, :pip) == "hctw" and selected(tab, :pip) == [4]
+}
