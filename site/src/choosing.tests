@@ -1,7 +1,7 @@
 // Tapping a line chooses it, until the child turns to something else.
 import test_tabs { BrowserTab, css, open_tab, wait }
 import ./page_helpers {
-  NoScrolling, Silence, choose, chosen, marked, places, scrub_to, selected, tap_in, tracks,
+  NoScrolling, Silence, choose, chosen, marked, places, rename, scrub_to, selected, tap_in, tracks,
 }
 import ./rules/moves { Dancer }
 import ./state/speaker { Speaker }
@@ -26,9 +26,7 @@ test "a routine's line is marked in every call, and playing, scrubbing or renami
   tab.click("Back to the start")
   tab.click("Swap")
   for key in ["down", "escape"] { tab.press(key) }
-  tab.click("Rename Boing")
-  tab.type("Name this routine", "Jelly")
-  tab.click("Save")
+  rename(tab, "Boing", "Jelly")
   check_boings_clap(tab)
 }
 

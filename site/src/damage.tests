@@ -1,20 +1,12 @@
 // Damage to one part of a save leaves the rest, and the child is told of it.
 import test_tabs { BrowserTab, TabStorageArea, css, open_tab, role }
-import ./page_helpers { NoScrolling, Silence, lines_of, tap_in, track }
+import ./page_helpers { NoScrolling, Silence, lines_of, open_with, tap_in, track }
 import ./state/speaker { Speaker }
 import ./views/scrolling { Scrolling }
 
 with test_tabs, Scrolling = NoScrolling {}, Speaker = Silence {}
 
 const notice = "Some saved work couldn't be read."
-
-// The first version saved to :local, and later ones to :unsent.
-fn open_with(saved: Str, area: TabStorageArea = :unsent) -> BrowserTab {
-  tab = open_tab("/")
-  tab.store(area, "dances", saved, is_heard: false)
-  tab.reload()
-  tab
-}
 
 fn notices(tab: BrowserTab) -> Int { tab.count(css(".toast"), showing: notice) }
 

@@ -1,14 +1,16 @@
 // The timeline scrolls to whatever the child has just asked for. These run in a real browser.
-import test_tabs { BrowserTab, css, open_tab, wait }
+import test_tabs { BoundingBox, BrowserTab, css, open_tab, wait }
+import ./page_helpers { is_within }
 
 with test_tabs
 
 // The dancers' names stay put, and hide the tiles that scroll under them.
 fn is_in_sight(tab: BrowserTab, target: Str) -> Bool {
   wait(100ms)
-  (it, timeline) = (tab.bounding_box(target), tab.bounding_box(css("#timeline")))
-  names = tab.bounding_box(css(".corner"))
-  names.x + names.width <= it.x and it.x + it.width <= timeline.x + timeline.width
+  (timeline, names) = (tab.bounding_box(css("#timeline")), tab.bounding_box(css(".corner")))
+  hidden = names.x + names.width - timeline.x
+  lanes = BoundingBox { ..timeline, x: timeline.x + hidden, width: timeline.width - hidden }
+  is_within(tab.bounding_box(target), lanes)
 }
 
 test "a selection that's widened by the keys stays in sight at the end that grows" {

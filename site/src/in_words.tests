@@ -1,7 +1,7 @@
 import test_tabs { BrowserTab, css, open_tab, role, wait }
 import ./page_helpers {
-  NoScrolling, Silence, blank_page, choose, chosen, lines_of, places, said, swap_for, tap_in,
-  tracks,
+  NoScrolling, Silence, blank_page, choose, chosen, lines_of, places, rename, said, swap_for,
+  tap_in, tracks,
 }
 import ./state/speaker { Speaker }
 import ./views/scrolling { Scrolling }
@@ -15,12 +15,6 @@ fn sheet_of(link: Str) -> BrowserTab {
 }
 
 fn is_open(tab: BrowserTab) -> Bool { tab.is_visible(role(:dialog, "The program in words")) }
-
-fn rename(tab: BrowserTab, from: Str, to: Str) {
-  tab.click("Rename {from}")
-  tab.type("Name this routine", to)
-  tab.click("Save")
-}
 
 fn status(tab: BrowserTab) -> Text { tab.texts(css("dialog [role=status]")).join("") }
 

@@ -1,17 +1,9 @@
 // These run in a real browser, since they're about where things are on the screen.
 import test_tabs { BrowserTab, css, open_tab, wait }
-import ./page_helpers { blank_page, scrub_to, tap_in }
+import ./page_helpers { blank_page, is_inside, is_within, rename, scrub_to, tap_in }
 import ./rules/moves { Dancer }
 
 with test_tabs
-
-fn is_inside(tab: BrowserTab, item: Str, box: Str) -> Bool {
-  (inner, outer) = (tab.bounding_box(css(item)), tab.bounding_box(css(box)))
-  outer.x <= inner.x
-    and inner.x + inner.width <= outer.x + outer.width
-    and outer.y <= inner.y
-    and inner.y + inner.height <= outer.y + outer.height
-}
 
 test "a long track and a long script scroll to keep up with the playhead" {
   set_time_limit(120s)
@@ -145,11 +137,7 @@ test "every word of the program is whole, however deep or long, and in any windo
   set_time_limit(120s)
   calls_in_loops = ("slrbw".repeat(3) + "tbtlr").repeat(2)
   tab = open_tab("/?dance={deepest_track}-{calls_in_loops}-tbtlrhslrbw-end")
-  for routine in 0..tab.count(css(".routine")) {
-    tab.click(css("#routine-{routine} .title"))
-    tab.type("Name this routine", "WWWWWWWWWWWWW{routine}")
-    tab.click("Save")
-  }
+  for routine, name in tab.texts(css(".routine h3")) { rename(tab, name, "WWWWWWWWWWWWW{routine}") }
 
   expect tab.count(css(".routine")) >= 2 and tab.count(css(".loop .call")) > 0
   for (width, height) in [
@@ -184,7 +172,7 @@ test "the lit line and all of its counts show at every beat, and none covers ano
     outer = tab.bounding_box(css(box))
     shown = tab.bounding_boxes(css("{box} .lit:has(.dancer-pip), {box} .count.dancer-pip"))
     for index, it in shown {
-      expect outer.y <= it.y and it.y + it.height <= outer.y + outer.height
+      expect is_within(it, outer)
       expect not shown[..index].any(other => other.overlaps(it))
     }
   }
@@ -227,11 +215,7 @@ test "no face covers a line's words, however narrow the line" {
   tab = open_tab("/?dance={carousel}wbsbtl-{carousel}tsbtl-{carousel}w-end")
   expect tab.texts(css(".routine .lit .words")) == ["turn right"]
   expect tab.count(css(".routine .rider")) == 3
-  if each(false, true) {
-    tab.click("Rename Carousel")
-    tab.type("Name this routine", "W".repeat(14))
-    tab.click("Save")
-  }
+  if each(false, true) { rename(tab, "Carousel", "W".repeat(14)) }
 
   for (width, height) in [
     (1600, 900), (360, 740), (390, 800), (640, 900), (1024, 768), (1500, 700), (1920, 1080),

@@ -2,8 +2,8 @@
 import random { Rng }
 import test_tabs { BrowserTab, css, open_blank_tab, open_tab, wait }
 import ./page_helpers {
-  NoScrolling, Silence, blank_page, choose, lines_of, rewritten, score, swap_for, tap_in, track,
-  tracks,
+  NoScrolling, Silence, blank_page, choose, lines_of, open_with, rename, rewritten, score, swap_for,
+  tap_in, track, tracks,
 }
 import ./rules/fold { fold }
 import ./rules/link { from_link }
@@ -26,12 +26,6 @@ fn tint_of(tab: BrowserTab, name: Str) -> Int {
   }
 
   tint
-}
-
-fn rename(tab: BrowserTab, name: Str, typed: Str) {
-  tab.click("Rename {name}")
-  tab.type("Name this routine", typed)
-  tab.click("Save")
 }
 
 fn check_showtime(tab: BrowserTab, first: Str, newcomer: Str) {
@@ -317,17 +311,12 @@ test "it can be changed, or blanked to have one picked" {
 }
 
 test "a name that had followed an edit comes back from a saved Start over, and can be blanked" {
-  tab = open_tab("/")
-  tab.store(
-    :unsent,
-    "dances",
+  tab = open_with(
     `{"dances":{"mine":{"tracks":[[],[],[]]}},"last_open":"mine",`
       + `"set_aside":{"mine":{"tracks":[["hop","step","hop","wait"],["hop","step","hop","wait"],[]]}},`
       + `"badges_set_aside":{"mine":[{"moves":"hshw","name":"Jelly","tint":3,"is_inherited":true}]},`
-      + `"routine_names":{"hshc":"Jelly"}}`,
-    is_heard: false,
+      + `"routine_names":{"hshc":"Jelly"}}`
   )
-  tab.reload()
   expect tab.attribute("My dance", "aria-pressed") == "true" and tracks(tab) == ["", "", ""]
   expect tab.count(css(".toast")) == 0
   tab.click("Undo")

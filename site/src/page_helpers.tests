@@ -1,5 +1,5 @@
 // Ways to work the page and to read it back, which the page tests share.
-import test_tabs { BrowserTab, css, open_tab }
+import test_tabs { BoundingBox, BrowserTab, TabStorageArea, css, open_blank_tab, open_tab, wait }
 import ./rules/moves { Dancer, Move, spell, spelled }
 import ./rules/tune { Sound }
 import ./state/speaker { Speaker }
@@ -24,6 +24,24 @@ pub Silence is Speaker {
 pub fn blank_page() -> BrowserTab {
   tab = open_tab("/")
   tab.click("My dance")
+  tab
+}
+
+// The first version saved to :local, and later ones to :unsent.
+pub fn open_with(saved: Str, area: TabStorageArea = :unsent) -> BrowserTab {
+  tab = open_tab("/")
+  tab.store(area, "dances", saved, is_heard: false)
+  tab.reload()
+  tab
+}
+
+// It's a phone, unless it's given another size.
+pub fn touch_screen_at(address: Str, width: Int = 390, height: Int = 800) -> BrowserTab {
+  tab = open_blank_tab()
+  tab.add_touch_screen()
+  tab.resize(width, height)
+  tab.visit(address)
+  wait(1s)
   tab
 }
 
@@ -83,7 +101,25 @@ pub fn swap_for(tab: BrowserTab, move: Move) {
   tab.click("Swap for {move.label}")
 }
 
+pub fn rename(tab: BrowserTab, name: Str, typed: Str, by_touch: Bool = false) {
+  if by_touch { tab.tap("Rename {name}") } else { tab.click("Rename {name}") }
+  tab.type("Name this routine", typed)
+  if by_touch { tab.tap("Save") } else { tab.click("Save") }
+}
+
 pub const rewritten = "Same moves, written another way."
 
 // The sentences on the sheet of words, which has to be open.
 pub fn said(tab: BrowserTab) -> List<Text> { tab.texts(css("dialog .sentence")) }
+
+pub fn is_within(inner: BoundingBox, outer: BoundingBox) -> Bool {
+  outer.x <= inner.x
+    and inner.x + inner.width <= outer.x + outer.width
+    and outer.y <= inner.y
+    and inner.y + inner.height <= outer.y + outer.height
+}
+
+// It takes the selectors of two elements.
+pub fn is_inside(tab: BrowserTab, item: Str, box: Str) -> Bool {
+  is_within(tab.bounding_box(css(item)), tab.bounding_box(css(box)))
+}

@@ -1,29 +1,16 @@
 // On a phone, the stage, the program and the tools show together. These run in a real browser.
-import test_tabs { BrowserTab, css, open_blank_tab, wait }
-import ./page_helpers { chosen, said, scrub_to, track }
+import test_tabs { BoundingBox, BrowserTab, css, wait }
+import ./page_helpers { chosen, is_within, rename, said, scrub_to, touch_screen_at, track }
 import ./rules/moves { Dancer }
 
 with test_tabs
-
-fn phone_at(address: Str) -> BrowserTab {
-  tab = open_blank_tab()
-  tab.add_touch_screen()
-  tab.resize(390, 800)
-  tab.visit(address)
-  wait(1s)
-  tab
-}
 
 // It's on the first screen, whole within each of these boxes, and nothing is over it.
 fn check_in_sight(tab: BrowserTab, item: Str, boxes: [Str] = []) {
   it = tab.bounding_box(css(item))
   expect tab.bounding_box(css(".top:has(h1)")).y == 0.0
-  expect 0.0 <= it.x and it.x + it.width <= 390.0 and 0.0 <= it.y and it.y + it.height <= 800.0
-  for box in boxes {
-    outer = tab.bounding_box(css(box))
-    expect outer.x <= it.x and it.x + it.width <= outer.x + outer.width
-    expect outer.y <= it.y and it.y + it.height <= outer.y + outer.height
-  }
+  expect is_within(it, BoundingBox { x: 0.0, y: 0.0, width: 390.0, height: 800.0 })
+  for box in boxes { expect is_within(it, tab.bounding_box(css(box))) }
 
   within = boxes.first() else ".theater"
   covers = css("[role=menu], .toast, {within} header, {within} .foot:has(.count)")
@@ -39,7 +26,7 @@ fn check_lit_lines(tab: BrowserTab, dancer: Dancer) {
 
 test "the stage and the chosen dancer's lit line show together, all through the dance" {
   set_time_limit(120s)
-  tab = phone_at("/")
+  tab = touch_screen_at("/")
   dancer = each(Dancer.pip, Dancer.bo, Dancer.luna)
   for _ in 0..Int(dancer) { tab.press("down") }
   tab.scroll_by(css("html"), 0.0, -2000.0)
@@ -56,7 +43,7 @@ test "the stage and the chosen dancer's lit line show together, all through the 
 test "so they do in the deepest loops" {
   set_time_limit(120s)
   deep = "hhhchhhcthhhchhhctw".repeat(2)
-  tab = phone_at(each("/?dance={deep}---end", "/?dance={deep}-{deep}-{deep}-end"))
+  tab = touch_screen_at(each("/?dance={deep}---end", "/?dance={deep}-{deep}-{deep}-end"))
   tab.set_frame_rate(10)
   tab.tap("Play")
   wait(250ms)
@@ -68,7 +55,7 @@ test "so they do in the deepest loops" {
 
 test "a line is edited by touch, and is in sight throughout" {
   set_time_limit(120s)
-  tab = phone_at("/")
+  tab = touch_screen_at("/")
   for step in [
     css("#routine-0 .line", text: "clap"),
     "Swap",
@@ -90,7 +77,7 @@ test "a line is edited by touch, and is in sight throughout" {
 
 test "a chosen loop stays in sight as its moves are shown, and no message covers the tools" {
   set_time_limit(120s)
-  tab = phone_at("/?dance={"sblrhtcwsr".repeat(2)}-hhh--end")
+  tab = touch_screen_at("/?dance={"sblrhtcwsr".repeat(2)}-hhh--end")
   tab.set_frame_rate(10)
   tab.tap(css("#script-pip .top"))
   for _ in 0..3 {
@@ -135,7 +122,7 @@ fn close_words(tab: BrowserTab) {
 
 test "the sheet of words is read, copied and shut by touch" {
   set_time_limit(120s)
-  tab = phone_at("/")
+  tab = touch_screen_at("/")
   tab.tap("Spot the slips")
   open_words(tab)
   expect said(tab) == [
@@ -156,11 +143,9 @@ test "the sheet of words is read, copied and shut by touch" {
 test "a long sheet scrolls to its end by touch or by keys, and no sheet scrolls the page" {
   set_time_limit(120s)
   long = "sblrhtcwslhcbrtwsrctlbhw-wcthrlbswtrbchls-hsrtbwlcthbsrwclsblrhtcw"
-  tab = phone_at("/?dance={each("h--", "{long}")}-end")
-  if tab.count(css(".routine")) > 0 {
-    tab.tap(css("#routine-0 .title"))
-    tab.type("Name this routine", "W".repeat(14))
-    tab.tap("Save")
+  tab = touch_screen_at("/?dance={each("h--", "{long}")}-end")
+  if tab.texts(css(".routine h3")).first() is some(name) {
+    rename(tab, name, "W".repeat(14), by_touch: true)
   }
 
   open_words(tab)

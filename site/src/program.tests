@@ -1,5 +1,5 @@
 import test_tabs { css }
-import ./page_helpers { NoScrolling, Silence, blank_page, lines_of, score, tap_in, track }
+import ./page_helpers { NoScrolling, Silence, blank_page, lines_of, rename, score, tap_in, track }
 import ./state/speaker { Speaker }
 import ./views/scrolling { Scrolling }
 
@@ -49,17 +49,13 @@ test "a routine can be added to another dancer's track" {
 test "a routine keeps the name it's given, even if it goes and comes back" {
   tab = blank_page()
   tap_in(tab, :pip, "hshc w hshc")
-  tab.click("Rename Boing")
-  tab.type("Name this routine", " Jelly legs ")
-  tab.click("Save")
+  rename(tab, "Boing", " Jelly legs ")
   tab.click("Remove")
   expect tab.is_visible("No routines yet")
   tab.reload()
   tap_in(tab, :pip, "c")
   expect lines_of(tab, "script-pip") == "do Jelly legs, wait, do Jelly legs"
-  tab.click("Rename Jelly legs")
-  tab.type("Name this routine", "")
-  tab.click("Save")
+  rename(tab, "Jelly legs", "")
   expect tab.texts(css(".routine h3")) == ["Boing"]
 }
 
@@ -79,9 +75,7 @@ test "nor a name that differs only by a space, since the page would show them al
   tab = blank_page()
   tap_in(tab, :pip, "hshc w hshc")
   tap_in(tab, :bo, "tbtl r tbtl")
-  tab.click("Rename Boing")
-  tab.type("Name this routine", "Jelly legs")
-  tab.click("Save")
+  rename(tab, "Boing", "Jelly legs")
   tab.click("Rename Whirlwind")
   tab.type("Name this routine", "Jelly  legs")
   expect tab.is_disabled("Save") and tab.is_visible("Another routine has that name.")

@@ -1,5 +1,5 @@
 import test_tabs { open_blank_tab, open_tab, role }
-import ./page_helpers { NoScrolling, Silence, blank_page, lines_of, tap_in, track }
+import ./page_helpers { NoScrolling, Silence, blank_page, lines_of, rename, tap_in, track }
 import ./state/speaker { Speaker }
 import ./views/scrolling { Scrolling }
 
@@ -77,9 +77,7 @@ test "a link that was cut short says so" {
 test "a routine's name holds in every dance in this browser, but doesn't go in a link" {
   tab = blank_page()
   tap_in(tab, :pip, "hshc w hshc")
-  tab.click("Rename Boing")
-  tab.type("Name this routine", "Jelly")
-  tab.click("Save")
+  rename(tab, "Boing", "Jelly")
   tab.click("Share")
   expect tab.copied()?.ends_with("/?dance=hshcwhshc---end") == true
 

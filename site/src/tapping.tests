@@ -1,22 +1,13 @@
 // A press on a move, a tile or a routine's + is one tap. These run in a real browser.
 import random
-import test_tabs { BrowserTab, css, open_blank_tab, open_tab, wait }
-import ./page_helpers { choose, chosen, selected, track, tracks }
+import test_tabs { BrowserTab, css, open_tab, wait }
+import ./page_helpers { choose, chosen, selected, touch_screen_at, track, tracks }
 
 with test_tabs
 
-fn touch_screen_at(link: Str, width: Int, height: Int) -> BrowserTab {
-  tab = open_blank_tab()
-  tab.add_touch_screen()
-  tab.resize(width, height)
-  tab.set_frame_rate(10)
-  tab.visit("/?dance={link}")
-  tab
-}
-
-fn each_touch_screen_at(link: Str) -> BrowserTab {
+fn each_touch_screen_at(address: Str) -> BrowserTab {
   (width, height) = each((390, 800), (1024, 768))
-  touch_screen_at(link, width, height)
+  touch_screen_at(address, width: width, height: height)
 }
 
 // The finger rests, and then slides to the right.
@@ -34,7 +25,7 @@ fn touch_in_each_way(tab: BrowserTab, target: Str) {
 
 test "a slow or slipped touch on a move adds it once" {
   set_time_limit(120s)
-  tab = each_touch_screen_at("hct---end")
+  tab = each_touch_screen_at("/?dance=hct---end")
   touch_in_each_way(tab, "Add hop")
   expect track(tab, :pip) == "hcth"
   tab.tap("Undo")
@@ -43,14 +34,14 @@ test "a slow or slipped touch on a move adds it once" {
 
 test "a slow or slipped touch on a tile selects it" {
   set_time_limit(120s)
-  tab = each_touch_screen_at("hctsl---end")
+  tab = each_touch_screen_at("/?dance=hctsl---end")
   touch_in_each_way(tab, "Pip, beat 2: clap")
   tab.tap("Remove")
   expect track(tab, :pip) == "htsl"
 }
 
 test "a slow touch on a move goes after the chosen line once in each place" {
-  tab = each_touch_screen_at("hhhct-hhhctw-hhhcthhhcthhhct-end")
+  tab = each_touch_screen_at("/?dance=hhhct-hhhctw-hhhcthhhcthhhct-end")
   tab.tap(css("#routine-0 .line", text: "clap"))
   touch(tab, "Add step", rest: 300ms)
   expect tracks(tab) == ["hhhcst", "hhhcstw", "hhhcsthhhcsthhhcst"]
@@ -148,7 +139,8 @@ fn outcome(tab: BrowserTab) -> (List<Text>, List<Int>, List<Int>, Text) {
 
 test "any press that slides less than 24 pixels does just what Enter does, unless it scrolls" {
   set_time_limit(120s)
-  tab = touch_screen_at("hshc-hshcw--end", 1440, 900)
+  tab = touch_screen_at("/?dance=hshc-hshcw--end", width: 1440, height: 900)
+  tab.set_frame_rate(10)
   setting = each(Setting.gap, Setting.stretch, Setting.line)
   kind = each(0..4)
   (target, is_shifted) = [
@@ -181,7 +173,7 @@ test "any press that slides less than 24 pixels does just what Enter does, unles
 }
 
 test "a slide that scrolls isn't also a tap, and nor is one that goes far and comes back" {
-  tab = touch_screen_at("hctsl---end", 1440, 900)
+  tab = touch_screen_at("/?dance=hctsl---end", width: 1440, height: 900)
   lane = tab.bounding_box(css("#lane-pip"))
   tab.finger_down("Pip, beat 2: clap", 25.0, 10.0)
   tab.finger_move("Pip, beat 2: clap", 3.0, 10.0)
@@ -199,7 +191,7 @@ test "a slide that scrolls isn't also a tap, and nor is one that goes far and co
 }
 
 test "two fingers that overlap are two taps, but a second finger does nothing during a drag" {
-  tab = touch_screen_at("s---end", 1440, 900)
+  tab = touch_screen_at("/?dance=s---end", width: 1440, height: 900)
   tab.finger_down("Add hop", 10.0, 10.0)
   tab.finger_down("Add clap", 10.0, 10.0, finger: 2)
   for finger in [1, 2] { tab.finger_up(finger: finger) }
@@ -214,7 +206,7 @@ test "two fingers that overlap are two taps, but a second finger does nothing du
 }
 
 test "a press that's given up isn't a tap, and no tap uses up the next key or click" {
-  tab = touch_screen_at("s---end", 1440, 900)
+  tab = touch_screen_at("/?dance=s---end", width: 1440, height: 900)
   tab.finger_down("Add hop", 10.0, 10.0)
   tab.cancel_touch()
   tab.point_at("Add hop", 10.0, 10.0)
