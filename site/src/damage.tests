@@ -1,6 +1,6 @@
 // Damage to one part of a save leaves the rest, and the child is told of it.
-import test_tabs { BrowserTab, TabStorageArea, css, open_tab, role }
-import ./page_helpers { NoScrolling, Silence, lines_of, open_with, tap_in, track }
+import test_tabs { BrowserTab, TabStorageArea, css, open_blank_tab, open_tab, role }
+import ./page_helpers { NoScrolling, Silence, lines_of, open_with, score, tap_in, track }
 import ./state/speaker { Speaker }
 import ./views/scrolling { Scrolling }
 
@@ -9,6 +9,28 @@ with test_tabs, Scrolling = NoScrolling {}, Speaker = Silence {}
 const notice = "Some saved work couldn't be read."
 
 fn notices(tab: BrowserTab) -> Int { tab.count(css(".toast"), showing: notice) }
+
+test "a saved dance that's damaged goes back to how it came" {
+  tab = open_blank_tab()
+  tab.visit("/")
+  tab.store(:unsent, "dances", `{"dances":{"mine":{"tracks":[["hop"]]}},"last_open":"mine"}`)
+  tab.reload()
+  expect tab.attribute("My dance", "aria-pressed") == "true" and score(tab) == "0 moves in 0 lines"
+}
+
+test "a saved track may have 48 moves, but not 49" {
+  size = each(48, 49)
+  hops = List.filled(size, `"hop"`).join(",")
+  tab = open_blank_tab()
+  tab.visit("/")
+  tab.store(
+    each(TabStorageArea.unsent, TabStorageArea.local),
+    "dances",
+    `{"dances":{"mine":{"tracks":[[` + hops + `],[],[]]}},"last_open":"mine"}`,
+  )
+  tab.reload()
+  expect track(tab, :pip) == if size == 48 { "h".repeat(48) } else { "" }
+}
 
 test "one damaged dance doesn't hide the others" {
   saved =

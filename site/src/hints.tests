@@ -1,4 +1,4 @@
-import test_tabs { BrowserTab, css, wait }
+import test_tabs { BrowserTab, css, open_tab, wait }
 import ./page_helpers { NoScrolling, Silence, blank_page, lines_of, score, selected, tap_in, track }
 import ./state/speaker { Speaker }
 import ./views/scrolling { Scrolling }
@@ -8,6 +8,26 @@ with test_tabs, Scrolling = NoScrolling {}, Speaker = Silence {}
 fn hint(tab: BrowserTab) -> Text {
   wait(1s)
   tab.texts(css("#hint.found p")).join("")
+}
+
+test "the first screen has nested loops, a routine and a hint" {
+  tab = open_tab("/")
+  expect lines_of(tab, "script-bo") == "repeat 4, repeat 3, step, turn right, wait, do Boing"
+  expect lines_of(tab, "routine-0") == "repeat 3, hop, clap, twirl"
+  wait(1s)
+  expect tab.has_text(css("#hint"), "Swap Luna's “hop” on beat 16 for “step”")
+}
+
+test "three hints mend the three slips" {
+  tab = open_tab("/")
+  tab.click("Spot the slips")
+  for _ in 0..3 {
+    wait(1s)
+    tab.click("Change it")
+  }
+
+  expect track(tab, :pip) == "sshl".repeat(6) and track(tab, :bo) == "bcst".repeat(6)
+  expect track(tab, :luna) == "hhhrsc".repeat(4) and score(tab) == "72 moves in 16 lines"
 }
 
 test "a hint shows where the slip is, and keeps its promise" {

@@ -45,6 +45,18 @@ pub fn touch_screen_at(address: Str, width: Int = 390, height: Int = 800) -> Bro
   tab
 }
 
+// Each dance comes with these moves for Pip, and is opened by a button or a link.
+pub table Destination | pip: Str                | way_in: Str {
+  mine                | ""                      | "My dance"
+  example             | "hhhsctbhhhsctbhhhsctb" | "Follow the leader"
+  from_ada            | "h"                     | "/?dance=h---end"
+  from_ben            | "tc"                    | "/?dance=tc---end"
+}
+
+pub fn go_to(tab: BrowserTab, dance: Destination) {
+  if dance.way_in.starts_with("/") { tab.visit(dance.way_in) } else { tab.click(dance.way_in) }
+}
+
 // Adds moves from the palette to the end of a dancer's track. It presses them by the keyboard,
 // since a pointer might start a drag, which takes a real browser.
 pub fn tap_in(tab: BrowserTab, dancer: Dancer, letters: Str) {

@@ -1,29 +1,14 @@
-import test_tabs { TabStorageArea, css, open_blank_tab, open_tab, wait }
-import ./page_helpers { NoScrolling, Silence, blank_page, lines_of, score, tap_in, track }
+// Whatever a child does in one dance, every dance stays as they left it.
+import random
+import test_tabs { open_blank_tab, open_tab }
+import ./page_helpers {
+  Destination, NoScrolling, Silence, blank_page, go_to, lines_of, tap_in, track,
+}
+import ./rules/moves { Move }
 import ./state/speaker { Speaker }
 import ./views/scrolling { Scrolling }
 
 with test_tabs, Scrolling = NoScrolling {}, Speaker = Silence {}
-
-test "the first screen has nested loops, a routine and a hint" {
-  tab = open_tab("/")
-  expect lines_of(tab, "script-bo") == "repeat 4, repeat 3, step, turn right, wait, do Boing"
-  expect lines_of(tab, "routine-0") == "repeat 3, hop, clap, twirl"
-  wait(1s)
-  expect tab.has_text(css("#hint"), "Swap Luna's “hop” on beat 16 for “step”")
-}
-
-test "three hints mend the three slips" {
-  tab = open_tab("/")
-  tab.click("Spot the slips")
-  for _ in 0..3 {
-    wait(1s)
-    tab.click("Change it")
-  }
-
-  expect track(tab, :pip) == "sshl".repeat(6) and track(tab, :bo) == "bcst".repeat(6)
-  expect track(tab, :luna) == "hhhrsc".repeat(4) and score(tab) == "72 moves in 16 lines"
-}
 
 test "each dance keeps its own edits, through a reload too" {
   tab = blank_page()
@@ -38,26 +23,27 @@ test "each dance keeps its own edits, through a reload too" {
   expect track(tab, :bo) == "hc" and track(tab, :pip) == ""
 }
 
-test "starting over can be undone" {
-  tab = blank_page()
-  expect tab.is_disabled("Start over")
-  tap_in(tab, :pip, "hc")
-  tab.click("Start over")
-  expect track(tab, :pip) == ""
-  tab.click("My dance")
-  tab.click("Undo")
-  expect track(tab, :pip) == "hc"
-}
+// Each visit loads a page, so the runs come from a few seeds, where generated ones took minutes.
+test "every dance keeps its moves, through any run of links, tabs and reloads" {
+  set_time_limit(120s)
+  var rng = random.new(each(0..6))
+  var expected = Map.of(Destination.all, dance => (dance, "{dance.pip}"))
+  tabs = [open_tab("/"), open_tab("/")]
+  for _ in 0..10 {
+    tab = tabs[rng.below(tabs.size)]
+    dance = Destination.all[rng.below(Destination.all.size)]
+    added = Move.all[rng.below(Move.all.size)].letter
+    go_to(tab, dance)
+    tap_in(tab, :pip, added)
+    expected[dance] += added
+    expect track(tab, :pip) == expected[dance]
+    if rng.below(2) == 0 { tab.reload() }
+  }
 
-test "and can still be undone after a look at another dance" {
-  tab = blank_page()
-  tap_in(tab, :pip, "hc")
-  tab.click("Start over")
-  tab.click("Showtime")
-  tab.click("My dance")
-  expect tab.is_enabled("Undo")
-  tab.click("Undo")
-  expect track(tab, :pip) == "hc"
+  for dance, moves in expected {
+    go_to(tabs[0], dance)
+    expect track(tabs[0], :pip) == moves
+  }
 }
 
 test "two tabs share their edits, and Undo in one can't erase the other's" {
@@ -74,14 +60,6 @@ test "two tabs share their edits, and Undo in one can't erase the other's" {
   expect track(first, :pip) == "h" and track(second, :pip).ends_with("hhhctw")
 }
 
-test "a saved dance that's damaged goes back to how it came" {
-  tab = open_blank_tab()
-  tab.visit("/")
-  tab.store(:unsent, "dances", `{"dances":{"mine":{"tracks":[["hop"]]}},"last_open":"mine"}`)
-  tab.reload()
-  expect tab.attribute("My dance", "aria-pressed") == "true" and score(tab) == "0 moves in 0 lines"
-}
-
 test "a redone edit is saved" {
   tab = blank_page()
   tap_in(tab, :pip, "hc")
@@ -89,20 +67,6 @@ test "a redone edit is saved" {
   tab.click("Redo")
   tab.reload()
   expect track(tab, :pip) == "hc"
-}
-
-test "a saved track may have 48 moves, but not 49" {
-  size = each(48, 49)
-  hops = List.filled(size, `"hop"`).join(",")
-  tab = open_blank_tab()
-  tab.visit("/")
-  tab.store(
-    each(TabStorageArea.unsent, TabStorageArea.local),
-    "dances",
-    `{"dances":{"mine":{"tracks":[[` + hops + `],[],[]]}},"last_open":"mine"}`,
-  )
-  tab.reload()
-  expect track(tab, :pip) == if size == 48 { "h".repeat(48) } else { "" }
 }
 
 test "with no room to save, a dance can still be edited, and is there after a look at another" {
@@ -113,14 +77,6 @@ test "with no room to save, a dance can still be edited, and is there after a lo
   tab.click("Showtime")
   tab.click("My dance")
   expect track(tab, :pip) == "hhh"
-}
-
-test "starting an example over brings back its own moves" {
-  tab = open_tab("/")
-  tab.click("Follow the leader")
-  tap_in(tab, :pip, "w")
-  tab.click("Start over")
-  expect track(tab, :pip) == "hhhsctb".repeat(3) and tab.is_disabled("Start over")
 }
 
 test "what the first version saved is still there once another dance has been edited" {

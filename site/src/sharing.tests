@@ -61,13 +61,6 @@ test "opening a link again keeps what the child has added, even after another li
   expect track(tab, :pip) == "h" and track(tab, :bo) == "ccc"
 }
 
-test "starting a friend's dance over brings back the moves that they sent" {
-  tab = open_tab("/?dance=h---end")
-  tap_in(tab, :bo, "ccc")
-  tab.click("Start over")
-  expect track(tab, :pip) == "h" and track(tab, :bo) == "" and tab.is_disabled("Start over")
-}
-
 test "a link that was cut short says so" {
   tab = open_tab("/?dance=hhh-cc")
   expect tab.is_visible("That link has no dance in it. Part of it may be missing.")

@@ -1,11 +1,96 @@
-// If Undo would take back a Start over, it takes back that same one after an interruption.
+// Start over puts a dance back to how it came. If Undo would take that back, it takes back that
+// same one after an interruption.
 import random
 import test_tabs { BrowserTab, css, open_tab }
-import ./page_helpers { NoScrolling, Silence, tap_in }
+import ./page_helpers { Destination, NoScrolling, Silence, blank_page, go_to, tap_in, track }
 import ./state/speaker { Speaker }
 import ./views/scrolling { Scrolling }
 
 with test_tabs, Scrolling = NoScrolling {}, Speaker = Silence {}
+
+test "starting over can be undone" {
+  tab = blank_page()
+  expect tab.is_disabled("Start over")
+  tap_in(tab, :pip, "hc")
+  tab.click("Start over")
+  expect track(tab, :pip) == ""
+  tab.click("My dance")
+  tab.click("Undo")
+  expect track(tab, :pip) == "hc"
+}
+
+test "and can still be undone after a look at another dance" {
+  tab = blank_page()
+  tap_in(tab, :pip, "hc")
+  tab.click("Start over")
+  tab.click("Showtime")
+  tab.click("My dance")
+  expect tab.is_enabled("Undo")
+  tab.click("Undo")
+  expect track(tab, :pip) == "hc"
+}
+
+test "starting an example over brings back its own moves" {
+  tab = open_tab("/")
+  tab.click("Follow the leader")
+  tap_in(tab, :pip, "w")
+  tab.click("Start over")
+  expect track(tab, :pip) == "hhhsctb".repeat(3) and tab.is_disabled("Start over")
+}
+
+test "starting a friend's dance over brings back the moves that they sent" {
+  tab = open_tab("/?dance=h---end")
+  tap_in(tab, :bo, "ccc")
+  tab.click("Start over")
+  expect track(tab, :pip) == "h" and track(tab, :bo) == "" and tab.is_disabled("Start over")
+}
+
+type Detour = reload | other_dance | link | other_tab
+
+test "Undo brings back any dance that was started over, wherever the child has been since" {
+  set_time_limit(120s)
+  dance = each(Destination.mine, Destination.example, Destination.from_ada)
+  var tab = open_tab("/")
+  go_to(tab, dance)
+  tap_in(tab, :bo, "wc")
+  tab.click("Start over")
+  match each(Detour.reload, Detour.other_dance, Detour.link, Detour.other_tab) {
+    :reload => tab.reload()
+    :other_dance => tab.click("Showtime")
+    :link => go_to(tab, :from_ben)
+    :other_tab => tab = open_tab("/")
+  }
+
+  go_to(tab, dance)
+  expect tab.is_enabled("Undo")
+  was = track(tab, :bo)
+  tab.click("Undo")
+  tab.reload()
+  expect track(tab, :pip) == dance.pip and track(tab, :bo) == was + "wc"
+
+  // Undo isn't offered where it would swap a dance that's being worked on for an old one.
+  expect tab.is_disabled("Undo")
+}
+
+test "the Start over that Undo and Redo have come back to is the one that's taken back later" {
+  tab = blank_page()
+  for moves in ["hct", "w"] {
+    tap_in(tab, :pip, moves)
+    tab.click("Start over")
+  }
+
+  for _ in 0..2 { tab.click("Undo") }
+  if each(false, true) {
+    tab.click("Undo")
+    tab.click("Redo")
+  }
+
+  expect track(tab, :pip) == ""
+  if each(false, true) { tab.reload() } else { tab.click("Showtime") }
+  tab.click("My dance")
+  tab.click("Undo")
+  expect track(tab, :pip) == "hct"
+}
 
 // The program's lines say which moves there are, and what the routines are called.
 fn shown(tab: BrowserTab) -> List<Text> { tab.texts(css(".words")) }
