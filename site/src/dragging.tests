@@ -1,20 +1,8 @@
 // These run in a real browser, since a drop goes by where the pointer is.
 import test_tabs { BrowserTab, css, open_blank_tab, open_tab, wait }
-import ./page_helpers { blank_page, choose, chosen, selected, tap_in, track, tracks }
-import ./rules/moves { Dancer }
+import ./page_helpers { blank_page, carry_to, choose, pick_up, selected, tap_in, track, tracks }
 
 with test_tabs
-
-fn pick_up(tab: BrowserTab, target: Str) {
-  tab.point_at(target, 15.0, 15.0)
-  tab.pointer_down()
-  tab.point_at(target, 25.0, 25.0)
-}
-
-// A beat is 40 pixels wide.
-fn carry_to(tab: BrowserTab, dancer: Dancer, beats: F64) {
-  tab.point_at(css("#lane-{dancer.name}"), beats * 40.0, 20.0)
-}
 
 test "a move from the palette drops into the nearest gap, or at the end" {
   tab = blank_page()
@@ -102,44 +90,6 @@ test "an edit by the keys during a drag ends the drag" {
   expect track(tab, :pip) == "s" and track(tab, :bo) == "" and tab.count(css(".carried")) == 0
 }
 
-test "a tap that slips a little still adds one move" {
-  tab = blank_page()
-  pick_up(tab, "Add hop")
-  tab.pointer_up()
-  expect track(tab, :pip) == "h"
-}
-
-test "a tap that slips toward the timeline still goes to the chosen dancer" {
-  tab = blank_page()
-  tab.resize(1440, 900)
-  tap_in(tab, :luna, "c")
-  tab.point_at("Add hop", 25.0, 42.0)
-  tab.pointer_down()
-  tab.point_at("Add hop", 25.0, 53.0)
-  tab.pointer_up()
-  expect track(tab, :pip) == "" and track(tab, :luna) == "ch"
-}
-
-test "a slipped tap on a move or a tile does what a tap does, from any corner and in any direction" {
-  set_time_limit(120s)
-  tab = blank_page()
-  tab.resize(1440, 900)
-  tap_in(tab, :bo, "sct")
-  (target, moves, beat) = each(("Bo, beat 2: clap", "sct", 2), ("Add hop", "scth", 4))
-  box = tab.bounding_box(target)
-  for (x, y) in [(4.0, 4.0), (box.width - 4.0, box.height - 4.0)] {
-    for (across, down) in [(18.0, 0.0), (-18.0, 0.0), (0.0, 18.0), (0.0, -18.0)] {
-      tab.click("Add moves to Bo")
-      tab.point_at(target, x, y)
-      tab.pointer_down()
-      tab.point_at(target, x + across, y + down)
-      tab.pointer_up()
-      expect track(tab, :pip) == "" and track(tab, :bo) == moves and selected(tab, :bo) == [beat]
-      if moves != "sct" { tab.click("Undo") }
-    }
-  }
-}
-
 test "a finger drags a move, and a touch that's interrupted drops nothing" {
   tab = open_blank_tab()
   tab.add_touch_screen()
@@ -167,22 +117,4 @@ test "a routine's + drags all of its moves onto a track" {
   carry_to(tab, :bo, 1.0)
   tab.pointer_up()
   expect track(tab, :bo) == "thshct" and track(tab, :pip) == "hshcwhshc"
-}
-
-test "a slipped tap on a move or a + goes after the chosen line, but a drag ends the choice" {
-  tab = open_tab("/?dance=hshcwhshc-ttt--end")
-  choose(tab, "script-bo", "twirl")
-  for target in ["Add clap", "Add Boing"] {
-    tab.point_at(target, 5.0, 5.0)
-    tab.pointer_down()
-    tab.point_at(target, 15.0, 15.0)
-    tab.pointer_up()
-  }
-
-  expect track(tab, :bo) == "tchshc".repeat(3) and chosen(tab) == "do Boing"
-  pick_up(tab, "Add wait")
-  carry_to(tab, :luna, 0.0)
-  expect chosen(tab) == ""
-  tab.pointer_up()
-  expect track(tab, :bo) == "tchshc".repeat(3) and track(tab, :luna) == "w"
 }

@@ -28,6 +28,54 @@ fn tint_of(tab: BrowserTab, name: Str) -> Int {
   tint
 }
 
+test "a routine keeps the name it's given, even if it goes and comes back" {
+  tab = blank_page()
+  tap_in(tab, :pip, "hshc w hshc")
+  rename(tab, "Boing", " Jelly legs ")
+  tab.click("Remove")
+  expect tab.is_visible("No routines yet")
+  tab.reload()
+  tap_in(tab, :pip, "c")
+  expect lines_of(tab, "script-pip") == "do Jelly legs, wait, do Jelly legs"
+  rename(tab, "Jelly legs", "")
+  expect tab.texts(css(".routine h3")) == ["Boing"]
+}
+
+test "two routines can't be given one name, and Cancel changes nothing" {
+  tab = blank_page()
+  tap_in(tab, :pip, "hshc w hshc")
+  tap_in(tab, :bo, "tbtl r tbtl")
+  tab.click("Rename Whirlwind")
+  tab.type("Name this routine", "Boing")
+  expect tab.is_disabled("Save") and tab.is_visible("Another routine has that name.")
+  tab.type("Name this routine", "Spinny")
+  tab.click("Cancel")
+  expect lines_of(tab, "script-bo") == "do Whirlwind, turn right, do Whirlwind"
+}
+
+test "nor a name that differs only by a space, since the page would show them alike" {
+  tab = blank_page()
+  tap_in(tab, :pip, "hshc w hshc")
+  tap_in(tab, :bo, "tbtl r tbtl")
+  rename(tab, "Boing", "Jelly legs")
+  tab.click("Rename Whirlwind")
+  tab.type("Name this routine", "Jelly  legs")
+  expect tab.is_disabled("Save") and tab.is_visible("Another routine has that name.")
+}
+
+test "a routine's name holds in every dance in this browser, but doesn't go in a link" {
+  tab = blank_page()
+  tap_in(tab, :pip, "hshc w hshc")
+  rename(tab, "Boing", "Jelly")
+  tab.click("Share")
+  expect tab.copied()?.ends_with("/?dance=hshcwhshc---end") == true
+
+  tab.visit("/?dance=-thshc-hshc-end")
+  expect lines_of(tab, "script-bo") == "twirl, do Jelly"
+  friend = open_tab("/?dance=hshcwhshc---end", browser: "friend")
+  expect lines_of(friend, "script-pip") == "do Boing, wait, do Boing"
+}
+
 fn check_showtime(tab: BrowserTab, first: Str, newcomer: Str) {
   expect score(tab) == "75 moves in 34 lines"
   expect lines_of(tab, "script-pip") == "do {first}, repeat 4, step, clap, step back, do {first}"

@@ -64,6 +64,18 @@ pub fn tap_in(tab: BrowserTab, dancer: Dancer, letters: Str) {
   for move in spelled(letters) { tab.press_in("Add {move.label}", "enter") }
 }
 
+// Presses the mouse, and slides it just far enough to lift what's under it.
+pub fn pick_up(tab: BrowserTab, target: Str) {
+  tab.point_at(target, 15.0, 15.0)
+  tab.pointer_down()
+  tab.point_at(target, 25.0, 25.0)
+}
+
+// A beat is 40 pixels wide.
+pub fn carry_to(tab: BrowserTab, dancer: Dancer, beats: F64) {
+  tab.point_at(css("#lane-{dancer.name}"), beats * 40.0, 20.0)
+}
+
 // The letters of the tiles on a track.
 pub fn track(tab: BrowserTab, dancer: Dancer) -> Text {
   tiles = "#lane-{dancer.name} .tile"

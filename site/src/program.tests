@@ -1,5 +1,5 @@
 import test_tabs { css }
-import ./page_helpers { NoScrolling, Silence, blank_page, lines_of, rename, score, tap_in, track }
+import ./page_helpers { NoScrolling, Silence, blank_page, lines_of, score, tap_in, track }
 import ./state/speaker { Speaker }
 import ./views/scrolling { Scrolling }
 
@@ -44,39 +44,4 @@ test "a routine can be added to another dancer's track" {
   tab.click("Add moves to Luna")
   tab.press_in("Add Boing", "enter")
   expect track(tab, :luna) == "hshc" and lines_of(tab, "script-luna") == "do Boing"
-}
-
-test "a routine keeps the name it's given, even if it goes and comes back" {
-  tab = blank_page()
-  tap_in(tab, :pip, "hshc w hshc")
-  rename(tab, "Boing", " Jelly legs ")
-  tab.click("Remove")
-  expect tab.is_visible("No routines yet")
-  tab.reload()
-  tap_in(tab, :pip, "c")
-  expect lines_of(tab, "script-pip") == "do Jelly legs, wait, do Jelly legs"
-  rename(tab, "Jelly legs", "")
-  expect tab.texts(css(".routine h3")) == ["Boing"]
-}
-
-test "two routines can't be given one name, and Cancel changes nothing" {
-  tab = blank_page()
-  tap_in(tab, :pip, "hshc w hshc")
-  tap_in(tab, :bo, "tbtl r tbtl")
-  tab.click("Rename Whirlwind")
-  tab.type("Name this routine", "Boing")
-  expect tab.is_disabled("Save") and tab.is_visible("Another routine has that name.")
-  tab.type("Name this routine", "Spinny")
-  tab.click("Cancel")
-  expect lines_of(tab, "script-bo") == "do Whirlwind, turn right, do Whirlwind"
-}
-
-test "nor a name that differs only by a space, since the page would show them alike" {
-  tab = blank_page()
-  tap_in(tab, :pip, "hshc w hshc")
-  tap_in(tab, :bo, "tbtl r tbtl")
-  rename(tab, "Boing", "Jelly legs")
-  tab.click("Rename Whirlwind")
-  tab.type("Name this routine", "Jelly  legs")
-  expect tab.is_disabled("Save") and tab.is_visible("Another routine has that name.")
 }

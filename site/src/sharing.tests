@@ -1,5 +1,5 @@
 import test_tabs { open_blank_tab, open_tab, role }
-import ./page_helpers { NoScrolling, Silence, blank_page, lines_of, rename, tap_in, track }
+import ./page_helpers { NoScrolling, Silence, blank_page, tap_in, track }
 import ./state/speaker { Speaker }
 import ./views/scrolling { Scrolling }
 
@@ -65,19 +65,6 @@ test "a link that was cut short says so" {
   tab = open_tab("/?dance=hhh-cc")
   expect tab.is_visible("That link has no dance in it. Part of it may be missing.")
   expect tab.attribute("Showtime", "aria-pressed") == "true"
-}
-
-test "a routine's name holds in every dance in this browser, but doesn't go in a link" {
-  tab = blank_page()
-  tap_in(tab, :pip, "hshc w hshc")
-  rename(tab, "Boing", "Jelly")
-  tab.click("Share")
-  expect tab.copied()?.ends_with("/?dance=hshcwhshc---end") == true
-
-  tab.visit("/?dance=-thshc-hshc-end")
-  expect lines_of(tab, "script-bo") == "twirl, do Jelly"
-  friend = open_tab("/?dance=hshcwhshc---end", browser: "friend")
-  expect lines_of(friend, "script-pip") == "do Boing, wait, do Boing"
 }
 
 test "a link never replaces the dance that was open" {

@@ -1,7 +1,9 @@
 // A press on a move, a tile or a routine's + is one tap. These run in a real browser.
 import random
 import test_tabs { BrowserTab, css, open_tab, wait }
-import ./page_helpers { choose, chosen, selected, touch_screen_at, track, tracks }
+import ./page_helpers {
+  blank_page, carry_to, choose, chosen, pick_up, selected, tap_in, touch_screen_at, track, tracks,
+}
 
 with test_tabs
 
@@ -45,6 +47,62 @@ test "a slow touch on a move goes after the chosen line once in each place" {
   tab.tap(css("#routine-0 .line", text: "clap"))
   touch(tab, "Add step", rest: 300ms)
   expect tracks(tab) == ["hhhcst", "hhhcstw", "hhhcsthhhcsthhhcst"]
+}
+
+test "a tap that slips a little still adds one move" {
+  tab = blank_page()
+  pick_up(tab, "Add hop")
+  tab.pointer_up()
+  expect track(tab, :pip) == "h"
+}
+
+test "a tap that slips toward the timeline still goes to the chosen dancer" {
+  tab = blank_page()
+  tab.resize(1440, 900)
+  tap_in(tab, :luna, "c")
+  tab.point_at("Add hop", 25.0, 42.0)
+  tab.pointer_down()
+  tab.point_at("Add hop", 25.0, 53.0)
+  tab.pointer_up()
+  expect track(tab, :pip) == "" and track(tab, :luna) == "ch"
+}
+
+test "a slipped tap on a move or a tile does what a tap does, from any corner and in any direction" {
+  set_time_limit(120s)
+  tab = blank_page()
+  tab.resize(1440, 900)
+  tap_in(tab, :bo, "sct")
+  (target, moves, beat) = each(("Bo, beat 2: clap", "sct", 2), ("Add hop", "scth", 4))
+  box = tab.bounding_box(target)
+  for (x, y) in [(4.0, 4.0), (box.width - 4.0, box.height - 4.0)] {
+    for (across, down) in [(18.0, 0.0), (-18.0, 0.0), (0.0, 18.0), (0.0, -18.0)] {
+      tab.click("Add moves to Bo")
+      tab.point_at(target, x, y)
+      tab.pointer_down()
+      tab.point_at(target, x + across, y + down)
+      tab.pointer_up()
+      expect track(tab, :pip) == "" and track(tab, :bo) == moves and selected(tab, :bo) == [beat]
+      if moves != "sct" { tab.click("Undo") }
+    }
+  }
+}
+
+test "a slipped tap on a move or a + goes after the chosen line, but a drag ends the choice" {
+  tab = open_tab("/?dance=hshcwhshc-ttt--end")
+  choose(tab, "script-bo", "twirl")
+  for target in ["Add clap", "Add Boing"] {
+    tab.point_at(target, 5.0, 5.0)
+    tab.pointer_down()
+    tab.point_at(target, 15.0, 15.0)
+    tab.pointer_up()
+  }
+
+  expect track(tab, :bo) == "tchshc".repeat(3) and chosen(tab) == "do Boing"
+  pick_up(tab, "Add wait")
+  carry_to(tab, :luna, 0.0)
+  expect chosen(tab) == ""
+  tab.pointer_up()
+  expect track(tab, :bo) == "tchshc".repeat(3) and track(tab, :luna) == "w"
 }
 
 fn click_and_slip(tab: BrowserTab, target: Str, slide: F64) {
