@@ -37,7 +37,7 @@ test "a line that's done once is marked, with no count of places" {
   expect marked(tab, :bo) == [18, 19, 20, 21, 22] and tab.count(css(".marked")) == 5
 }
 
-test "whatever else selects, or changes the dance, ends the choice" {
+test "selecting anything else, or changing the dance in another way, ends the choice" {
   set_time_limit(120s)
   tab = open_tab("/")
   tap_in(tab, :luna, "w")
@@ -56,7 +56,7 @@ test "whatever else selects, or changes the dance, ends the choice" {
   }
 }
 
-test "so does another tab's change to this dance, but not to another" {
+test "another tab's change to this dance ends the choice, but a change to another dance doesn't" {
   (tab, other) = (open_tab("/"), open_tab("/"))
   choose(tab, "routine-0", "clap")
   other.click("My dance")

@@ -108,7 +108,7 @@ test "a save that can't be read at all is told of once, and its text is kept" {
   expect tab.stored(:unsent, "dances.unread") == saved
 }
 
-test "so is damage that's done while the page is open, or found as a link opens" {
+test "damage that's done while the page is open, or found as a link opens, is told of once" {
   saved = save_with("7", :mine)
   tab = open_tab("/")
   expect notices(tab) == 0

@@ -146,7 +146,7 @@ test "Escape keeps the chosen line, and the open sheet follows a renaming in ano
   ]
 }
 
-test "it follows another tab's edits as a routine comes and goes, and the dance's removal" {
+test "the sheet follows another tab's edits as a routine comes and goes, and the dance's removal" {
   tab = sheet_of("hshc---end")
   other = open_tab("/")
   tap_in(other, :luna, "hshc")
@@ -182,7 +182,7 @@ test "no key in the sheet reaches the dance, and no way of shutting it changes a
   expect tracks(tab) == ["hhhct", "hhhctw", ""] and tab.is_disabled("Undo")
 }
 
-test "Help mentions it" {
+test "Help mentions the sheet of words" {
   tab = open_tab("/")
   tab.click("Help")
   expect tab.has_text(css("dialog"), "Tap “In words” to see the program as sentences.")

@@ -69,7 +69,7 @@ test "the routines scroll to follow the chosen dancer, down and back up" {
   }
 }
 
-test "they go to another dancer who's chosen, though the playhead stays on its beat" {
+test "the routines scroll to a newly chosen dancer, though the playhead stays on its beat" {
   set_time_limit(120s)
   tab = crowded_routines()
   tab.click("Pip, beat 1: step")
@@ -78,7 +78,7 @@ test "they go to another dancer who's chosen, though the playhead stays on its b
   expect is_followed(tab, :bo) and not is_followed(tab, :pip)
 }
 
-test "they keep the dancer in sight when a tablet is turned" {
+test "the routines keep the chosen dancer in sight when a tablet is turned" {
   set_time_limit(120s)
   tab = crowded_routines()
   tab.resize(1366, 1024)

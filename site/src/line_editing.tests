@@ -146,7 +146,7 @@ test "a routine can be put inside a shorter one, and the new line is chosen thou
   expect tab.texts(css("#routine-1 .chosen")) == ["do Whirlwind"] and places(tab) == "in 2 places"
 }
 
-test "Help explains it" {
+test "Help explains how to change a line" {
   tab = open_tab("/")
   tab.click("Help")
   expect tab.has_text(css("dialog"), "Tap a line of the program to choose it.")

@@ -53,7 +53,7 @@ test "two routines can't be given one name, and Cancel changes nothing" {
   expect lines_of(tab, "script-bo") == "do Whirlwind, turn right, do Whirlwind"
 }
 
-test "nor a name that differs only by a space, since the page would show them alike" {
+test "two routines can't be given names that differ only by a space, which would look alike" {
   tab = blank_page()
   tap_in(tab, :pip, "hshc w hshc")
   tap_in(tab, :bo, "tbtl r tbtl")
@@ -345,7 +345,7 @@ test "a name that has followed goes on following, and the old moves take a numbe
   expect seen["hhhwwt"] == ("Jelly", 0) and seen["hhhct"] == ("Jelly 2", 1)
 }
 
-test "it can be changed, or blanked to have one picked" {
+test "a name that has followed an edit can be changed, or blanked to have one picked" {
   tab = open_tab("/")
   make_jelly_wait(tab)
   (typed, shown) = each(("", "Boing"), ("Wobble", "Wobble"))
@@ -374,7 +374,7 @@ test "a name that had followed an edit comes back from a saved Start over, and c
   check_only_routine(tab, "hshw", "Boing", tint: 3)
 }
 
-test "a name that a child has given to the new moves wins" {
+test "a name that a child has given to a routine's new moves wins over one that would follow" {
   tab = open_tab("/?dance=hhhwt-hhhwt--end")
   rename(tab, "Boing", "Wobble")
   make_jelly_wait(tab)

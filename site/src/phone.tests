@@ -40,7 +40,7 @@ test "the stage and the chosen dancer's lit line show together, all through the 
   }
 }
 
-test "so they do in the deepest loops" {
+test "the stage and the chosen dancer's lit line show together in the deepest loops" {
   set_time_limit(120s)
   deep = "hhhchhhcthhhchhhctw".repeat(2)
   tab = touch_screen_at(each("/?dance={deep}---end", "/?dance={deep}-{deep}-{deep}-end"))

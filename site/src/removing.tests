@@ -75,7 +75,7 @@ test "a removed dance's link opens it afresh, with its first names and nothing t
   expect lines_of(tab, "script-pip") == "do Boing, clap, do Boing"
 }
 
-test "each tab that showed it goes to My dance, even one that was playing or asking" {
+test "each tab that showed a removed dance goes to My dance, even one that was playing or asking" {
   playing = open_tab("/?dance=hhhh---end")
   (asking, elsewhere, remover) = (open_tab("/"), open_tab("/"), open_tab("/"))
   elsewhere.click("My dance")

@@ -19,7 +19,7 @@ test "starting over can be undone" {
   expect track(tab, :pip) == "hc"
 }
 
-test "and can still be undone after a look at another dance" {
+test "starting over can be undone after a look at another dance" {
   tab = blank_page()
   tap_in(tab, :pip, "hc")
   tab.click("Start over")
@@ -152,7 +152,7 @@ test "a reload or a look at another dance keeps the Start over, after any run of
 }
 
 // The page opens on whichever save had reached the disk, and hears of the latest a moment later.
-test "so does a crash, whichever earlier save the page opens on" {
+test "a crash keeps the Start over, whichever earlier save the page opens on" {
   set_time_limit(120s)
   tab = open_tab("/", browser: "later")
   moments = wander(each(0..3))

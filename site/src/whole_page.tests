@@ -142,14 +142,14 @@ test "the program on the screen unfolds to the tiles, and is lit where the playh
   check_the_rules(tab, [Int(beat) % 24])
 }
 
-test "so is each example, at every beat" {
+test "each example's program unfolds to its tiles, and is lit at every beat" {
   set_time_limit(120s)
   tab = open_tab("/")
   tab.click(each("Showtime", "Follow the leader", "Spot the slips"))
   check_the_rules(tab, List.filled_by(26, beat => beat))
 }
 
-test "so is the fullest and most tangled dance" {
+test "the fullest and most tangled program unfolds to its tiles, and is lit at the playhead" {
   set_time_limit(120s)
   pip = "hchhcchchhhccchcchhchchccchhhchcchhhhcchchcchhch"
   bo = "cchchhchhhchcccchhchcchhchchhhcchhccchchhchccchh"
@@ -191,7 +191,7 @@ test "tapping any line selects the tiles where the chosen dancer first does it" 
   }
 }
 
-test "and it marks each tile that a reader comes to through that line, and counts the times" {
+test "tapping any line marks each tile that a reader comes to through it, and counts the times" {
   set_time_limit(120s)
   tab = open_tab(nested_dance)
   followed = Dancer.all.map(dancer => (dancer, follow(tab, "#script-{dancer.name}")))

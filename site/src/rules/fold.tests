@@ -81,7 +81,7 @@ test "no routine can be dropped by writing the rest another way" (recipe: Recipe
 }
 
 // Few dances are tangled enough for a later routine to make an earlier one needless.
-test "nor can one in many tangled dances, where the search also runs to its end" {
+test "in many tangled dances no routine can be dropped, and the search runs to its end" {
   set_time_limit(120s)
   for seed in 0..1000 {
     dance = drawn_dance(seed)

@@ -18,7 +18,7 @@ test "a wrong move in a loop is pointed out" {
   expect hints_for(Dance.spelled("slh slh srh slh slh")) == [hint(:pip, 7, :swap(:left), 6)]
 }
 
-test "so are a move too many and a move that's missing" {
+test "a move too many and a move that's missing are pointed out" {
   expect hints_for(Dance.spelled("", bo: "slh slh c slh slh")) == [hint(:bo, 6, :remove, 4)]
   expect hints_for(Dance.spelled("slhc slhc slh")).first() == hint(:pip, 11, :add(:clap), 3)
 }

@@ -74,14 +74,14 @@ test "no way of writing loops is shorter, or as short with fewer" (
   expect lines_and_loops(write(moves, [])) == fewest(moves)
 }
 
-test "nor is one for any ten hops and claps" {
+test "any ten hops and claps are written in the fewest lines, and then the fewest loops" {
   for bits in 0..1024 {
     moves = List.filled_by(10, i => if ((bits >> i) & 1) == 1 { Move.hop } else { Move.clap })
     expect lines_and_loops(write(moves, [])) == fewest(moves)
   }
 }
 
-test "nor is any way of writing loops and calls" {
+test "no way of writing loops and calls is shorter, or as short with fewer loops" {
   set_time_limit(120s)
   for seed in 0..1500 {
     dance = drawn_dance(seed)
@@ -93,7 +93,7 @@ test "nor is any way of writing loops and calls" {
 }
 
 // Routines that are cut from the middle of a long loop can be called across its rounds.
-test "nor is any way of writing a long loop, whichever stretches of it are routines" {
+test "a long loop is written in the fewest lines, whichever stretches of it are routines" {
   set_time_limit(120s)
   for seed in 0..400 {
     var rng = random.new(seed), round = List<Move>(), phrases = List<List<Move>>()

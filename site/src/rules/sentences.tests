@@ -183,12 +183,12 @@ test "a child who does what the sentences say does just the moves on the track" 
   check_by_ear(recipe.dance())
 }
 
-test "so they do for dances with slips and chance repeats" {
+test "the sentences say just the moves of dances with slips and chance repeats" {
   set_time_limit(120s)
   for seed in 0..100 { check_by_ear(drawn_dance(seed), seed: seed) }
 }
 
-test "so they do wherever an inner loop comes in an outer one, at every depth" {
+test "the sentences say just the moves wherever an inner loop comes in an outer one, at every depth" {
   set_time_limit(120s)
   var track = "{each("hhh", "hchc")}"
   for move in ["s", "b", "w"] {
