@@ -1,4 +1,5 @@
 """Drives the built site in Chromium, to do what a page test can't: kill it, see colors and hear."""
+import contextlib
 import fcntl
 import functools
 import http.server
@@ -9,6 +10,7 @@ import shutil
 import signal
 import subprocess
 import sys
+import tempfile
 import threading
 import time
 
@@ -20,12 +22,35 @@ class QuietHandler(http.server.SimpleHTTPRequestHandler):
         pass
 
 
-def serve_site():
-    """Serves the site until the script ends, and returns its address."""
+@functools.cache
+def site_address():
+    """The site is served from the first call until the script ends."""
     handler = functools.partial(QuietHandler, directory=os.environ["SITE"])
     server = http.server.ThreadingHTTPServer(("127.0.0.1", 0), handler)
     threading.Thread(target=server.serve_forever, daemon=True).start()
     return f"http://127.0.0.1:{server.server_port}/"
+
+
+def new_profile():
+    """A folder for a browser's data, which goes at the end of `with`."""
+    return tempfile.TemporaryDirectory(ignore_cleanup_errors=True)
+
+
+@contextlib.contextmanager
+def fresh_browser():
+    with new_profile() as profile, Browser(profile) as browser:
+        yield browser
+
+
+def element(selector):
+    """The JavaScript that finds an element by its selector."""
+    return f"document.querySelector({json.dumps(selector)})"
+
+
+def button(label):
+    """The JavaScript that finds a button by its label."""
+    return f"""[...document.querySelectorAll("button")]
+        .find(it => (it.ariaLabel ?? it.textContent) == {json.dumps(label)})"""
 
 
 class Browser:
@@ -87,28 +112,44 @@ class Browser:
             assert time.monotonic() < deadline, f"never true: {condition}"
             time.sleep(0.1)
 
-    def visit(self, address):
-        self.call("Page.navigate", url=address)
-        self.wait_for("document.querySelector('#timeline')")
+    def resize(self, width, height, is_mobile=False):
+        self.call("Emulation.setDeviceMetricsOverride",
+                  width=width, height=height, deviceScaleFactor=1, mobile=is_mobile)
+
+    def visit(self, link=None):
+        """Opens the page, with a dance such as "hct---end" if there's a link."""
+        self.call("Page.navigate", url=site_address() + (f"?dance={link}" if link else ""))
+
+        # The page takes a link out of the address once it has opened that dance.
+        self.wait_for(f"{element('#timeline')} && location.search == ''")
+
+    def box_of(self, target):
+        """`target` comes from `element` or `button`, here and below."""
+        self.wait_for(target)
+        return self.value_of(f"{target}.getBoundingClientRect().toJSON()")
+
+    def moves_on(self, selector=".tile"):
+        """The moves on those tiles, such as ["hop", "turn left"]."""
+        return self.value_of(f"""[...document.querySelectorAll({json.dumps(selector)})]
+            .map(tile => tile.ariaLabel.split(": ")[1])""")
 
     def click(self, label):
-        self.value_of(f"""[...document.querySelectorAll("button")]
-            .find(it => (it.ariaLabel ?? it.textContent) == {json.dumps(label)}).click()""")
+        self.value_of(f"{button(label)}.click()")
 
-    def mouse(self, kind, selector):
-        """Sends a real event, which a browser tells apart from `click`'s, to an element's middle."""
-        element = f"document.querySelector({json.dumps(selector)})"
-        self.wait_for(element)
-        box = self.value_of(f"{element}.getBoundingClientRect().toJSON()")
-        self.call("Input.dispatchMouseEvent", type=kind, button="left", clickCount=1,
-                  x=box["x"] + box["width"] / 2, y=box["y"] + box["height"] / 2)
+    def mouse_at(self, kind, x, y):
+        """Sends a real event, which a browser tells apart from `click`'s."""
+        self.call("Input.dispatchMouseEvent", type=kind, button="left", clickCount=1, x=x, y=y)
 
-    def tap(self, selector):
-        self.mouse("mousePressed", selector)
-        self.mouse("mouseReleased", selector)
+    def mouse(self, kind, target):
+        box = self.box_of(target)
+        self.mouse_at(kind, box["x"] + box["width"] / 2, box["y"] + box["height"] / 2)
 
-    def drag(self, selector, to):
-        self.mouse("mousePressed", selector)
+    def tap(self, target):
+        self.mouse("mousePressed", target)
+        self.mouse("mouseReleased", target)
+
+    def drag(self, target, to):
+        self.mouse("mousePressed", target)
         for kind in ["mouseMoved", "mouseMoved", "mouseReleased"]:
             self.mouse(kind, to)
 

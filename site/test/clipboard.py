@@ -1,16 +1,13 @@
 #!/usr/bin/env -S python3 -B
 """Where the browser refuses the clipboard, the sheet says so, and its words can be selected."""
-import tempfile
-
-from chromium import Browser, serve_site
+from chromium import button, element, fresh_browser
 
 WORDS = "Pip: step and turn right 4 times.\nLuna: wait 3 times, hop, clap."
 STATUS = "document.querySelector('dialog [role=status]').textContent"
 
 
 def open_sheet():
-    browser.visit(f"{site}?dance=srsrsrsr--wwwhc-end")
-    browser.wait_for("location.search == ''")
+    browser.visit("srsrsrsr--wwwhc-end")
     browser.click("In words")
     browser.wait_for("document.querySelector('dialog')?.getAnimations().length == 0")
 
@@ -19,13 +16,12 @@ def selected():
     return browser.value_of("getSelection().toString().trim()")
 
 
-site = serve_site()
-with tempfile.TemporaryDirectory(ignore_cleanup_errors=True) as profile, Browser(profile) as browser:
+with fresh_browser() as browser:
     for is_unsanitized in [False, True]:
         browser.call("Browser.setPermission", setting="denied",
                      permission={"name": "clipboard-write", "allowWithoutSanitization": is_unsanitized})
     open_sheet()
-    browser.tap("dialog .primary")
+    browser.tap(button("Copy"))
     browser.wait_for(f"{STATUS} == 'Select the words to copy them.'")
     assert browser.value_of("document.querySelector('#sentences').innerText") == WORDS
     browser.call("Input.dispatchKeyEvent", type="keyDown", key="a", modifiers=2, commands=["selectAll"])
@@ -33,19 +29,19 @@ with tempfile.TemporaryDirectory(ignore_cleanup_errors=True) as profile, Browser
 
     # A drag that selects the words may end outside the sheet, which mustn't shut it or lose them.
     open_sheet()
-    first = browser.value_of("document.querySelector('.sentence').getBoundingClientRect().toJSON()")
+    first = browser.box_of(element(".sentence"))
     below = browser.value_of("innerHeight - 2")
     for kind, y in [("mousePressed", first["y"] + 9), ("mouseMoved", first["bottom"] + 30),
                     ("mouseMoved", below), ("mouseReleased", below)]:
         x = first["x"] + 1 if kind == "mousePressed" else first["right"] - 1
-        browser.call("Input.dispatchMouseEvent", type=kind, button="left", clickCount=1, x=x, y=y)
+        browser.mouse_at(kind, x, y)
     assert selected() == WORDS, selected()
 
     # A page that isn't served securely has no navigator.clipboard, and Stet copies in the old way.
     open_sheet()
     browser.call("Browser.setPermission", setting="granted", permission={"name": "clipboard-read"})
     browser.value_of("window.real = navigator.clipboard; delete Navigator.prototype.clipboard")
-    browser.tap("dialog .primary")
+    browser.tap(button("Copy"))
     browser.wait_for(f"{STATUS} == 'Copied!'")
     copied = browser.value_of("real.readText()")
     assert copied == WORDS, copied

@@ -1,12 +1,10 @@
 #!/usr/bin/env -S python3 -B
 """What the page says by color alone, which a page test can't see."""
 import itertools
-import json
 import math
 import re
-import tempfile
 
-from chromium import Browser, serve_site
+from chromium import element, fresh_browser
 
 MOVES = ["step", "back", "left", "right", "hop", "twirl", "clap", "wait"]
 PHRASES = ["sltb", "brcl", "lhwr", "rtsh", "hcbt", "twlc", "csrw", "wbhs"]
@@ -18,8 +16,7 @@ LOOKS = {
 
 
 def style_of(selector, name="backgroundColor", part=""):
-    element = f"document.querySelector({json.dumps(selector)})"
-    return browser.value_of(f"getComputedStyle({element}, '{part}').{name}")
+    return browser.value_of(f"getComputedStyle({element(selector)}, '{part}').{name}")
 
 
 def rgb(color):
@@ -31,9 +28,8 @@ def contrast_with_white(color):
     return 1.05 / (0.2126 * light[0] + 0.7152 * light[1] + 0.0722 * light[2] + 0.05)
 
 
-site = serve_site()
-with tempfile.TemporaryDirectory(ignore_cleanup_errors=True) as profile, Browser(profile) as browser:
-    browser.visit(f"{site}?dance=sblrhtcw-hhh-ccc-end")
+with fresh_browser() as browser:
+    browser.visit("sblrhtcw-hhh-ccc-end")
     browser.wait_for("document.querySelector('#tile-pip-7.move-wait')")
     for look, feature in LOOKS.items():
         # Without motion, no color is caught on its way to another.
@@ -61,7 +57,7 @@ with tempfile.TemporaryDirectory(ignore_cleanup_errors=True) as profile, Browser
                 assert [style_of(f"{place}.move-{move}") for move in MOVES] == colors, (look, place)
 
     # Each of eight routines has its own color, which is on its card, its calls and its bands.
-    browser.visit(f"{site}?dance={''.join(PHRASES)}-{''.join(reversed(PHRASES))}--end")
+    browser.visit(f"{''.join(PHRASES)}-{''.join(reversed(PHRASES))}--end")
     browser.wait_for("document.querySelector('#routine-7')")
     for look in ["light", "dark"]:
         browser.call("Emulation.setEmulatedMedia", features=[LOOKS[look], stillness])

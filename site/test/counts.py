@@ -1,8 +1,6 @@
 #!/usr/bin/env -S python3 -B
 """The loops' counts have room of their own. A page test skips the animation that clears it."""
-import tempfile
-
-from chromium import Browser, serve_site
+from chromium import fresh_browser
 
 # Scrolls a box to each of some places, and lists what's wrong there.
 FAULTS = """async (box, places) => {
@@ -28,10 +26,8 @@ LONG = ("sblrhtcwsr" * 2 + "h") * 2
 
 
 def open_at(link, time, width, height):
-    browser.call("Emulation.setDeviceMetricsOverride",
-                 width=width, height=height, deviceScaleFactor=1, mobile=False)
-    browser.visit(f"{site}?dance={link}")
-    browser.wait_for("location.search == ''")
+    browser.resize(width, height)
+    browser.visit(link)
     browser.value_of(f"""const slider = document.querySelector("[aria-label=Playhead]");
         slider.value = {time * 20};
         slider.dispatchEvent(new Event("input", {{ bubbles: true }}))""")
@@ -43,8 +39,7 @@ def faults_in(box, places="null"):
     return browser.value_of(f"({FAULTS})(document.querySelector('{box}'), {places})")
 
 
-site = serve_site()
-with tempfile.TemporaryDirectory(ignore_cleanup_errors=True) as profile, Browser(profile) as browser:
+with fresh_browser() as browser:
     for motion in ["no-preference", "reduce"]:
         browser.call("Emulation.setEmulatedMedia",
                      features=[{"name": "prefers-reduced-motion", "value": motion}])

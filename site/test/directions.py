@@ -1,9 +1,8 @@
 #!/usr/bin/env -S python3 -B
 """The words round a name are drawn from left to right, whichever way the name goes."""
 import json
-import tempfile
 
-from chromium import Browser, serve_site
+from chromium import fresh_browser
 
 # The first sentence's letters, in the order that they're drawn.
 DRAWN = """{
@@ -20,12 +19,9 @@ DRAWN = """{
 MARKS = "\u200e\u200f\u061c\u202a\u202b\u202c\u202d\u202e\u2066\u2067\u2068\u2069"
 NAMES = ["רקוד", "مرحبا", "רקוד 2", "2 רקוד!"] + [f"{mark}רקוד" for mark in MARKS]
 
-site = serve_site()
-with tempfile.TemporaryDirectory(ignore_cleanup_errors=True) as profile, Browser(profile) as browser:
-    browser.call("Emulation.setDeviceMetricsOverride", width=1366, height=768, deviceScaleFactor=1,
-                 mobile=False)
-    browser.visit(f"{site}?dance=hshchshchshc-hshc--end")
-    browser.wait_for("location.search == ''")
+with fresh_browser() as browser:
+    browser.resize(1366, 768)
+    browser.visit("hshchshchshc-hshc--end")
     for name in NAMES:
         browser.value_of("document.querySelector('.routine .title').click()")
         browser.wait_for("document.activeElement.matches('dialog input')")

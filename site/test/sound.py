@@ -1,9 +1,8 @@
 #!/usr/bin/env -S python3 -B
 """What comes out of the page's audio, which the page tests replace with a fake."""
-import tempfile
 import time
 
-from chromium import Browser, serve_site
+from chromium import button, element, fresh_browser
 
 # Notes the event that each start or waking of the audio came in, and listens to its output.
 EAVESDROPPER = """
@@ -40,7 +39,7 @@ window.loudness = () => {
 };
 """
 IS_AUDIBLE = "loudness() > 0.02"
-PLAY, SOUND = "button.play", "[aria-label=Sound]"
+PLAY, SOUND = element("button.play"), button("Sound")
 
 
 def forget():
@@ -66,22 +65,20 @@ def check_wakes(what, *steps):
     browser.wait_for("audio.state == 'running'")
 
 
-site = serve_site()
-with tempfile.TemporaryDirectory(ignore_cleanup_errors=True) as profile, Browser(profile) as browser:
+with fresh_browser() as browser:
     browser.call("Page.enable")
     browser.call("Page.addScriptToEvaluateOnNewDocument", source=EAVESDROPPER)
-    browser.call("Emulation.setDeviceMetricsOverride",
-                 width=1400, height=900, deviceScaleFactor=1, mobile=False)
+    browser.resize(1400, 900)
 
     # Each move but a wait reaches the output.
     for move in "sblrhtc":
-        browser.visit(f"{site}?dance={move * 48}---end")
+        browser.visit(f"{move * 48}---end")
         browser.tap(PLAY)
         browser.wait_for(IS_AUDIBLE)
 
     # So does Showtime, and again after the browser has suspended the audio.
     browser.click("Showtime")
-    browser.visit(site)
+    browser.visit()
     browser.tap(PLAY)
     browser.wait_for(IS_AUDIBLE)
     browser.tap(PLAY)
@@ -92,7 +89,7 @@ with tempfile.TemporaryDirectory(ignore_cleanup_errors=True) as profile, Browser
 
     # With Sound off, no note is played.
     browser.tap(SOUND)
-    browser.tap("[aria-label='Back to the start']")
+    browser.tap(button("Back to the start"))
     forget()
     browser.tap(PLAY)
     wait_for_beat(3)
@@ -104,36 +101,37 @@ with tempfile.TemporaryDirectory(ignore_cleanup_errors=True) as profile, Browser
     for what, *steps in [
         ("Play", (tap, PLAY)),
         ("its key", (press, "p")),
-        ("a move", (tap, ".piece.move-hop")),
+        ("a move", (tap, button("Add hop"))),
         ("its key", (press, "c")),
     ]:
-        browser.visit(site)
+        browser.visit()
         check_wakes(what, *steps)
 
     for what, *steps in [
         ("a move's key", (press, "t")),
-        ("Undo", (tap, ".tool:nth-last-child(2)")),
-        ("Redo", (tap, ".tool:last-child")),
-        ("a tile", (tap, "#tile-bo-2")),
+        ("Undo", (tap, button("Undo"))),
+        ("Redo", (tap, button("Redo"))),
+        ("a tile", (tap, element("#tile-bo-2"))),
         ("an arrow", (press, "ArrowRight")),
-        ("Again", (tap, ".tool:first-child")),
-        ("Swap", (tap, ".tool[aria-haspopup]"), (tap, "[aria-label='Swap for clap']")),
-        ("Swap by key", (tap, ".tool[aria-haspopup]"), (press, "ArrowDown"), (press, "Enter")),
-        ("a line", (tap, "#script-pip .call")),
-        ("One more time", (tap, "#script-bo .top"), (suspend,), (tap, ".times :last-child")),
-        ("a band", (tap, "#lane-pip .band")),
-        ("a routine's +", (tap, ".use")),
-        ("a drag from the palette", (drag, ".piece.move-step", "#tile-bo-0")),
-        ("a drag of a tile", (drag, "#tile-bo-4", "#tile-bo-8")),
-        ("Show me", (tap, "#hint .small")),
-        ("Change it", (tap, "#hint .mend")),
+        ("Again", (tap, button("Again"))),
+        ("Swap", (tap, button("Swap")), (tap, button("Swap for clap"))),
+        ("Swap by key", (tap, button("Swap")), (press, "ArrowDown"), (press, "Enter")),
+        ("a line", (tap, element("#script-pip .call"))),
+        ("One more time", (tap, element("#script-bo .top")), (suspend,),
+         (tap, button("One more time"))),
+        ("a band", (tap, element("#lane-pip .band"))),
+        ("a routine's +", (tap, element(".use"))),
+        ("a drag from the palette", (drag, button("Add step"), element("#tile-bo-0"))),
+        ("a drag of a tile", (drag, element("#tile-bo-4"), element("#tile-bo-8"))),
+        ("Show me", (tap, button("Show me"))),
+        ("Change it", (tap, button("Change it"))),
     ]:
         check_wakes(what, (suspend,), *steps)
 
     # If the browser won't wake it, notes don't pile up to sound all at once, and Play asks again.
     browser.value_of("window.refuses = true")
     suspend()
-    tap("[aria-label='Back to the start']")
+    tap(button("Back to the start"))
     tap(PLAY)
     wait_for_beat(5)
     forget()
