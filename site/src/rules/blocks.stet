@@ -1,7 +1,7 @@
 // The blocks that a program is made of, what they unfold to and how many lines they take.
 import ./moves { Move }
 
-// A call names a routine by its place in the program's list.
+// A call names a routine by its position in the program's list.
 pub type Block = move(Move) | repeat(times: Size, body: List<Block>) | call(routine: Size)
 
 // The moves that some blocks stand for, where `phrases[i]` has the moves of routine i.
@@ -39,6 +39,25 @@ pub fn moves_of(blocks: [Block], phrases: [List<Move>]) -> List<Move> {
   }
 
   moves
+}
+
+pub fn beats_of(blocks: [Block], phrases: [List<Move>]) -> Size {
+  claim result == unfold(blocks, phrases).size
+
+  var beats = 0
+  for block in blocks { beats += block_beats(block, phrases) }
+
+  beats
+}
+
+pub fn block_beats(block: Block, phrases: [List<Move>]) -> Size {
+  claim result == unfold_block(block, phrases).size
+
+  match block {
+    :move(_) => 1
+    :repeat(times, body) => times * beats_of(body, phrases)
+    :call(routine) => phrases[routine].size
+  }
 }
 
 // A program's length is its number of lines. A move, a call and the top of a loop are one each.

@@ -8,17 +8,18 @@ pub const rows = 7
 pub type Column = Int where 0 <= it < columns
 pub type Row = Int where 0 <= it < rows
 
-// `turns` counts quarter turns to the dancer's own left, from facing the audience.
-pub data Place { column: Column, row: Row, turns: Int = 0 }
+// A dancer's square, and which way they face. `turns` counts quarter turns to their own left, from
+// facing the audience.
+pub data Stance { column: Column, row: Row, turns: Int = 0 }
 
-pub table start_of(dancer: Dancer) -> Place {
-  :pip  => Place { column: 2, row: 3 }
-  :bo   => Place { column: 6, row: 3 }
-  :luna => Place { column: 10, row: 3 }
+pub table start_of(dancer: Dancer) -> Stance {
+  :pip  => Stance { column: 2, row: 3 }
+  :bo   => Stance { column: 6, row: 3 }
+  :luna => Stance { column: 10, row: 3 }
 }
 
 // The columns and rows that a move tries to go.
-pub fn Place.stride(self, move: Move) -> (Int, Int) {
+pub fn Stance.stride(self, move: Move) -> (Int, Int) {
   (across, down) = [(0, 1), (1, 0), (0, -1), (-1, 0)][@turns.floor_mod(4)]
   match move {
     :step => (across, down)
@@ -28,7 +29,7 @@ pub fn Place.stride(self, move: Move) -> (Int, Int) {
 }
 
 // A dancer who steps into the edge of the stage stays where they are.
-pub fn Place.after(self, move: Move) -> Place {
+pub fn Stance.after(self, move: Move) -> Stance {
   spec distance = (result.column - @column).abs() + (result.row - @row).abs()
   spec is_at_edge = @column == 0 or @column == columns - 1 or @row == 0 or @row == rows - 1
   claim if move is :step | :back {
@@ -49,7 +50,7 @@ pub fn Place.after(self, move: Move) -> Place {
   claim result.turns - @turns == if move == :left { 1 } else if move == :right { -1 } else { 0 }
 
   (across, down) = @stride(move)
-  Place {
+  Stance {
     column: Column.of(@column + across) else @column,
     row: Row.of(@row + down) else @row,
     turns: match move {
@@ -60,21 +61,21 @@ pub fn Place.after(self, move: Move) -> Place {
   }
 }
 
-// The dancer's place at the start of each beat, and at the end.
-pub fn route(dancer: Dancer, moves: [Move]) -> List<Place> {
-  var places: List<Place> = [start_of(dancer)]
-  for beat, move in moves { places.push(places[beat].after(move)) }
+// The dancer's stance at the start of each beat, and at the end.
+pub fn route(dancer: Dancer, moves: [Move]) -> List<Stance> {
+  var stances: List<Stance> = [start_of(dancer)]
+  for beat, move in moves { stances.push(stances[beat].after(move)) }
 
-  places
+  stances
 }
 
 test "someone who faces the audience and turns left goes to the audience's right" {
-  expect route(:bo, [:step, :left, :step, :hop]).last() == Place { column: 7, row: 4, turns: 1 }
-  expect route(:bo, [:right, :back]).last() == Place { column: 7, row: 3, turns: -1 }
+  expect route(:bo, [:step, :left, :step, :hop]).last() == Stance { column: 7, row: 4, turns: 1 }
+  expect route(:bo, [:right, :back]).last() == Stance { column: 7, row: 3, turns: -1 }
 }
 
 test "the edge of the stage stops a dancer" {
-  expect route(:pip, List.filled(5, :step)).map(place => place.row) == [3, 4, 5, 6, 6, 6]
+  expect route(:pip, List.filled(5, :step)).map(stance => stance.row) == [3, 4, 5, 6, 6, 6]
   expect route(:pip, [:right, :step, :step, :step]).last()?.column == 0
 }
 

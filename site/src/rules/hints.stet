@@ -18,6 +18,8 @@ pub type Search {
   found: List<Hint> = [],
 }
   claim @lines_now == fold(@dance).length()
+
+  // The claims have the rule's own figure, so that lowering `least_saving` fails their proofs.
   claim every hint in @found { is_true(hint, @dance) and hint.lines_saved >= 3 }
 
 pub fn Search.new(dance: Dance) -> Search {

@@ -1,12 +1,12 @@
 // One line of a program, and the places on the timeline that it stands for.
-import ./blocks { Block, unfold, unfold_block }
+import ./blocks { Block, beats_of, unfold, unfold_block }
 import ./dance { Dance, Stretch }
 import ./moves { Dancer, Move }
 import ./program { Program }
 import ./spans {
   bands_match_the_tiles, has_at, line_is_there, round_is_there, spans_of, stretch_of_line,
 }
-import ./spot { beats_of, routine_means_phrase }
+import ./spot { routine_means_phrase }
 
 pub type Home = script(Dancer) | routine(Size)
 

@@ -1,10 +1,9 @@
 // An edit to one line of a program, and the dance that the program then unfolds to.
-import ./blocks { Block, calls_exist, moves_of, unfold, unfold_block }
+import ./blocks { Block, beats_of, calls_exist, moves_of, unfold, unfold_block }
 import ./dance { Dance, Stretch, max_beats }
 import ./line { Line }
 import ./moves { Dancer, Move }
 import ./program { Program }
-import ./spot { beats_of }
 
 part lemmas/line_edit
 
@@ -120,6 +119,8 @@ fn phrases_of(routines: [List<Block>], had: [List<Move>]) -> List<List<Move>> {
 
 fn dance_of(scripts: [List<Block>], phrases: [List<Move>]) -> Dance {
   require scripts.size == Dancer.all.size
+
+  // This has the rule's own figure, so that a slip in `max_beats` fails the proof.
   claim fails == any script in scripts { unfold(script, phrases).size > 48 }
   claim if succeeds {
     every dancer: Dancer {
@@ -133,8 +134,8 @@ fn dance_of(scripts: [List<Block>], phrases: [List<Move>]) -> Dance {
   Dance(pip: copy tracks[0], bo: copy tracks[1], luna: copy tracks[2])
 }
 
-// If a program is just this one, apart from the order of its routines, gives each one's place in
-// it.
+// If a program is just this one, apart from the order of its routines, gives each one's position
+// in it.
 pub fn Edited.order_in(self, program: Program) -> List<Size>? {
   order = @phrases.filter_map(phrase => Size(try program.phrases.find(phrase)))
   if order.size != @routines.size or Set.of(order).size != order.size { return none }

@@ -1,6 +1,6 @@
 // How a dancer looks part of the way through a move.
 import math { pi, tau }
-import ./floor { Place, route }
+import ./floor { Stance, route }
 import ./moves { Dancer, Move }
 
 // Each move is over by this far into its beat, so that a pause there shows what it did.
@@ -27,21 +27,21 @@ pub data Pose {
 // `time` is in beats.
 pub fn pose_at(dancer: Dancer, moves: [Move], time: F64) -> Pose {
   beat = time.to_int_clamped(0, moves.size)
-  place = route(dancer, moves)[beat]
-  move = moves.get(beat) else return standing(place)
-  during(place, move, min((time - F64(beat)) / settled, 1.0))
+  stance = route(dancer, moves)[beat]
+  move = moves.get(beat) else return standing(stance)
+  during(stance, move, min((time - F64(beat)) / settled, 1.0))
 }
 
-fn standing(place: Place) -> Pose {
-  Pose { column: F64(place.column), row: F64(place.row), heading: F64(place.turns) * pi / 2.0 }
+fn standing(stance: Stance) -> Pose {
+  Pose { column: F64(stance.column), row: F64(stance.row), heading: F64(stance.turns) * pi / 2.0 }
 }
 
-fn during(place: Place, move: Move, progress: F64) -> Pose {
-  (from, to) = (standing(place), standing(place.after(move)))
+fn during(stance: Stance, move: Move, progress: F64) -> Pose {
+  (from, to) = (standing(stance), standing(stance.after(move)))
   eased = progress * progress * (3.0 - 2.0 * progress)
   swell = (pi * progress).sin()
   match move {
-    :step | :back if from == to => bumping(place, move, swell)
+    :step | :back if from == to => bumping(stance, move, swell)
     :step | :back => Pose {
       ..from,
       column: from.column + (to.column - from.column) * eased,
@@ -66,9 +66,9 @@ fn during(place: Place, move: Move, progress: F64) -> Pose {
 }
 
 // The dancer leans toward the edge of the stage, and comes back.
-fn bumping(place: Place, move: Move, swell: F64) -> Pose {
-  (across, down) = place.stride(move)
-  from = standing(place)
+fn bumping(stance: Stance, move: Move, swell: F64) -> Pose {
+  (across, down) = stance.stride(move)
+  from = standing(stance)
   Pose {
     ..from,
     column: from.column + 0.3 * swell * F64(across),

@@ -13,10 +13,10 @@ pub table Starter | label: Str {
   mine            | "My dance"
 }
 
-// A friend's dance is known by the moves that they sent, so each link has a place of its own.
+// A friend's dance is known by the moves that they sent, so each link is saved apart.
 pub type Title = starter(Starter) | shared(sent: Dance)
 
-// The first version had one place for every link, and didn't keep what had been sent.
+// The first version had one key for every link, and didn't keep what had been sent.
 const first_shared_key = "shared"
 
 fn Title.key(self) -> Text {
@@ -98,7 +98,7 @@ pub fn Shelf.read(saved: Str) -> Shelf? {
     routine_names: read_entries(parts.at("routine_names"), read_part<Text>),
   }
 
-  // A damaged dance goes back to how it came, so a friend's keeps its place.
+  // A damaged dance goes back to how it came, so a friend's keeps its number.
   for entry in parts.at("dances").as_object() else json.no_members {
     if read_part<Dance>(entry.value) is some(dance) {
       shelf.dances[entry.name] = dance
@@ -176,7 +176,7 @@ pub fn Shelf.badges_before_start_over(self, title: Title) -> List<Badge> {
   @badges_set_aside.get(title.key()) else []
 }
 
-// Makes a place for a friend's dance, unless it has one already.
+// Adds a friend's dance, unless it's here already.
 pub fn Shelf.receive(edit self, sent: Dance) {
   // A link never changes a dance that's been saved.
   claim every key, dance in old @dances { @dances.get(key) == dance }
@@ -220,7 +220,7 @@ pub fn Shelf.remove(edit self, sent: Dance) {
   claim @routine_names == old @routine_names
 
   key = Title.shared(sent).key()
-  @numbered = @places().map(place => if place == key { none } else { copy place })
+  @numbered = @keys_by_number().map(other => if other == key { none } else { copy other })
   @dances.retain((other, _) => other != key)
   _ = @badges.swap_remove(key)
   _ = @set_aside.swap_remove(key)
@@ -231,22 +231,21 @@ pub fn Shelf.remove(edit self, sent: Dance) {
 // The dances that came in links, each with its number.
 pub fn Shelf.from_friends(self) -> List<(Int, Title)> {
   var found = List<(Int, Title)>()
-  for index, place in @places() {
-    if place is some(key) and friends_title(key) is some(title) { found.push((index + 1, title)) }
+  for index, entry in @keys_by_number() {
+    if entry is some(key) and friends_title(key) is some(title) { found.push((index + 1, title)) }
   }
 
   found
 }
 
 // Those that have come since the last removal follow the highest number that it left in use.
-fn Shelf.places(self) -> List<Text?> {
-  var places =
-    @numbered[..(@numbered.find_last_where(place => place is not none) else -1) + 1].list()
+fn Shelf.keys_by_number(self) -> List<Text?> {
+  var keys = @numbered[..(@numbered.find_last_where(key => key is not none) else -1) + 1].list()
   for key, _ in @dances {
-    if friends_title(key) is not none and not @numbered.has(key) { places.push(copy key) }
+    if friends_title(key) is not none and not @numbered.has(key) { keys.push(copy key) }
   }
 
-  places
+  keys
 }
 
 fn friends_title(key: Str) -> Title? {

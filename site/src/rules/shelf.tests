@@ -33,7 +33,7 @@ test "friends' dances keep their numbers and edits through any run of links and 
       :add_to(_) => {
         edited = Dance.spelled("s".repeat(index % 48))
         shelf.keep(title, edited, [])
-        if at is some(place) { expected[place].2 = edited }
+        if at is some(found) { expected[found].2 = edited }
       }
       :remove(_) => {
         shelf.remove(sent)

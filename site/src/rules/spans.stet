@@ -1,9 +1,9 @@
 // Which beats of the timeline each loop and each call covers.
-import ./blocks { Block, repeated, unfold, unfold_block }
+import ./blocks { Block, beats_of, block_beats, repeated, unfold, unfold_block }
 import ./dance { Dance, Stretch }
 import ./moves { Dancer, Move }
 import ./program { Program }
-import ./spot { beats_of, block_beats, routine_means_phrase }
+import ./spot { routine_means_phrase }
 
 part lemmas/spans
 

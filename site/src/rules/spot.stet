@@ -1,13 +1,13 @@
 // Where a dancer is in the program at some beat. The highlight and the loop counts are drawn from
 // it.
-import ./blocks { Block, calls_exist, repeated, unfold, unfold_block }
+import ./blocks { Block, beats_of, block_beats, calls_exist, repeated, unfold, unfold_block }
 import ./moves { Dancer, Move }
 import ./program { Program }
 
 part lemmas/spot
 
-// `line` is a place in a list of blocks, and `inner` goes on inside that block. `done` is how many
-// times the loop has already been all the way round.
+// `line` is a position in a list of blocks, and `inner` goes on inside that block. `done` is how
+// many times the loop has already been all the way round.
 pub type Spot =
   | on_move(line: Size)
   | in_loop(line: Size, done: Size, inner: Spot)
@@ -153,23 +153,4 @@ fn line_at(blocks: [Block], phrases: [List<Move>], beat: Size) -> (Size, Size) {
   }
 
   never
-}
-
-pub fn beats_of(blocks: [Block], phrases: [List<Move>]) -> Size {
-  claim result == unfold(blocks, phrases).size
-
-  var beats = 0
-  for block in blocks { beats += block_beats(block, phrases) }
-
-  beats
-}
-
-pub fn block_beats(block: Block, phrases: [List<Move>]) -> Size {
-  claim result == unfold_block(block, phrases).size
-
-  match block {
-    :move(_) => 1
-    :repeat(times, body) => times * beats_of(body, phrases)
-    :call(routine) => phrases[routine].size
-  }
 }

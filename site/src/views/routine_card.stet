@@ -59,7 +59,7 @@ pub view RoutineCard(routine: Size, on.rename: List<Move>) {
   </section>
 }
 
-// The routine is known by its moves, since its place in the program changes as the dance does.
+// The routine is known by its moves, since its position in the program changes as the dance does.
 pub view RenameDialog(phrase: [Move], on.close) {
   var name = studio.name_of_phrase(phrase) else ""
   live is_taken = studio.is_name_taken(@name.trim(), phrase)

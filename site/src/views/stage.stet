@@ -1,5 +1,5 @@
 // The stage, with each dancer where the playhead has them and a trail where they've been.
-import ../rules/floor { Place, columns, route, rows }
+import ../rules/floor { Stance, columns, route, rows }
 import ../rules/moves { Dancer }
 import ../rules/pose { Effect, Pose, pose_at }
 import ../state/playback
@@ -20,8 +20,8 @@ fn project(column: F64, row: F64) -> Point {
 
 fn Point.pair(self) -> Text { "{@x.to_fixed(1)},{@y.to_fixed(1)}" }
 
-fn trail_through(places: [Place]) -> Text {
-  places.map(place => project(F64(place.column), F64(place.row)).pair()).join(" ")
+fn trail_through(stances: [Stance]) -> Text {
+  stances.map(stance => project(F64(stance.column), F64(stance.row)).pair()).join(" ")
 }
 
 // A path round some squares of the floor, from a corner square.
@@ -78,11 +78,11 @@ view Scenery() {
 }
 
 view Trail(dancer: Dancer, pose: Pose) {
-  live places = route(dancer, studio.dance.track(dancer))
-  live so_far = trail_through(@places.first_items(playback.beat + 1))
+  live stances = route(dancer, studio.dance.track(dancer))
+  live so_far = trail_through(@stances.first_items(playback.beat + 1))
 
   <g class="dancer-{dancer.name}">
-    <polyline class="route" points={trail_through(@places)}/>
+    <polyline class="route" points={trail_through(@stances)}/>
     <polyline
       id="trail-{dancer.name}"
       class="trail"
