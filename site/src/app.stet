@@ -4,10 +4,10 @@ import widgets/toasts
 import widgets/tooltips
 import ./state/carrying
 import ./state/keys
+import ./state/pressing
 import ./state/sharing
 import ./state/speaker { BrowserSpeaker, Speaker }
 import ./state/studio
-import ./state/tapping
 import ./views/ghost { Ghost }
 import ./views/hint_card { HintCard }
 import ./views/palette { Palette, Tools }
@@ -34,7 +34,7 @@ view Page() {
 
   <div
     class="studio"
-    on.mount={tapping.listen()}
+    on.mount={pressing.listen()}
     on.keydown={keys.press(event)}
     on.touchmove={if carrying.drag.is_lifted { event.prevent_default() }}
   >

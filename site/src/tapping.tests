@@ -292,3 +292,15 @@ test "an edit by the keys gives up a press on a tile" {
   tab.pointer_up()
   expect track(tab, :pip) == "hctw" and selected(tab, :pip) == [4]
 }
+
+test "a second finger that strays doesn't make a drag of the first one's tap" {
+  tab = touch_screen_at("/?dance=s---end", width: 1440, height: 900)
+  tab.finger_down("Add hop", 10.0, 10.0)
+  wait(1s)
+  tab.finger_down("Add clap", 10.0, 10.0, finger: 2)
+  tab.finger_move(css("#lane-bo"), 100.0, 20.0, finger: 2)
+  tab.finger_up(finger: 2)
+  tab.finger_down("Add twirl", 10.0, 10.0, finger: 2)
+  for finger in [1, 2] { tab.finger_up(finger: finger) }
+  expect tracks(tab) == ["sht", "", ""]
+}

@@ -1,11 +1,11 @@
 // Dragging moves from the palette to a track, along the tracks, and off them.
+import browser
 import page
 import extra/sortable/dragging
 import ../rules/dance { Stretch, max_beats }
 import ../rules/moves { Dancer, Move }
 import ./editing
 import ./studio
-import ./tapping { Tap }
 
 pub type Cargo = fresh(List<Move>) | placed(Stretch)
 
@@ -13,10 +13,10 @@ pub type Cargo = fresh(List<Move>) | placed(Stretch)
 pub var cargo: Cargo? = none
 pub var landing: Stretch? = none
 
-// A tap that rests or slips lifts its cargo too. That drops nothing, since tapping.stet sees to it.
-var pressed_at = dragging.Point { x: 0.0, y: 0.0 }
-var is_slipped_tap = true
-pub live is_dragging = @cargo is not none and not @is_slipped_tap
+// A tap that rests or slips lifts its cargo too. That stays where it is, and drops nothing, unless
+// pressing.stet finds that the press has gone too far for a tap.
+var has_set_off = false
+pub live is_dragging = @cargo is not none and @has_set_off
 
 pub live drag =
   dragging.drag<Cargo>(on.lift: lift(value), on.follow: aim(), on.drop: drop(), on.cancel: let_go())
@@ -31,23 +31,14 @@ pub live moves: List<Move> = match @cargo {
 // Moves that are let go away from the timeline are taken off it.
 pub live would_remove = @cargo is some(:placed(_)) and @landing is none
 
-pub fn press_palette(moves: [Move], event: PointerEvent) {
-  press(:fresh(moves.list()), :add(moves.list()), event)
+// Returns false if this press can't drag, as when another finger has hold of something.
+pub fn take_hold(cargo: Cargo, handle: EventHandle) -> Bool {
+  if not @drag.begin(cargo, handle) { return false }
+  @has_set_off = false
+  true
 }
 
-// Dragging a selected tile takes the whole selection with it.
-pub fn press_tile(dancer: Dancer, beat: Size, event: PointerEvent) {
-  is_selected = studio.selection.has(dancer, beat)
-  stretch = if is_selected { studio.selection } else { Stretch.beat(dancer, beat) }
-  press(:placed(stretch), :tile(dancer, beat, event.shift), event)
-}
-
-fn press(cargo: Cargo, tap: Tap, event: PointerEvent) {
-  if not @is_dragging { tapping.begin(tap, event.handle) }
-  if not @drag.begin(cargo, event.handle) { return }
-  @pressed_at = @drag.pointer
-  @is_slipped_tap = true
-}
+pub fn set_off() { @has_set_off = true }
 
 pub fn is_lifted(dancer: Dancer, beat: Size) -> Bool {
   @cargo is some(:placed(stretch)) and stretch.has(dancer, beat)
@@ -58,14 +49,27 @@ fn lift(cargo: Cargo) {
   aim()
 }
 
-pub fn aim() {
-  if not tapping.is_slip(@pressed_at, @drag.pointer) {
-    @is_slipped_tap = false
-    studio.end_choice()
-  }
+// The timeline can scroll under a pointer that's still, so this aims again in each frame.
+task scroll_near_the_edges {
+  run while @cargo is not none
 
+  timeline = document.element("div#timeline")
+
+  // Otherwise a drag that came back to where it began would click what it had picked up.
+  @drag.capture_in(timeline)
+  var last_frame = await Window.next_frame()
+  loop {
+    now = await Window.next_frame()
+    if @has_set_off { @drag.scroll_near_edges(timeline, now - last_frame) }
+    aim()
+    last_frame = now
+  }
+}
+
+fn aim() {
+  if @has_set_off { studio.end_choice() }
   @landing = match @cargo {
-    _ if not @is_slipped_tap => gap_at(@drag.pointer.x, @drag.pointer.y)
+    _ if @has_set_off => gap_at(@drag.pointer.x, @drag.pointer.y)
     some(:placed(stretch)) => Stretch.gap(stretch.dancer, stretch.from)
     else => none
   }
@@ -85,7 +89,7 @@ fn gap_at(x: F64, y: F64) -> Stretch? {
 
 fn drop() {
   match (@cargo, @landing) {
-    _ if @is_slipped_tap => {}
+    _ if not @has_set_off => {}
     (some(:fresh(moves)), some(gap)) => editing.insert(gap, moves)
     (some(:placed(stretch)), some(gap)) => editing.relocate(stretch, gap)
     (some(:placed(stretch)), none) => editing.take_off(stretch)
@@ -103,11 +107,4 @@ fn let_go() {
 pub fn cancel() {
   @drag.stop()
   let_go()
-}
-
-// A key or another tab can change the dance during a drag, and then what was lifted may have gone.
-task let_go_at_an_edit {
-  restart on studio.dance
-
-  cancel()
 }

@@ -16,16 +16,14 @@ pub live has_loop = studio.chosen_block is some(:repeat(_, _))
 pub live can_swap = @has_selection and studio.chosen_block is none | some(:move(_))
 pub live can_remove = studio.selection.to > 0
 
-// They're one move, or all of a routine's.
-pub fn add(moves: [Move]) {
-  if not @has_line { return attempt(studio.draft.added(moves)) }
-  change_line(
-    if studio.program.phrases.find(moves.list()) is some(routine) {
-      :call(routine)
-    } else {
-      :add(moves[0])
-    }
-  )
+pub fn add_move(move: Move) {
+  if @has_line { return change_line(:add(move)) }
+  attempt(studio.draft.added([move]))
+}
+
+pub fn add_routine(routine: Size) {
+  if @has_line { return change_line(:call(routine)) }
+  attempt(studio.draft.added(studio.program.phrases[routine]))
 }
 
 pub fn insert(gap: Stretch, moves: [Move]) { attempt(studio.draft.replaced(gap, moves)) }

@@ -2,11 +2,10 @@
 import widgets/shortcuts { Command }
 import ../rules/dance { Stretch }
 import ../rules/moves { Move }
-import ./carrying
 import ./editing
 import ./playback
+import ./pressing
 import ./studio
-import ./tapping
 
 pub type Order =
   | add(Move)
@@ -57,7 +56,7 @@ pub fn press(event: KeyEvent) {
   if not Window.find("[role=menu]", "role").is_empty() { return }
   order = @listener.press(event, commands + unlisted) else return
   match order {
-    :add(move) => editing.add([move])
+    :add(move) => editing.add_move(move)
     :along(step) => go_to(studio.draft.neighbor(step))
     :across(step) => go_to(studio.draft.level_with(step))
     :widen(step) => widen(step)
@@ -69,8 +68,7 @@ pub fn press(event: KeyEvent) {
     :redo => editing.redo()
     :play => playback.play_or_pause()
     :let_go => {
-      carrying.cancel()
-      tapping.give_up()
+      pressing.give_up()
       studio.end_choice()
     }
   }

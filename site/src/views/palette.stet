@@ -2,8 +2,8 @@
 import icons { Icon }
 import widgets/menus
 import ../rules/moves { Move }
-import ../state/carrying
 import ../state/editing
+import ../state/pressing
 import ../state/studio
 import ./move_icon { MoveIcon }
 
@@ -13,8 +13,8 @@ pub view Palette() {
       <button
         class="plain piece move-{move.name}"
         aria-label="Add {move.label}"
-        on.click={editing.add([move])}
-        on.pointerdown={carrying.press_palette([move], event)}
+        on.click={pressing.tap(:move(move))}
+        on.pointerdown={pressing.begin(:move(move), event.handle)}
       >
         <MoveIcon move={move}/>
         <span>{move.label}</span>

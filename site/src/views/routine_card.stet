@@ -6,9 +6,9 @@ import ../rules/marks { in_routine }
 import ../rules/moves { Move }
 import ../rules/names { longest_name }
 import ../rules/spans { first_use }
-import ../state/carrying
 import ../state/editing
 import ../state/playback
+import ../state/pressing
 import ../state/studio
 import ./lines { Lines }
 
@@ -44,8 +44,8 @@ pub view RoutineCard(routine: Size, on.rename: List<Move>) {
             "Add it to {studio.selection.dancer.label}'s track"
           }
         }
-        on.click={editing.add(phrase)}
-        on.pointerdown={carrying.press_palette(phrase, event)}
+        on.click={pressing.tap(:routine(routine))}
+        on.pointerdown={pressing.begin(:routine(routine), event.handle)}
       >
         <Icon name={icons.plus}/>
       </button>

@@ -5,8 +5,8 @@ import ../rules/moves { Dancer, Move }
 import ../state/advice
 import ../state/carrying
 import ../state/editing
+import ../state/pressing
 import ../state/studio
-import ../state/tapping
 import ./bands { Bands }
 import ./critter { Portrait }
 import ./move_icon { MoveIcon }
@@ -76,8 +76,8 @@ view Tile(dancer: Dancer, beat: Size, move: Move) {
     class.marked={is_marked}
     class.lifted={carrying.is_lifted(dancer, beat)}
     class.making-room={carrying.landing is some(gap) and gap.dancer == dancer and gap.from <= beat}
-    on.pointerdown={carrying.press_tile(dancer, beat, event)}
-    on.click={tapping.perform(:tile(dancer, beat, event.shift))}
+    on.pointerdown={pressing.begin(:tile(dancer, beat, event.shift), event.handle)}
+    on.click={pressing.tap(:tile(dancer, beat, event.shift))}
   >
     <MoveIcon move={move}/>
   </button>

@@ -1,59 +1,81 @@
-// Tells when a press on a move, a tile or a routine's + is a tap. The browser's click can't be
-// relied on, since a press that slips may get none, or one on something else.
+// Follows a press on a move, a tile or a routine's +, and decides whether it's a tap or a drag. The
+// browser's click won't do, since a press that slips may get none, or one on something else.
 import browser
 import extra/sortable/dragging { Point }
 import ../rules/dance { Stretch }
 import ../rules/moves { Dancer, Move }
+import ./carrying { Cargo }
 import ./editing
 import ./studio
 
-pub type Tap = add(List<Move>) | tile(dancer: Dancer, beat: Size, is_shifted: Bool)
+pub type Target = move(Move) | routine(Size) | tile(dancer: Dancer, beat: Size, is_shifted: Bool)
 
-pub fn perform(tap: Tap) {
-  match tap {
-    :add(moves) => editing.add(moves)
+pub fn tap(target: Target) {
+  match target {
+    :move(move) => editing.add_move(move)
+    :routine(routine) => editing.add_routine(routine)
     :tile(dancer, beat, true) => editing.extend_to(dancer, beat)
     :tile(dancer, beat, false) => editing.pick(Stretch.beat(dancer, beat))
   }
 }
 
-// A child's tap often slides. It's still a tap until it has been this many pixels from its start.
-const longest_slip = 24.0
-
-pub fn is_slip(from: Point, to: Point) -> Bool {
-  (to.x - from.x).hypot(to.y - from.y) < longest_slip
+// Dragging a selected tile takes the whole selection with it.
+fn cargo_of(target: Target) -> Cargo {
+  match target {
+    :move(move) => :fresh([move])
+    :routine(routine) => :fresh(studio.program.phrases[routine])
+    :tile(dancer, beat, _) if studio.selection.has(dancer, beat) => :placed(studio.selection)
+    :tile(dancer, beat, _) => :placed(Stretch.beat(dancer, beat))
+  }
 }
 
 // A browser takes over a finger that slides, even if nothing can scroll that way. Only touch events
 // tell of it after that.
 type Source = pointer(id: Int) | taken_over
 
-data Press { tap: Tap, source: Source, start: Point, scroll_at_start: Point }
+data Press { target: Target, source: Source, start: Point, scroll_at_start: Point }
+
+// A child's tap often slides. It's still a tap until it has been this many pixels from its start.
+const longest_slip = 24.0
+
+fn Press.has_strayed(self, to: Point) -> Bool {
+  (to.x - @start.x).hypot(to.y - @start.y) >= longest_slip
+}
 
 // Those that may still be taps. A second finger often comes down before the first is up.
 var presses: List<Press> = []
 
+// The last pointer to take hold of something, which only one can do at a time.
+var holder: Source? = none
+
 // A click that comes after a tap, with no new press between them, is that same tap.
 var has_just_tapped = false
 
-pub fn begin(tap: Tap, handle: EventHandle) {
+pub fn begin(target: Target, handle: EventHandle) {
   event = browser.event_of(handle)?.as<browser.PointerEvent>() else return
-  if event.button != 0 { return }
+  source = Source.pointer(event.pointer_id)
+  if carrying.take_hold(cargo_of(target), handle) { @holder = source }
+  if event.button != 0 or carrying.is_dragging { return }
   @presses.push(Press {
-    tap,
-    source: :pointer(event.pointer_id),
+    target,
+    source,
     start: point_of(event),
     scroll_at_start: scroll_around(event.target),
   })
 }
 
-pub fn give_up() { @presses = [] }
+pub fn give_up() {
+  carrying.cancel()
+  @presses = []
+}
 
-// A tile or a routine may have gone, but the palette's moves are always there.
+// A key or another tab can change the dance during a press. A tile or a routine may then have gone,
+// but the palette's moves can still be tapped.
 task give_up_at_an_edit {
   restart on studio.dance
 
-  @presses.retain(press => press.tap is :add([_]))
+  carrying.cancel()
+  @presses.retain(press => press.target is :move(_))
 }
 
 // These come before any element's own handlers, wherever the pointer has got to.
@@ -77,7 +99,9 @@ fn pointer_down(event: browser.PointerEvent) {
 }
 
 fn pointer_move(event: browser.PointerEvent) {
-  if not @presses.is_empty() { slide(:pointer(event.pointer_id), point_of(event)) }
+  if @presses.is_empty() { return }
+  source = Source.pointer(event.pointer_id)
+  if slide(source, point_of(event)) and @holder == source { carrying.set_off() }
 }
 
 fn pointer_up(event: browser.PointerEvent) {
@@ -93,7 +117,7 @@ fn pointer_cancel(event: browser.PointerEvent) {
 
 fn touch_move(event: TouchEvent) {
   for touch in event.changed_touches {
-    slide(:taken_over, Point { x: touch.client_x, y: touch.client_y })
+    _ = slide(:taken_over, Point { x: touch.client_x, y: touch.client_y })
   }
 }
 
@@ -112,18 +136,21 @@ fn click(event: browser.PointerEvent) {
   event.stop_propagation()
 }
 
-fn slide(source: Source, to: Point) {
-  @presses.retain(press => press.source != source or is_slip(press.start, to))
+// Returns true if that has taken a press too far to be a tap.
+fn slide(source: Source, to: Point) -> Bool {
+  count = @presses.size
+  @presses.retain(press => press.source != source or not press.has_strayed(to))
+  @presses.size < count
 }
 
 fn release(source: Source, at: Point) -> Press? {
-  slide(source, at)
+  _ = slide(source, at)
   @presses.remove(try @presses.find_where(press => press.source == source))
 }
 
 fn finish(press: Press) {
   @has_just_tapped = true
-  perform(press.tap)
+  tap(press.target)
 }
 
 // Whether something went along with the finger. The page also scrolls by itself, as it plays.
