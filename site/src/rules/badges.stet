@@ -2,7 +2,7 @@
 // that the routines came in, and not just on the dance.
 import json { Json }
 import ./moves { Move, spell }
-import ./names { are_distinct, as_read, given_name, is_free, name_routines }
+import ./names { GivenNames, are_distinct, as_read, given_name, is_free, name_routines }
 
 // style.css has a class for each.
 const tint_count = 8
@@ -26,17 +26,22 @@ pub data Badge {
 
 pub Badge is Json
 
-// A badge for each phrase. `chosen` has the names that children gave. `staying` has the badges of
-// the program just before, and `returning` those of the one that Undo or Redo is bringing back.
+fn Badge.is_picked(self) -> Bool { @given is none and not @is_inherited }
+
+// A badge for each phrase. `staying` has the badges of the program just before, and `returning`
+// those of the one that Undo or Redo is bringing back. `renamed` has the moves of a routine that a
+// child has just saved a name for, which may be blank, or the one that those moves had already.
 pub fn badges_for(
   phrases: [List<Move>],
-  chosen: Map<Text, Text>,
+  given_names: GivenNames,
   staying: [Badge] = [],
   returning: [Badge] = [],
+  renamed: List<Move>? = none,
 ) -> List<Badge> {
   claim result.size == phrases.size
   claim every routine, badge in result {
-    badge.moves == spell(phrases[routine]) and badge.given == given_name(phrases[routine], chosen)
+    badge.moves == spell(phrases[routine])
+      and badge.given == given_name(phrases[routine], given_names)
   }
 
   // Each name can be read, and no two routines share one.
@@ -58,31 +63,29 @@ pub fn badges_for(
   claim every routine, phrase in phrases {
     if are_distinct(had) and badge_of(phrase, staying) is some(was) {
       result[routine].name == was.name
-        or was.given != given_name(phrase, chosen)
+        or was.given != given_name(phrase, given_names)
+        or renamed == phrase and (was.given is not none or was.is_inherited)
         or was.given is none and not was.is_inherited and any other in phrases {
-          given_name(other, chosen) is some(given) and as_read(given) == as_read(was.name)
+          given_name(other, given_names) is some(given) and as_read(given) == as_read(was.name)
         }
     }
   }
 
   var kept = List<Text?>()
   kept.grow_by(phrases.size, none)
-  keep_names(edit kept, phrases.map(phrase => earlier_name(phrase, phrases, chosen, staying)))
-  keep_names(edit kept, phrases.map(phrase => earlier_name(phrase, phrases, chosen, returning)))
-  names = name_routines(phrases, chosen, kept)
+  keep_names(edit kept, earlier_names(phrases, given_names, staying, renamed))
+  keep_names(edit kept, earlier_names(phrases, given_names, returning, renamed))
+  names = name_routines(phrases, given_names, kept)
   tints = tint_routines(phrases.map(phrase => {
     (badge_of(phrase, staying) else try badge_of(phrase, returning)).tint
   }))
 
-  List.filled_by(phrases.size, routine => Badge {
-    moves: spell(phrases[routine]),
-    name: names[routine],
-    tint: tints[routine],
-    given: given_name(phrases[routine], chosen),
-    is_inherited: given_name(phrases[routine], chosen) is none
-      and [badge_of(phrases[routine], staying), badge_of(phrases[routine], returning)].any(
-        it => it is some(was) and was.is_inherited and was.name == names[routine]
-      ),
+  List.filled_by(phrases.size, routine => {
+    (phrase, name) = (phrases[routine], names[routine])
+    given = given_name(phrase, given_names)
+    had_inherited = inherits(phrase, name, staying) or inherits(phrase, name, returning)
+    is_inherited = given is none and had_inherited
+    Badge { moves: spell(phrase), name, tint: tints[routine], given, is_inherited }
   })
 }
 
@@ -119,7 +122,7 @@ pub fn follow_edit(
   List.filled_by(badges.size, routine => {
     was = badges[routine]
     if not follows(routine, before, edited, after) { return was }
-    is_inherited = was.is_inherited or was.given is not none
+    is_inherited = not was.is_picked()
     Badge { moves: spell(edited[routine]), name: was.name, tint: was.tint, is_inherited }
   })
 }
@@ -149,20 +152,30 @@ fn badge_of(phrase: [Move], badges: [Badge]) -> Badge? {
   badges.first_where(badge => badge.moves == spell(phrase))
 }
 
-// The name that a routine had, unless it has been renamed since, or that was a picked name which a
-// child has given to another routine in this program.
-fn earlier_name(
-  phrase: [Move],
+// Whether these badges give the routine this name, as one that has followed an edit.
+fn inherits(phrase: [Move], name: Str, badges: [Badge]) -> Bool {
+  badge_of(phrase, badges) is some(badge) and badge.is_inherited and badge.name == name
+}
+
+// The name that each routine had, if it may keep it.
+fn earlier_names(
   phrases: [List<Move>],
-  chosen: Map<Text, Text>,
+  given_names: GivenNames,
   earlier: [Badge],
-) -> Text? {
-  badge = try badge_of(phrase, earlier)
-  if badge.given != given_name(phrase, chosen) { return none }
-  reserved = phrases.map(other => given_name(other, chosen))
-  is_picked = badge.given is none and not badge.is_inherited
-  if is_picked and not is_free(badge.name, reserved) { return none }
-  badge.name
+  renamed: List<Move>?,
+) -> List<Text?> {
+  reserved = phrases.map(phrase => given_name(phrase, given_names))
+  phrases.map(phrase => {
+    badge = try badge_of(phrase, earlier)
+
+    // Its moves have been renamed since, in this dance or another.
+    if badge.given != given_name(phrase, given_names) { return none }
+
+    // A picked name gives way to a child's. A child's is worked out afresh when it's saved again,
+    // so that it can lose its number, or be blanked though it was only inherited.
+    may_keep = if badge.is_picked() { is_free(badge.name, reserved) } else { renamed != phrase }
+    if may_keep { badge.name } else { none }
+  })
 }
 
 // Each routine that has no name yet gets the one that it had, if that's free.

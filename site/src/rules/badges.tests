@@ -20,6 +20,19 @@ test "a routine that Undo brings back gets another name if one that stayed has t
   expect back.map(it => it.name) == ["Popcorn", "Boing"]
 }
 
+test "renaming a routine has its name worked out afresh, unless that was picked and still is" {
+  (was, given, shown): (Badge, List<Text>, Text) = each(
+    (Badge { moves: "h", name: "Jelly 2", tint: 3, given: "Jelly" }, ["Jelly"], "Jelly"),
+    (Badge { moves: "h", name: "Jelly", tint: 3, is_inherited: true }, [], "Boing"),
+    (Badge { moves: "h", name: "Popcorn", tint: 3 }, [], "Popcorn"),
+  )
+  given_names: GivenNames = Map.of(given, name => ("h", copy name))
+  expect badges_for(hops([1]), given_names, staying: [copy was], renamed: spelled("c"))
+    == [copy was]
+  now = badges_for(hops([1]), given_names, staying: [was], renamed: spelled("h"))
+  expect now.map(it => (copy it.name, it.tint, it.is_inherited)) == [(shown, 3, false)]
+}
+
 test "a badge stays with its old moves unless the new ones are a routine, and then they're a newcomer" {
   (was, now) = (spelled("hshc"), spelled("hshcc"))
   badges = badges_for([copy was], Map())

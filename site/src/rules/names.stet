@@ -5,6 +5,9 @@ import ./moves { Move, spell }
 
 pub const longest_name = 14
 
+// The names that children have given to routines, by the letters of their moves.
+pub type GivenNames = Map<Text, Text>
+
 table ideas_for(move: Move) -> List<Text> {
   :step  => ["Parade", "Stomp", "Strut"]
   :back  => ["Moonwalk", "Shuffle", "Rewind"]
@@ -16,9 +19,8 @@ table ideas_for(move: Move) -> List<Text> {
   :wait  => ["Statue", "Snooze", "Freeze"]
 }
 
-// A different name for each phrase. `chosen` has the names that children gave, by the phrase's
-// letters, and `kept` has the name of each routine that has one already.
-pub fn name_routines(phrases: [List<Move>], chosen: Map<Text, Text>, kept: [Text?]) -> List<Text> {
+// A different name for each phrase. `kept` has the name of each routine that has one already.
+pub fn name_routines(phrases: [List<Move>], given_names: GivenNames, kept: [Text?]) -> List<Text> {
   require kept.size == phrases.size
   proved require are_distinct(kept)
   claim result.size == phrases.size
@@ -30,7 +32,7 @@ pub fn name_routines(phrases: [List<Move>], chosen: Map<Text, Text>, kept: [Text
     every earlier in 0..later { as_read(result[earlier]) != as_read(result[later]) }
   }
 
-  reserved = phrases.map(phrase => given_name(phrase, chosen))
+  reserved = phrases.map(phrase => given_name(phrase, given_names))
   var names = kept.list()
   for routine, phrase in phrases {
     invariant names.size == kept.size and are_distinct(names)
@@ -58,8 +60,8 @@ pub spec fn are_distinct(names: [Text?]) -> Bool {
 }
 
 // A name that draws nothing doesn't count.
-pub fn given_name(phrase: [Move], chosen: Map<Text, Text>) -> Text? {
-  name = try chosen.get(spell(phrase))
+pub fn given_name(phrase: [Move], given_names: GivenNames) -> Text? {
+  name = try given_names.get(spell(phrase))
   if as_read(name).is_empty() { none } else { copy name }
 }
 
@@ -105,14 +107,15 @@ expect name_routines([[:step, :hop], [:clap, :wait, :clap]], Map(), [none, none]
 expect name_routines(List.filled(5, [:hop]), Map(), List.filled(5, none))
   == ["Boing", "Popcorn", "Leapfrog", "Boing 2", "Boing 3"]
 
-test "a name that a child chose isn't picked for another routine" {
-  var chosen = Map<Text, Text>()
-  chosen["hc"] = "Boing"
-  expect name_routines([[:hop, :step], [:hop, :clap]], chosen, [none, none]) == ["Popcorn", "Boing"]
+test "a name that a child gave isn't picked for another routine" {
+  var given_names = GivenNames()
+  given_names["hc"] = "Boing"
+  expect name_routines([[:hop, :step], [:hop, :clap]], given_names, [none, none])
+    == ["Popcorn", "Boing"]
 }
 
 test "a saved name that reads like another gets a number, and one that draws nothing is replaced" {
-  chosen = Map.of([("h", "a b"), ("c", "a  b"), ("t", "\u{3000}")], it => ("{it.0}", "{it.1}"))
-  expect name_routines([[:hop], [:clap], [:twirl]], chosen, [none, none, none])
+  given_names = Map.of([("h", "a b"), ("c", "a  b"), ("t", "\u{3000}")], it => ("{it.0}", "{it.1}"))
+  expect name_routines([[:hop], [:clap], [:twirl]], given_names, [none, none, none])
     == ["a b", "a  b 2", "Whirlwind"]
 }

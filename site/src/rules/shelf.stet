@@ -4,7 +4,7 @@ import ./badges { Badge }
 import ./dance { Dance }
 import ./link { from_link, to_link }
 import ./moves { Move, spell }
-import ./names { as_read }
+import ./names { GivenNames, as_read }
 
 pub table Starter | label: Str {
   showtime        | "Showtime"
@@ -75,11 +75,10 @@ pub type Shelf {
   set_aside: Map<Text, Dance> = Map(),
   badges_set_aside: Map<Text, List<Badge>> = Map(),
 
-  // The names that routines have been given, by the letters of their moves.
-  pub readonly routine_names: Map<Text, Text> = Map(),
+  pub readonly given_names: GivenNames = Map(),
 }
 
-pub Shelf is Json
+pub Shelf is Json { given_names as "routine_names" }
 
 pub fn Shelf.new() -> Shelf { Shelf {} }
 
@@ -95,7 +94,7 @@ pub fn Shelf.read(saved: Str) -> Shelf? {
     badges: read_entries(parts.at("badges"), read_badges),
     set_aside: read_entries(parts.at("set_aside"), read_part<Dance>),
     badges_set_aside: read_entries(parts.at("badges_set_aside"), read_badges),
-    routine_names: read_entries(parts.at("routine_names"), read_part<Text>),
+    given_names: read_entries(parts.at("routine_names"), read_part<Text>),
   }
 
   // A damaged dance goes back to how it came, so a friend's keeps its number.
@@ -188,18 +187,12 @@ pub fn Shelf.receive(edit self, sent: Dance) {
 pub fn Shelf.note_open(edit self, title: Title) { @last_open = title.key() }
 
 // A blank name goes back to having one picked.
-pub fn Shelf.name_routine(edit self, title: Title, phrase: [Move], name: Str) {
+pub fn Shelf.name_routine(edit self, phrase: [Move], name: Str) {
   moves = spell(phrase)
-  is_blank = as_read(name).is_empty()
-  if is_blank { _ = @routine_names.swap_remove(moves) } else { @routine_names[moves] = name }
-
-  // A badge counts as renamed if its `given` isn't its moves' name. In this dance, that goes for a
-  // name that was given before and has had to take a number, and for blanking an inherited one.
-  if edit @badges.get(title.key()) is some(badges) {
-    for edit badge in badges {
-      if badge.moves != moves { continue }
-      if not is_blank { badge.given = none } else if badge.is_inherited { badge.given = badge.name }
-    }
+  if as_read(name).is_empty() {
+    _ = @given_names.swap_remove(moves)
+  } else {
+    @given_names[moves] = name
   }
 }
 
@@ -217,7 +210,7 @@ pub fn Shelf.remove(edit self, sent: Dance) {
         and @badges_set_aside.get(other) == (old @badges_set_aside).get(other)
   }
 
-  claim @routine_names == old @routine_names
+  claim @given_names == old @given_names
 
   key = Title.shared(sent).key()
   @numbered = @keys_by_number().map(other => if other == key { none } else { copy other })

@@ -36,7 +36,7 @@ pub live is_playing = @motion == :playing
 pub live is_showing = @motion is :showing(_)
 pub live is_moving = @motion != :paused
 
-pub fn set_tempo(chosen: Tempo) { @tempo = chosen }
+pub fn set_tempo(next: Tempo) { @tempo = next }
 
 pub fn toggle_sound() {
   @sound.set(not @has_sound)

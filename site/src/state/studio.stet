@@ -47,7 +47,7 @@ pub live selection = @draft.selection
 pub live program = fold(@dance)
 pub live chosen_block = @chosen_line?.block(@program)
 pub live places: List<Stretch> = @chosen_line?.places(@program) else []
-live given_names = @shelf.value.routine_names
+live given_names = @shelf.value.given_names
 live saved_badges = @shelf.value.badges_of(@title)
 live badges = badges_for(@program.phrases, @given_names, staying: @saved_badges)
 pub live names: List<Text> = @badges.map(badge => copy badge.name)
@@ -68,9 +68,8 @@ pub fn is_name_taken(name: Str, phrase: [Move]) -> Bool {
 
 pub fn rename(phrase: [Move], name: Str) {
   save_badges()
-  open_title = copy @title
-  @shelf.change(it => it.name_routine(open_title, phrase, name))
-  save_badges()
+  @shelf.change(it => it.name_routine(phrase, name))
+  keep(badges_for(@program.phrases, @given_names, staying: @saved_badges, renamed: phrase.list()))
 }
 
 pub fn select(stretch: Stretch) {
@@ -183,9 +182,11 @@ fn before_start_over() -> Version? {
 
 // Badges that aren't saved are worked out afresh whenever a name is given, in any dance or tab, so
 // they could change. A page doesn't save as it loads, since what a crash took may yet come back.
-fn save_badges() {
-  if @badges == @saved_badges { return }
-  (open_title, shown, worn) = (copy @title, copy @dance, copy @badges)
+fn save_badges() { keep(copy @badges) }
+
+fn keep(worn: [Badge]) {
+  if worn == @saved_badges { return }
+  (open_title, shown) = (copy @title, copy @dance)
   @shelf.change(it => it.keep_badges(open_title, shown, worn))
 }
 
