@@ -60,6 +60,9 @@ fn starting_moves(starter: Starter) -> Dance {
   }
 }
 
+// A dance, with the names and colors that its routines were shown with.
+pub data Snapshot { dance: Dance, badges: List<Badge> = [] }
+
 // What's saved in the browser. A starter that has never been edited isn't in it.
 pub type Shelf {
   dances: Map<Text, Dance> = Map(),
@@ -72,6 +75,7 @@ pub type Shelf {
   badges: Map<Text, List<Badge>> = Map(),
 
   // Each dance as it was before the Start over that it last came to, by that button, Undo or Redo.
+  // Saves have a Snapshot's two parts under these two keys, and damage to one leaves the other.
   set_aside: Map<Text, Dance> = Map(),
   badges_set_aside: Map<Text, List<Badge>> = Map(),
 
@@ -140,39 +144,30 @@ pub fn Shelf.last_title(self) -> Title {
 }
 
 // A tab that hasn't yet heard of a dance's removal mustn't bring it back.
-pub fn Shelf.keep(edit self, title: Title, dance: Dance, badges: [Badge]) {
+pub fn Shelf.keep(edit self, title: Title, shown: Snapshot) {
   if not @has(title) { return }
-  @dances[title.key()] = dance
-  @badges[title.key()] = badges.list()
+  @dances[title.key()] = shown.dance
+  @badges[title.key()] = shown.badges
 }
 
 pub fn Shelf.badges_of(self, title: Title) -> List<Badge> { @badges.get(title.key()) else [] }
 
 // They're left out if another tab has changed the dance that they were for.
-pub fn Shelf.keep_badges(edit self, title: Title, dance: Dance, badges: [Badge]) {
-  if @has(title) and @dance(title) == dance { @badges[title.key()] = badges.list() }
+pub fn Shelf.keep_badges(edit self, title: Title, shown: Snapshot) {
+  if @has(title) and @dance(title) == shown.dance { @badges[title.key()] = shown.badges }
 }
 
-// `taken` is the dance that Undo is to bring back, with its `badges`.
-pub fn Shelf.start_over(edit self, title: Title, taken: Dance, badges: [Badge]) {
-  claim @dance(title) == original(title)
-  claim if old @has(title) {
-    @before_start_over(title) == taken and @badges_before_start_over(title) == badges
-  }
-
+pub fn Shelf.put_aside(edit self, title: Title, taken: Snapshot) {
   if not @has(title) { return }
-  @set_aside[title.key()] = taken
-  @badges_set_aside[title.key()] = badges.list()
-  @keep(title, original(title), [])
+  @set_aside[title.key()] = taken.dance
+  @badges_set_aside[title.key()] = taken.badges
 }
 
 // It's none once new moves have been made, since going back would then lose those.
-pub fn Shelf.before_start_over(self, title: Title) -> Dance? {
-  if @dance(title) == original(title) { @set_aside.get(title.key()) } else { none }
-}
-
-pub fn Shelf.badges_before_start_over(self, title: Title) -> List<Badge> {
-  @badges_set_aside.get(title.key()) else []
+pub fn Shelf.set_aside_from(self, title: Title) -> Snapshot? {
+  if @dance(title) != original(title) { return none }
+  key = title.key()
+  Snapshot { dance: try @set_aside.get(key), badges: @badges_set_aside.get(key) else [] }
 }
 
 // Adds a friend's dance, unless it's here already.
@@ -199,7 +194,7 @@ pub fn Shelf.name_routine(edit self, phrase: [Move], name: Str) {
 // Only a friend's dance can be removed.
 pub fn Shelf.remove(edit self, sent: Dance) {
   spec gone = Title.shared(sent)
-  claim not @has(gone) and @dance(gone) == sent and @before_start_over(gone) is none
+  claim not @has(gone) and @dance(gone) == sent and @set_aside_from(gone) is none
 
   // Every other dance keeps its moves, its routines' names and what Start over took from it.
   claim every other: Text {

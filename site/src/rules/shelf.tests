@@ -32,7 +32,7 @@ test "friends' dances keep their numbers and edits through any run of links and 
       }
       :add_to(_) => {
         edited = Dance.spelled("s".repeat(index % 48))
-        shelf.keep(title, edited, [])
+        shelf.keep(title, Snapshot { dance: edited })
         if at is some(found) { expected[found].2 = edited }
       }
       :remove(_) => {

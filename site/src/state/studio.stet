@@ -1,15 +1,15 @@
 // The dance that's open, its history, and the program that it folds into.
 import storage
-import extra/undo
 import widgets/toasts
 import ../rules/badges { Badge, Tint, badges_for, follow_edit }
 import ../rules/dance { Dance, Stretch }
 import ../rules/draft { Draft }
 import ../rules/fold { fold }
+import ../rules/history { Carryover, History }
 import ../rules/line { Line }
 import ../rules/moves { Move }
 import ../rules/names { as_read }
-import ../rules/shelf { Shelf, Title, is_undamaged, original }
+import ../rules/shelf { Shelf, Snapshot, Title, is_undamaged }
 
 // The area :unsent outlasts a browser that's killed. The first version saved to the usual area, so
 // that's where the dances come from until the next save.
@@ -23,18 +23,12 @@ live shelf = storage.slot(
   on.outside_change: catch_up(),
 )
 
-// What Undo and Redo go between. Versions on two sides of a Start over differ in `start`.
-// `followed` has the old and new moves of each routine whose badge followed the step that made it.
-pub data Version { draft: Draft, badges: List<Badge> = [], start: Int, followed: List<Text> = [] }
+pub var history = History.open(@shelf.value, @shelf.value.last_title())
+pub live title = @history.title
+pub live draft = @history.draft()
 
-var start = 0
-var followed: List<Text> = []
-pub var title = @shelf.value.last_title()
-pub var draft = Draft(@shelf.value.dance(@title))
-
-// The saved Start over, as of this tab's last load or step.
-var set_aside = saved_start_over()
-pub var history = first_history(@set_aside)
+// What the save had set aside, as of this tab's last load or step.
+var known_aside = @shelf.value.set_aside_from(@title)
 
 // The line that the tools act on. The selection is then its first place on that track, so whatever
 // changes the selection or the dance ends the choice.
@@ -74,55 +68,42 @@ pub fn rename(phrase: [Move], name: Str) {
 
 pub fn select(stretch: Stretch) {
   end_choice()
-  @draft.select(stretch)
+  @history.select(stretch)
 }
 
 pub fn choose(line: Line) { @chosen_line = line }
 
 pub fn end_choice() { @chosen_line = none }
 
-// An edit that leaves the dance as it was isn't a step to undo. `phrases` has each routine's moves
-// as the edit left them, which only an edit to a line changes.
+// `phrases` has each routine's moves as the edit left them, which only an edit to a line changes.
 pub fn accept(edited: Draft, phrases: [List<Move>]) {
-  (was, before) = (this_version(), copy @program.phrases)
-  @draft = edited
-  staying = follow_edit(was.badges, before, phrases, @program.phrases)
-  if edited.dance != was.draft.dance {
-    @history.record(was)
-    @followed = []
-    for routine, badge in was.badges {
-      if staying[routine] != badge { @followed += [badge.moves, staying[routine].moves] }
-    }
-  }
-
-  finish_step(staying, [])
+  (shown, before) = (copy @badges, copy @program.phrases)
+  is_step = @history.change(edited, shown)
+  staying = follow_edit(shown, before, phrases, @program.phrases)
+  if is_step { @history.note_handovers(shown, staying) }
+  finish_step(Carryover { staying })
 }
 
 pub fn start_over() {
-  @history.record(this_version())
-  go_to(Version { draft: Draft(original(@title)), start: @start + 1 }, [])
+  @history.start_over(copy @badges)
+  finish_step(Carryover {})
 }
 
 pub fn undo_edit() -> Bool {
-  var version = this_version()
-  if not @history.undo(edit version) { return false }
-  go_to(version, copy @followed)
+  finish_step(@history.undo(copy @badges) else return false)
   true
 }
 
 pub fn redo_edit() -> Bool {
-  var version = this_version()
-  if not @history.redo(edit version) { return false }
-  go_to(version, version.followed)
+  finish_step(@history.redo(copy @badges) else return false)
   true
 }
 
-pub fn open(chosen: Title) {
-  if chosen == @title { return }
+pub fn open(next: Title) {
+  if next == @title { return }
   save_badges()
-  @title = chosen
-  load()
-  @shelf.change(it => it.note_open(chosen))
+  load(next)
+  @shelf.change(it => it.note_open(next))
   save_badges()
 }
 
@@ -134,8 +115,7 @@ pub fn receive(sent: Dance) {
 pub fn remove(sent: Dance) { @shelf.change(it => it.remove(sent)) }
 
 pub fn leave_for_my_dance() {
-  @title = :starter(:mine)
-  load()
+  load(:starter(:mine))
   save_badges_soon()
 }
 
@@ -147,37 +127,13 @@ pub fn report_damage() {
   toasts.show("Some saved work couldn't be read.", kind: :warning, duration: 0s)
 }
 
-fn this_version() -> Version {
-  Version { draft: @draft, badges: @badges, start: @start, followed: @followed }
-}
-
-// A routine that stays keeps its badge, unless this step makes or takes back a Start over, or an
-// edit that passed a badge to or from its moves.
-fn go_to(version: Version, passed: [Text]) {
-  staying = @badges.filter(badge => version.start == @start and not passed.has(badge.moves))
-  @draft = version.draft
-  @start = version.start
-  @followed = version.followed
-  finish_step(staying, version.badges)
-}
-
-fn finish_step(staying: [Badge], returning: [Badge]) {
+fn finish_step(kept: Carryover) {
   end_choice()
-  next = badges_for(@program.phrases, @given_names, staying: staying, returning: returning)
-  (open_title, edited, before) = (copy @title, copy @dance, before_start_over())
-  @shelf.change(it => {
-    if before is some(taken) { it.start_over(open_title, taken.draft.dance, taken.badges) }
-    it.keep(open_title, edited, next)
-  })
-
-  @set_aside = saved_start_over()
-}
-
-// What Undo would bring back, if it would take back a Start over.
-fn before_start_over() -> Version? {
-  if @dance != original(@title) { return none }
-  var steps = copy @history, version = this_version()
-  if steps.undo(edit version) and version.start != @start { version } else { none }
+  next =
+    badges_for(@program.phrases, @given_names, staying: kept.staying, returning: kept.returning)
+  stepped = copy @history
+  @shelf.change(it => stepped.save_in(edit it, next))
+  @known_aside = @shelf.value.set_aside_from(@title)
 }
 
 // Badges that aren't saved are worked out afresh whenever a name is given, in any dance or tab, so
@@ -186,39 +142,25 @@ fn save_badges() { keep(copy @badges) }
 
 fn keep(worn: [Badge]) {
   if worn == @saved_badges { return }
-  (open_title, shown) = (copy @title, copy @dance)
-  @shelf.change(it => it.keep_badges(open_title, shown, worn))
+  (open_title, shown) = (copy @title, Snapshot { dance: @dance, badges: worn.list() })
+  @shelf.change(it => it.keep_badges(open_title, shown))
 }
 
-fn load() {
+fn load(next: Title) {
   end_choice()
-  @draft = Draft(@shelf.value.dance(@title))
-  @start = 0
-  @followed = []
-  @set_aside = saved_start_over()
-  @history = first_history(@set_aside)
-}
-
-fn saved_start_over() -> Version? {
-  Version {
-    draft: Draft(try @shelf.value.before_start_over(@title)),
-    badges: @shelf.value.badges_before_start_over(@title),
-    start: -1,
-  }
-}
-
-// Start over takes a whole dance in one tap, so that step outlasts the rest of the history.
-fn first_history(before: Version?) -> undo.History<Version> {
-  var steps = undo.History<Version>.new(max_steps: 200)
-  if before is some(version) { steps.record(version) }
-  steps
+  @history = History.open(@shelf.value, next)
+  @known_aside = @shelf.value.set_aside_from(next)
 }
 
 // If another tab has edited this dance, the history has to go, or Undo would erase that work.
 // The same goes for what comes back after a crash. A Start over can leave the moves as they were.
 fn catch_up() {
   report_damage()
-  if @shelf.value.dance(@title) != @draft.dance or saved_start_over() != @set_aside { load() }
+  saved = @shelf.value
+  if saved.dance(@title) != @dance or saved.set_aside_from(@title) != @known_aside {
+    load(copy @title)
+  }
+
   save_badges_soon()
 }
 
