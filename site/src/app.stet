@@ -5,9 +5,9 @@ import widgets/tooltips
 import ./state/carrying
 import ./state/keys
 import ./state/pressing
+import ./state/saving
 import ./state/sharing
 import ./state/speaker { BrowserSpeaker, Speaker }
-import ./state/studio
 import ./views/ghost { Ghost }
 import ./views/hint_card { HintCard }
 import ./views/palette { Palette, Tools }
@@ -23,12 +23,12 @@ const config = site.Config { base: "./" }
 
 with Scrolling = BrowserScrolling {}, Speaker = BrowserSpeaker {}
 
-claim before studio.remove(_) { dialog.confirm returned true }
+claim before saving.remove(_) { dialog.confirm returned true }
 
 view Page() {
   // Opening a link saves, so any damage has to be seen to first.
   task start {
-    studio.report_damage()
+    saving.report_damage()
     sharing.open_link()
   }
 

@@ -4,6 +4,7 @@ import page
 import extra/sortable/dragging
 import ../rules/dance { Stretch, max_beats }
 import ../rules/moves { Dancer, Move }
+import ./choosing
 import ./editing
 import ./studio
 
@@ -67,7 +68,7 @@ task scroll_near_the_edges {
 }
 
 fn aim() {
-  if @has_set_off { studio.end_choice() }
+  if @has_set_off { choosing.end() }
   @landing = match @cargo {
     _ if @has_set_off => gap_at(@drag.pointer.x, @drag.pointer.y)
     some(:placed(stretch)) => Stretch.gap(stretch.dancer, stretch.from)

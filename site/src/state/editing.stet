@@ -6,14 +6,14 @@ import ../rules/draft { Draft }
 import ../rules/line { Line }
 import ../rules/line_edit { Edit, Refusal, edit_line }
 import ../rules/moves { Dancer, Move }
-import ../rules/shelf { Title }
+import ./choosing
 import ./playback
 import ./studio
 
 pub live has_selection = studio.selection.size() > 0
-pub live has_line = studio.chosen_line is not none
-pub live has_loop = studio.chosen_block is some(:repeat(_, _))
-pub live can_swap = @has_selection and studio.chosen_block is none | some(:move(_))
+pub live has_line = choosing.line is not none
+pub live has_loop = choosing.block is some(:repeat(_, _))
+pub live can_swap = @has_selection and choosing.block is none | some(:move(_))
 pub live can_remove = studio.selection.to > 0
 
 pub fn add_move(move: Move) {
@@ -54,7 +54,7 @@ pub fn remove() {
 
 // Does nothing unless a line is chosen that the edit suits.
 pub fn change_line(change: Edit) {
-  (some(line), some(block)) = (copy studio.chosen_line, copy studio.chosen_block) else return
+  (some(line), some(block)) = (copy choosing.line, copy choosing.block) else return
   if not change.suits(block) { return }
   edited = edit_line(studio.program, line, change) catch refusal { return refuse(excuse(refusal)) }
   var draft = Draft(edited.dance)
@@ -63,7 +63,7 @@ pub fn change_line(change: Edit) {
   playback.show(draft.selection)
   order =
     edited.order_in(studio.program) else return toasts.show("Same moves, written another way.")
-  if change.line_after(line, block, order) is some(next) { studio.choose(next) }
+  if change.line_after(line, block, order) is some(next) { choosing.choose(next) }
 }
 
 fn excuse(refusal: Refusal) -> Text {
@@ -87,19 +87,6 @@ pub fn redo() {
   if studio.redo_edit() { playback.show(studio.selection) }
 }
 
-pub fn open(title: Title) {
-  studio.open(title)
-  playback.scrub(0.0)
-}
-
-// It may have been removed here, or in another tab.
-task leave_a_removed_dance {
-  run while studio.is_removed
-
-  studio.leave_for_my_dance()
-  playback.scrub(0.0)
-}
-
 pub fn start_over() {
   studio.start_over()
   playback.scrub(0.0)
@@ -113,7 +100,7 @@ pub fn pick(stretch: Stretch) {
 
 pub fn pick_line(line: Line, first_place: Stretch) {
   pick(first_place)
-  studio.choose(line)
+  choosing.choose(line)
 }
 
 pub fn pick_end(dancer: Dancer) { pick(studio.dance.end_of(dancer)) }

@@ -2,6 +2,7 @@
 import widgets/shortcuts { Command }
 import ../rules/dance { Stretch }
 import ../rules/moves { Move }
+import ./choosing
 import ./editing
 import ./playback
 import ./pressing
@@ -69,7 +70,7 @@ pub fn press(event: KeyEvent) {
     :play => playback.play_or_pause()
     :let_go => {
       pressing.give_up()
-      studio.end_choice()
+      choosing.end()
     }
   }
 }

@@ -3,6 +3,7 @@ import browser
 import router
 import widgets/toasts
 import ../rules/link { from_link, to_link }
+import ./opening
 import ./studio
 
 pub action copy_link() {
@@ -19,7 +20,7 @@ pub action copy_link() {
 pub fn open_link() {
   text = router.query("dance") else return
   if from_link(text) is some(dance) {
-    studio.receive(dance)
+    opening.receive(dance)
   } else {
     toasts.show(
       "That link has no dance in it. Part of it may be missing.",

@@ -4,6 +4,7 @@ import icons { Icon }
 import ../rules/moves { Dancer }
 import ../rules/spans { Span, spans_of }
 import ../state/editing
+import ../state/naming
 import ../state/playback
 import ../state/studio
 
@@ -23,7 +24,7 @@ view Band(span: Span) {
   (text, meaning, look) = match span.cause {
     :round(count, times) => ("{count}", "time {count} of {times} round a loop", none)
     :call(routine) =>
-      (studio.name_of(routine), studio.name_of(routine), some(studio.tint_of(routine)))
+      (naming.name_of(routine), naming.name_of(routine), some(naming.tint_of(routine)))
   }
 
   <button

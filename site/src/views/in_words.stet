@@ -1,13 +1,14 @@
 // The program in sentences, to read aloud or to copy.
 import widgets/dialog
 import ../rules/sentences { sentences }
+import ../state/naming
 import ../state/studio
 
 data Copying { words: Text, was_allowed: Bool }
 
 pub view InWords(on.close) {
   var last_copy: Copying? = none
-  live said = sentences(studio.program, studio.names)
+  live said = sentences(studio.program, naming.names)
   live plain_text = @said.join("\n")
 
   action copy_words() {

@@ -6,7 +6,9 @@ import ../rules/dance { Stretch }
 import ../rules/line { Line }
 import ../rules/marks { Mark, in_body, loop_counts, on_line }
 import ../rules/spans { stretch_of_line }
+import ../state/choosing
 import ../state/editing
+import ../state/naming
 import ../state/studio
 import ./critter { Portrait }
 import ./move_icon { MoveIcon }
@@ -24,7 +26,7 @@ pub view Lines(blocks: [Block], first: Line, marks: [Mark], start: Stretch) {
         <Instruction
           block={block}
           marks={here}
-          is_chosen={studio.chosen_line == line}
+          is_chosen={choosing.line == line}
           on.pick={editing.pick_line(line, stretch)}
         />
       }
@@ -48,13 +50,13 @@ view Instruction(block: Block, marks: [Mark], is_chosen: Bool, on.pick) {
       </button>
     } else if block is :call(routine) {
       <button
-        class="plain line call tint-{studio.tint_of(routine)}"
+        class="plain line call tint-{naming.tint_of(routine)}"
         class.chosen={is_chosen}
         aria-pressed={is_chosen}
         aria-current={is_lit}
         on.click={on.pick()}
       >
-        <Icon name={icons.sparkles}/><span class="words">"do {studio.name_of(routine)}"</span>
+        <Icon name={icons.sparkles}/><span class="words">"do {naming.name_of(routine)}"</span>
       </button>
     }
     <span class="riders">
@@ -72,7 +74,7 @@ view Instruction(block: Block, marks: [Mark], is_chosen: Bool, on.pick) {
 }
 
 view Loop(line: Line, times: Size, body: [Block], marks: [Mark], stretch: Stretch) {
-  is_chosen = studio.chosen_line == line
+  is_chosen = choosing.line == line
 
   <li class="loop">
     <button

@@ -4,6 +4,7 @@ import ../rules/dance { Stretch }
 import ../rules/line { Line }
 import ../rules/marks { in_script }
 import ../rules/moves { Dancer, Move }
+import ../state/choosing
 import ../state/editing
 import ../state/playback
 import ../state/studio
@@ -17,7 +18,7 @@ pub view ProgramPanel() {
 
   // A new size of window can move a line out of sight while the dancer stays on it.
   task follow_the_dancers {
-    restart on playback.marks, studio.selection.dancer, studio.chosen_line, Window.size()
+    restart on playback.marks, studio.selection.dancer, choosing.line, Window.size()
 
     is_showing = playback.is_showing
     await next_draw()
@@ -77,7 +78,7 @@ pub view ProgramPanel() {
 fn bring_lines_into_sight(is_showing: Bool) {
   for dancer in Dancer.all { Scrolling.follow_down("script-{dancer.name}", ".lit") }
   Scrolling.follow_down("routines", ".rider.dancer-{studio.selection.dancer.name}")
-  if studio.chosen_line is some(line) and is_showing {
+  if choosing.line is some(line) and is_showing {
     box = if line.home is :script(dancer) { "script-{dancer.name}" } else { "routines" }
     Scrolling.follow_down(box, ".chosen")
   }
@@ -85,10 +86,10 @@ fn bring_lines_into_sight(is_showing: Bool) {
 
 view Places() {
   <p class="places" role="status">
-    if studio.places.size > 1 {
+    if choosing.places.size > 1 {
       <span class="tag">
         <span class="subject">"This line is "</span>
-        <span id="places">"in {studio.places.size} places"</span>
+        <span id="places">"in {choosing.places.size} places"</span>
       </span>
     }
   </p>

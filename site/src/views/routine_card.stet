@@ -7,6 +7,7 @@ import ../rules/moves { Move }
 import ../rules/names { longest_name }
 import ../rules/spans { first_use }
 import ../state/editing
+import ../state/naming
 import ../state/playback
 import ../state/pressing
 import ../state/studio
@@ -16,11 +17,11 @@ pub view RoutineCard(routine: Size, on.rename: List<Move>) {
   body = studio.program.routines.get(routine) else return
   phrase = studio.program.phrases[routine]
   start = first_use(studio.program, routine, studio.selection.dancer) else return
-  name = studio.name_of(routine)
+  name = naming.name_of(routine)
 
   <section
     id="routine-{routine}"
-    class="routine tint-{studio.tint_of(routine)}"
+    class="routine tint-{naming.tint_of(routine)}"
     aria-label="The routine {name}"
   >
     <header>
@@ -61,12 +62,12 @@ pub view RoutineCard(routine: Size, on.rename: List<Move>) {
 
 // The routine is known by its moves, since its position in the program changes as the dance does.
 pub view RenameDialog(phrase: [Move], on.close) {
-  var name = studio.name_of_phrase(phrase) else ""
-  live is_taken = studio.is_name_taken(@name.trim(), phrase)
+  var name = naming.name_of_phrase(phrase) else ""
+  live is_taken = naming.is_name_taken(@name.trim(), phrase)
 
   fn save() {
     if @is_taken { return }
-    studio.rename(phrase, @name.trim())
+    naming.rename(phrase, @name.trim())
     on.close()
   }
 

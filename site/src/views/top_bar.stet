@@ -4,6 +4,8 @@ import widgets/menus
 import ../rules/dance { Dance }
 import ../rules/shelf { Starter, Title, original }
 import ../state/editing
+import ../state/opening
+import ../state/saving
 import ../state/sharing
 import ../state/studio
 import ./help { Help }
@@ -22,7 +24,7 @@ pub view TopBar() {
           {starter.label}
         </Choice>
       }
-      match studio.from_friends {
+      match opening.from_friends {
         [] => {}
         [(_, only)] => <Choice title={only}>"From a friend"</Choice>
         else => <FromFriends/>
@@ -59,7 +61,7 @@ pub view TopBar() {
 }
 
 view Choice(title: Title, children: view()) {
-  <button class="choice" aria-pressed={title == studio.title} on.click={editing.open(title)}>
+  <button class="choice" aria-pressed={title == studio.title} on.click={opening.open(title)}>
     children()
   </button>
 }
@@ -67,8 +69,8 @@ view Choice(title: Title, children: view()) {
 view FromFriends() {
   <menus.Menu class="choice" aria-pressed={studio.title is :shared(_)}>
     view label() { "From friends" <Icon name={icons.chevron_down}/> }
-    for (number, title) in studio.from_friends key number {
-      <menus.RadioItem checked={title == studio.title} on.click={editing.open(title)}>
+    for (number, title) in opening.from_friends key number {
+      <menus.RadioItem checked={title == studio.title} on.click={opening.open(title)}>
         "Friend's dance {number}"
       </menus.RadioItem>
     }
@@ -88,7 +90,7 @@ view Remove(sent: Dance) {
       accept: "Remove it",
       is_destructive: true,
     )
-    if is_sure { studio.remove(sent) }
+    if is_sure { saving.remove(sent) }
     @is_asking = false
   }
 

@@ -4,6 +4,7 @@ import ../rules/change { Change }
 import ../rules/moves { Dancer, Move }
 import ../state/advice
 import ../state/carrying
+import ../state/choosing
 import ../state/editing
 import ../state/pressing
 import ../state/studio
@@ -64,7 +65,7 @@ pub view Track(dancer: Dancer) {
 }
 
 view Tile(dancer: Dancer, beat: Size, move: Move) {
-  is_marked = studio.places.any(place => place.has(dancer, beat))
+  is_marked = choosing.places.any(place => place.has(dancer, beat))
 
   <button
     id="tile-{dancer.name}-{beat}"
