@@ -1,5 +1,7 @@
-import test_tabs { css }
-import ./page_helpers { NoScrolling, Silence, blank_page, lines_of, score, tap_in, track }
+import test_tabs { css, open_tab }
+import ./page_helpers {
+  NoScrolling, Silence, blank_page, choose, lines_of, said, score, swap_for, tap_in, track, tracks,
+}
 import ./state/speaker { Speaker }
 import ./views/scrolling { Scrolling }
 
@@ -44,4 +46,22 @@ test "a routine can be added to another dancer's track" {
   tab.click("Add moves to Luna")
   tab.press_in("Add Boing", "enter")
   expect track(tab, :luna) == "hshc" and lines_of(tab, "script-luna") == "do Boing"
+}
+
+test "the example in README.md runs as it's shown" {
+  tab = open_tab("/?dance=hhhct-hhhctw-hhhcthhhcthhhct-end")
+  expect score(tab) == "26 moves in 10 lines" and tab.texts(css(".routine h3")) == ["Boing"]
+  expect ["script-pip", "script-bo", "script-luna", "routine-0"].map(id => lines_of(tab, id))
+    == ["do Boing", "do Boing, wait", "repeat 3, do Boing", "repeat 3, hop, clap, twirl"]
+  tab.click("In words")
+  expect said(tab) == [
+    "Pip: do Boing.",
+    "Bo: do Boing, wait.",
+    "Luna: do Boing 3 times.",
+    "Boing: hop 3 times, clap, twirl.",
+  ]
+  tab.click("Close")
+  choose(tab, "routine-0", "clap")
+  swap_for(tab, :step)
+  expect tracks(tab) == ["hhhst", "hhhstw", "hhhst".repeat(3)]
 }
