@@ -15,6 +15,7 @@ type Step = opening | change(List<Handover>) | start_over
 data Version { draft: Draft, made_by: Step, badges: List<Badge> = [] }
 
 pub type History { pub readonly title: Title, now: Version, others: undo.History<Version> }
+  // The latest step is never forgotten.
   claim @others.max_steps > 0
 
 // The badges that a step's routines can keep, as `badges_for` takes them.
@@ -128,7 +129,7 @@ fn History.step_to(edit self, next: Version, shown: [Badge]) {
   @now = next
 }
 
-// The badges that stay as this step is taken back or made again.
+// The badges that stay as this step is taken back or made again. None does across a Start over.
 fn Step.spares(self, badges: [Badge]) -> List<Badge> {
   :change(handovers) = self else return []
   badges.filter(badge => not handovers.any(it => badge.moves == it.from or badge.moves == it.to))
